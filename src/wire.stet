@@ -74,3 +74,12 @@ pub fn Line.with_ending(self) -> List<u8> { concat([@bytes, "\r\n"]) }
 pub fn shorten(text: [u8], max_size: Size) -> [u8] {
   if text.size <= max_size { text } else { text[..max_size].trim_partial_char() }
 }
+
+// Makes something that a client sent fit to be quoted as one word of a reply.
+pub fn as_word(given: [u8]) -> [u8] {
+  if given.is_empty() or given.starts_with(":") or given.has(' ') {
+    "*"
+  } else {
+    shorten(given, 64)
+  }
+}

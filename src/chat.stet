@@ -1,0 +1,86 @@
+// Carries out each command, and says who is to be told what. Nothing here waits or sends.
+import shared_state { Visitor }
+import ./command { Command }
+import ./names
+import ./people { ClientId, People, Profile }
+import ./refusal { Refusal }
+import ./wire { Line, server_name }
+
+const version = "judge-room-1"
+
+pub data Post { to: List<ClientId>, line: Line }
+
+pub type Chat { people: People = People(), started: Moment }
+
+pub fn Chat.new(started: Moment) -> Chat { Chat { started } }
+
+pub fn Chat.visit_tables(edit self, edit visitor: Visitor) { @people.visit_tables(edit visitor) }
+
+pub fn Chat.connect(edit self, host: Str) -> ClientId { @people.add(host) }
+
+pub fn Chat.is_registered(self, id: ClientId) -> Bool { @people.at(id).is_registered() }
+
+// After `:quit`, the sender is gone and mustn't be passed again.
+pub fn Chat.handle(edit self, sender: ClientId, command: Command) -> List<Post> {
+  @run(sender, command) catch refusal { [@refuse(sender, refusal)] }
+}
+
+fn Chat.run(edit self, sender: ClientId, command: Command) -> List<Post> fails Refusal {
+  is_registered = @is_registered(sender)
+  match command {
+    :refused(refusal) => fail refusal
+    :password | :user(_) if is_registered => fail Refusal(:already_registered)
+    :password => []  // The server has none, but a client may be set up to send one.
+    :nick(nick) => @set_nick(sender, nick)
+    :user(profile) => @set_profile(sender, profile)
+    :ping(token) => [Post { to: [sender], line: Line(server_name, "PONG", [server_name], token) }]
+    :quit(_) => @quit(sender)
+    _ if not is_registered => fail Refusal(:not_registered)
+    :motd => fail Refusal(:no_motd)
+  }
+}
+
+fn Chat.set_nick(edit self, sender: ClientId, nick: [u8]) -> List<Post> fails Refusal {
+  if not names.is_nick(nick) { fail Refusal(:bad_nick, [nick]) }
+  before = copy @people.at(sender)
+  if before.name() == nick { return [] }
+  if not @people.rename(sender, nick) { fail Refusal(:nick_in_use, [nick]) }
+  if not before.is_registered() { return @welcome_if_registered(sender) }
+  [Post { to: [sender], line: Line(before.source(), "NICK", [], nick) }]
+}
+
+fn Chat.set_profile(edit self, sender: ClientId, profile: Profile) -> List<Post> {
+  @people.set_profile(sender, profile)
+  @welcome_if_registered(sender)
+}
+
+fn Chat.welcome_if_registered(self, id: ClientId) -> List<Post> {
+  if not @is_registered(id) { return [] }
+  source = @people.at(id).source()
+  features = ["CASEMAPPING=rfc1459", "NICKLEN={names.max_nick_size}"].join(" ")
+  [
+    @reply(id, "001", [], concat(["Welcome to the Internet Relay Network ", source])),
+    @reply(id, "002", [], "Your host is {server_name}, running version {version}"),
+    @reply(id, "003", [], "This server was created {@started}"),
+    @reply(id, "004", [server_name, version, "o", "inot"]),
+    @reply(id, "005", [features], "are supported by this server"),
+    @refuse(id, Refusal(:no_motd)),
+  ]
+}
+
+fn Chat.quit(edit self, sender: ClientId) -> List<Post> {
+  @people.remove(sender)
+  []
+}
+
+// A line from the server to one client, whose first word is that client's nickname.
+fn Chat.reply(self, to: ClientId, code: Str, words: [[u8]], text: [u8]? = none) -> Post {
+  name = @people.at(to).name()
+  var all_words: List<[u8]> = [name]
+  all_words.extend(words)
+  Post { to: [to], line: Line(server_name, code, all_words, text) }
+}
+
+fn Chat.refuse(self, to: ClientId, refusal: Refusal) -> Post {
+  @reply(to, refusal.problem.code, refusal.about.map(name => name[..]), refusal.problem.text)
+}

@@ -1,0 +1,22 @@
+// The error replies (RFC 2812, section 5.2).
+import ./wire
+
+pub table Problem    | code: Str | text: Str {
+  no_origin          | "409"     | "No origin specified"
+  line_too_long      | "417"     | "Input line was too long"
+  unknown_command    | "421"     | "Unknown command"
+  no_motd            | "422"     | "MOTD File is missing"
+  no_nick_given      | "431"     | "No nickname given"
+  bad_nick           | "432"     | "Erroneous nickname"
+  nick_in_use        | "433"     | "Nickname is already in use"
+  not_registered     | "451"     | "You have not registered"
+  missing_params     | "461"     | "Not enough parameters"
+  already_registered | "462"     | "Unauthorized command (already registered)"
+}
+
+// `about` is what the reply names before its text, such as a nickname and a room.
+pub data Refusal { problem: Problem, about: List<List<u8>> }
+
+pub fn Refusal.new(problem: Problem, about: [[u8]] = []) -> Refusal {
+  Refusal { problem, about: about.map(name => copy wire.as_word(name)) }
+}
