@@ -1,5 +1,6 @@
 // These tests run the real main on a simulated network and clock.
-import server/scenarios { checkpoint, send_sigterm, write_bytes }
+import tasks
+import server/scenarios { checkpoint, close, send_sigterm, write_bytes }
 
 fn with_server(scenario: fn()) {
   scenarios.run(main, settings: ["--listen", "127.0.0.1:8090"], scenario)
@@ -11,6 +12,11 @@ fn send(connection: Str, text: Str) -> Text {
 }
 
 fn receive(connection: Str) -> Text { send(connection, "") }
+
+// Registers with the connection's name as the nickname.
+fn register(nick: Str) {
+  expect send(nick, "NICK {nick}\r\nUSER u 0 * :Judge\r\n").starts_with(":judge.room 001 {nick} ")
+}
 
 test "a line may come in pieces, and end in LF or CR LF" with scenarios {
   with_server(() => {
@@ -28,5 +34,40 @@ test "a shutdown says goodbye, and doesn't wait for an idle client" with scenari
     expect receive("a") == "ERROR :Closing link: Server is shutting down\r\n"
     expect since.exit_codes() == [0]
     expect checkpoint().at - since.at < 3000
+  })
+}
+
+test "a line of 512 bytes is read, and a longer one is refused whole" with scenarios {
+  with_server(() => {
+    expect send("a", "PING {"x".repeat(505)}\r\n").starts_with(":judge.room PONG ")
+    expect send("a", "PING {"x".repeat(each(506, 50_000))}\r\nPING y\r\n")
+      == ":judge.room 417 * :Input line was too long\r\n:judge.room PONG judge.room :y\r\n"
+  })
+}
+
+test "QUIT closes the connection, and nothing after it is done" with scenarios {
+  with_server(() => {
+    register("ann")
+    reply = write_bytes("ann", "QUIT :bye\r\nPING x\r\n", 1s)
+    expect reply.bytes() == "ERROR :Closing link: Quit: bye\r\n" and reply.is_closed()
+  })
+}
+
+test "a dropped connection frees its nickname" with scenarios {
+  with_server(() => {
+    register("ann")
+    close("ann")
+    register("ANN")
+  })
+}
+
+test "of several who ask for one nickname at once, just one gets it" with scenarios {
+  with_server(() => {
+    nicks = ["ann[", "ANN\{", "Ann["]
+    replies = simulate(only: [], () => {
+      tasks.map_index(3, i => send("client-{i}", "NICK {nicks[i]}\r\nUSER u 0 * :Judge\r\n"))
+    })
+
+    expect replies.map(reply => copy reply.words().list()[1]).sorted() == ["001", "433", "433"]
   })
 }

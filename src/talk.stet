@@ -1,8 +1,15 @@
-// Handles one connection: it reads each line, and sends the reply.
+// Handles one connection: it passes the client's commands to the hub, and sends its outbox. Only
+// this task writes to the socket, so nobody else ever waits for this client.
+import addr
 import net
+import shared_state
 import tasks
 import server/listener
-import ./wire { Line, max_line_size, server_name }
+import ./command { Command }
+import ./hub { Shared }
+import ./people { ClientId }
+import ./refusal { Refusal }
+import ./wire { Line, max_line_size }
 
 pub const options: listener.Options = listener.Options {
   shutdown_timeout: 4s,
@@ -10,14 +17,50 @@ pub const options: listener.Options = listener.Options {
   files_per_connection: 0,
 }
 
+// However the connection ends, even in a panic, its Seat is dropped, and the client leaves the
+// chat.
+unique type Seat { id: ClientId } cleanup disconnect(id, "Connection closed")
+
+fn disconnect(id: ClientId, reason: Str) {
+  shared_state.change(Shared, (state, tx) => state.disconnect(edit tx, id, reason))
+}
+
 pub fn handle_connection(edit connection: listener.Connection) {
+  host = host_name(connection.address() else fail listener.EndReason.closed)
+  seat = Seat { id: shared_state.change(Shared, (state, _) => state.connect(host)) }
+  var pending = Deque<Command>()
   loop {
+    output = shared_state.change(Shared, (state, _) => state.take_output(seat.id))
+    connection.send(output.bytes)
+    if output.is_last { return }
+
     connection.mark_idle()
-    message = wire.parse(connection.read_line(max_line_size)) else continue
-    if message.verb == "PING" and message.params.first() is some(token) {
-      connection.send(Line(server_name, "PONG", [server_name], token).with_ending())
+    if pending.pop_front() is some(next) {
+      shared_state.change(Shared, (state, tx) => state.handle(edit tx, seat.id, next))
+    } else {
+      for each in read_commands(edit connection, seat.id) { pending.push_back(each) }
     }
   }
+}
+
+// Returns no commands if there's something to send before a whole line has arrived.
+fn read_commands(edit connection: listener.Connection, id: ClientId) -> List<Command> {
+  line = connection.read_line_or(
+    max_line_size,
+    hub.output_for(id),
+    () => shared_state.read(Shared, state => state.has_output(id)),
+  ) catch :too_long {
+    connection.skip_line()
+    return [:refused(Refusal(:line_too_long))]
+  }
+
+  command.parse(line else return [])
+}
+
+// A word of a reply can't begin with a colon, as "::1" does.
+fn host_name(address: addr.Addr) -> Text {
+  text = "{address.unmapped()}"
+  if text.starts_with(":") { "0{text}" } else { text }
 }
 
 // The listener calls this whenever a connection ends, unless handle_connection returned normally.

@@ -1,0 +1,75 @@
+// The state that all connections share: the chat, and an outbox for each client. A command and the
+// queuing of its lines are one change, so each line goes to those who were entitled to it at that
+// moment, and everyone sees events in the same order.
+import shared_state { Queue, SharedState, Table, Tx, Visitor }
+import tasks
+import ./chat { Chat }
+import ./command { Command }
+import ./people { ClientId }
+import ./wire { Line }
+
+const output_added = tasks.Notify.new()
+
+pub shared port Shared = SharedState<Hub>
+
+// What a client has yet to be sent. Once `is_ending` is set, it has left the chat, and the last
+// line says why.
+type Outbox { lines: Queue<Frozen<List<u8>>> = Queue(), is_ending: Bool = false }
+
+pub type Hub { chat: Chat, outboxes: Table<ClientId, Outbox> = Table() }
+
+pub fn new(started: Moment) -> SharedState<Hub> {
+  shared_state.new(Hub { chat: Chat(started) }, Hub.visit_tables)
+}
+
+fn Hub.visit_tables(edit self, edit visitor: Visitor) {
+  @chat.visit_tables(edit visitor)
+  @outboxes.visit_with_rows(edit visitor, Outbox.visit_tables)
+}
+
+fn Outbox.visit_tables(edit self, edit visitor: Visitor) { @lines.visit(edit visitor) }
+
+// This is woken when there's more to send to the client.
+pub fn output_for(id: ClientId) -> tasks.Notify { output_added.derive(Int(id)) }
+
+pub fn Hub.connect(edit self, host: Str) -> ClientId {
+  id = @chat.connect(host)
+  @outboxes.put(id, Outbox {})
+  id
+}
+
+// This is safe to repeat.
+pub fn Hub.disconnect(edit self, edit tx: Tx, id: ClientId, reason: Str) {
+  if not @outboxes.has(id) { return }
+  @handle(edit tx, id, :quit(copy reason.bytes))
+  @outboxes.remove(id)
+}
+
+pub fn Hub.handle(edit self, edit tx: Tx, sender: ClientId, command: Command) {
+  if @outboxes.at(sender).is_ending { return }
+  for post in @chat.handle(sender, command) {
+    line = Frozen.of(post.line.with_ending())
+    for id in post.to {
+      @outboxes.at_to_edit(id).lines.push_back(line)
+      tx.wake_all(output_for(id))
+    }
+  }
+
+  if command is :quit(reason) {
+    edit outbox = @outboxes.at_to_edit(sender)
+    outbox.lines.push_back(Frozen.of(Line.farewell(reason).with_ending()))
+    outbox.is_ending = true
+    tx.wake_all(output_for(sender))
+  }
+}
+
+pub fn Hub.has_output(self, id: ClientId) -> Bool { not @outboxes.at(id).lines.is_empty() }
+
+pub data Output { bytes: List<u8>, is_last: Bool }
+
+pub fn Hub.take_output(edit self, id: ClientId) -> Output {
+  edit outbox = @outboxes.at_to_edit(id)
+  var bytes = List<u8>()
+  while outbox.lines.pop_front() is some(line) { bytes.extend(line.value) }
+  Output { bytes, is_last: outbox.is_ending }
+}
