@@ -1,20 +1,26 @@
 // Carries out each command, and says who is to be told what. Nothing here waits or sends.
+part chat_actions, chat_queries
+
 import shared_state { Visitor }
 import ./command { Command }
 import ./names
 import ./people { ClientId, People, Profile }
 import ./refusal { Refusal }
+import ./rooms { Action, Outcome, Room, Rooms }
 import ./wire { Line, server_name }
 
 const version = "judge-room-1"
 
 pub data Post { to: List<ClientId>, line: Line }
 
-pub type Chat { people: People = People(), started: Moment }
+pub type Chat { people: People = People(), rooms: Rooms = Rooms(), started: Moment }
 
 pub fn Chat.new(started: Moment) -> Chat { Chat { started } }
 
-pub fn Chat.visit_tables(edit self, edit visitor: Visitor) { @people.visit_tables(edit visitor) }
+pub fn Chat.visit_tables(edit self, edit visitor: Visitor) {
+  @people.visit_tables(edit visitor)
+  @rooms.visit_tables(edit visitor)
+}
 
 pub fn Chat.connect(edit self, host: Str) -> ClientId { @people.add(host) }
 
@@ -34,9 +40,13 @@ fn Chat.run(edit self, sender: ClientId, command: Command) -> List<Post> fails R
     :nick(nick) => @set_nick(sender, nick)
     :user(profile) => @set_profile(sender, profile)
     :ping(token) => [Post { to: [sender], line: Line(server_name, "PONG", [server_name], token) }]
-    :quit(_) => @quit(sender)
+    :quit(reason) => @quit(sender, reason)
     _ if not is_registered => fail Refusal(:not_registered)
     :motd => fail Refusal(:no_motd)
+    :join(room) => @join(sender, room)
+    :part(room, reason) => @part(sender, room, reason)
+    :part_all => @part_all(sender)
+    :names(room) => @names(sender, room)
   }
 }
 
@@ -46,7 +56,7 @@ fn Chat.set_nick(edit self, sender: ClientId, nick: [u8]) -> List<Post> fails Re
   if before.name() == nick { return [] }
   if not @people.rename(sender, nick) { fail Refusal(:nick_in_use, [nick]) }
   if not before.is_registered() { return @welcome_if_registered(sender) }
-  [Post { to: [sender], line: Line(before.source(), "NICK", [], nick) }]
+  [Post { to: @rooms.neighbors(sender) + [sender], line: Line(before.source(), "NICK", [], nick) }]
 }
 
 fn Chat.set_profile(edit self, sender: ClientId, profile: Profile) -> List<Post> {
@@ -57,7 +67,14 @@ fn Chat.set_profile(edit self, sender: ClientId, profile: Profile) -> List<Post>
 fn Chat.welcome_if_registered(self, id: ClientId) -> List<Post> {
   if not @is_registered(id) { return [] }
   source = @people.at(id).source()
-  features = ["CASEMAPPING=rfc1459", "NICKLEN={names.max_nick_size}"].join(" ")
+  features = [
+    "CASEMAPPING=rfc1459",
+    "CHANLIMIT=#&:{rooms.max_rooms_each}",
+    "CHANNELLEN={names.max_room_name_size}",
+    "CHANTYPES=#&",
+    "NICKLEN={names.max_nick_size}",
+    "PREFIX=(o)@",
+  ].join(" ")
   [
     @reply(id, "001", [], concat(["Welcome to the Internet Relay Network ", source])),
     @reply(id, "002", [], "Your host is {server_name}, running version {version}"),
@@ -68,19 +85,18 @@ fn Chat.welcome_if_registered(self, id: ClientId) -> List<Post> {
   ]
 }
 
-fn Chat.quit(edit self, sender: ClientId) -> List<Post> {
-  @people.remove(sender)
-  []
-}
-
 // A line from the server to one client, whose first word is that client's nickname.
 fn Chat.reply(self, to: ClientId, code: Str, words: [[u8]], text: [u8]? = none) -> Post {
   name = @people.at(to).name()
-  var all_words: List<[u8]> = [name]
-  all_words.extend(words)
-  Post { to: [to], line: Line(server_name, code, all_words, text) }
+  Post { to: [to], line: Line(server_name, code, preceded(name, words), text) }
 }
 
 fn Chat.refuse(self, to: ClientId, refusal: Refusal) -> Post {
   @reply(to, refusal.problem.code, refusal.about.map(name => name[..]), refusal.problem.text)
+}
+
+fn preceded(first: [u8], rest: [[u8]]) -> List<[u8]> {
+  var words: List<[u8]> = [first]
+  words.extend(rest)
+  words
 }

@@ -39,3 +39,68 @@ test "anyone can change the case of their own nickname, and keeps it" {
   expect venue.send("ann", "NICK ANN") == [":ann NICK :ANN"]
   expect venue.send("bob", "NICK ann") == ["433 bob ann :Nickname is already in use"]
 }
+
+test "the first to join chairs a room, whose name is the same in every case" {
+  var venue = Venue(["ann", "bob"])
+  expect venue.send("ann", `JOIN #R[\]~`)
+    == [`:ann JOIN #R[\]~`, `353 ann = #R[\]~ :@ann`, `366 ann #R[\]~ :End of NAMES list`]
+  expect venue.send("bob", `JOIN #r{|}^`)[1] == `353 bob = #R[\]~ :@ann bob`
+  expect venue.heard("ann") == [`:bob JOIN #R[\]~`]
+  expect venue.send("bob", `JOIN #r{|}^`) == [] and venue.heard("ann") == []
+}
+
+test "each room in a list is joined or left by itself" {
+  var venue = Venue(["ann", "bob"])
+  venue.play(["bob: JOIN #a,#c"])
+  expect venue.send("ann", "JOIN bad,#a,&b")[..2]
+    == ["403 ann bad :No such channel", ":ann JOIN #a"]
+  expect venue.send("ann", "PART #c,#d,#A :so long") == [
+    "442 ann #c :You're not on that channel",
+    "403 ann #d :No such channel",
+    ":ann PART #a :so long",
+  ]
+  expect venue.heard("bob") == [":ann JOIN #a", ":ann PART #a :so long"]
+  expect venue.send("bob", "JOIN 0") == [":bob PART #a", ":bob PART #c"]
+  expect venue.send("bob", "NAMES #a") == ["366 bob #a :End of NAMES list"]
+}
+
+test "a new nickname or a QUIT is told once to those who share a room" {
+  var venue = Venue(["ann", "bob", "eve"])
+  venue.play(["bob: JOIN #a,#b", "ann: JOIN #a,#b", "eve: JOIN #c"])
+  expect venue.send("ann", "NICK anna") == [":ann NICK :anna"]
+  _ = venue.send("ann", "QUIT :bye")
+  expect venue.heard("bob") == [":ann NICK :anna", ":anna QUIT :Quit: bye"]
+  expect venue.heard("eve") == []
+}
+
+test "when the last chair goes, whoever has been there longest takes over" {
+  var venue = Venue(["ann", "bob", "cy", "di"])
+  venue.play(["ann: JOIN #a", "di: JOIN #a", "cy: JOIN #a", "bob: JOIN #a", "di: PART #a"])
+  _ = venue.send("ann", each("PART #a", "JOIN 0", "QUIT"))
+  expect venue.heard("bob")[1..] == ["MODE #a +o cy"]
+  expect venue.send("bob", "NAMES #a")[0] == "353 bob = #a :@cy bob"
+}
+
+test "a long list of names takes several lines" {
+  nicks = List.filled_by(40, i => "n".repeat(28) + i.zero_pad(2))
+  var venue = Venue(nicks.map(nick => nick[..]))
+  for nick in nicks { venue.play(["{nick}: JOIN #a"]) }
+  lines = venue.send(nicks[0], "NAMES #a").filter(line => line.starts_with("353"))
+  expect lines.size == 3
+  expect lines.map(line => copy line.cut_text(" :").1 else "").join(" ") == "@" + nicks.join(" ")
+}
+
+test "one person can be in 50 rooms, and the server can have 2000" {
+  set_time_limit(120s)
+  var venue = Venue(["late"])
+  for judge in 0..40 {
+    venue.play(["j{judge}: NICK j{judge}", "j{judge}: USER u 0 * :J"])
+    for room in 0..50 {
+      expect venue.send("j{judge}", "JOIN #{judge}-{room}").size == 3
+    }
+  }
+
+  expect venue.send("j0", "JOIN #1-0") == ["405 j0 #1-0 :You have joined too many channels"]
+  expect venue.send("late", "JOIN #new") == ["437 late #new :The server has too many channels"]
+  expect venue.send("late", "JOIN #1-0")[0] == ":late JOIN #1-0"
+}

@@ -12,8 +12,14 @@ pub type Command =
   | ping(token: List<u8>)
   | quit(reason: List<u8>)
   | motd
+  | join(room: List<u8>)
+  | part(room: List<u8>, reason: List<u8>?)
+  | part_all
+  | names(room: List<u8>)
   | refused(Refusal)  // The line makes no sense, whoever sent it.
 
+// A line with several targets, such as "JOIN #a,#b", gives a command for each. So each succeeds or
+// fails by itself, and no one command makes a great deal of output.
 pub fn parse(line: [u8]) -> List<Command> {
   message = wire.parse(line) else return []
   commands(message.verb, message.params) catch refusal { [:refused(refusal)] }
@@ -35,6 +41,15 @@ fn commands(verb: [u8], params: [List<u8>]) -> List<Command> fails Refusal {
     // The prefix keeps a client's own reason from passing for one of the server's.
     "QUIT" => [:quit(if given(params, 0) is some(why) { concat(["Quit: ", why]) } else { "Quit" })]
     "MOTD" => [:motd]
+    "JOIN" => {
+      [rooms, ..] = params else fail Refusal(:missing_params, [verb])
+      if rooms == "0" { [:part_all] } else { rooms.split(',').map(room => :join(room)) }
+    }
+    "PART" => {
+      [rooms, ..] = params else fail Refusal(:missing_params, [verb])
+      rooms.split(',').map(room => :part(room, given(params, 1)))
+    }
+    "NAMES" => (given(params, 0) else "*").split(',').map(room => :names(room))
     else => fail Refusal(:unknown_command, [verb])
   }
 }

@@ -2,6 +2,8 @@
 import ./wire
 
 pub table Problem    | code: Str | text: Str {
+  no_such_room       | "403"     | "No such channel"
+  too_many_rooms     | "405"     | "You have joined too many channels"
   no_origin          | "409"     | "No origin specified"
   line_too_long      | "417"     | "Input line was too long"
   unknown_command    | "421"     | "Unknown command"
@@ -9,6 +11,8 @@ pub table Problem    | code: Str | text: Str {
   no_nick_given      | "431"     | "No nickname given"
   bad_nick           | "432"     | "Erroneous nickname"
   nick_in_use        | "433"     | "Nickname is already in use"
+  server_full        | "437"     | "The server has too many channels"
+  not_in_room        | "442"     | "You're not on that channel"
   not_registered     | "451"     | "You have not registered"
   missing_params     | "461"     | "Not enough parameters"
   already_registered | "462"     | "Unauthorized command (already registered)"

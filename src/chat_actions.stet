@@ -1,0 +1,58 @@
+// The commands that act in a room.
+part of chat
+
+fn Chat.act(edit self, actor: ClientId, room: [u8], action: Action) -> Outcome fails Refusal {
+  @rooms.apply(room, actor, action) catch problem { fail Refusal(problem, [room]) }
+}
+
+// Tells an action's witnesses of it, as ":actor verb room words :text".
+fn Chat.announce(
+  self,
+  actor: ClientId,
+  outcome: Outcome,
+  verb: Str,
+  words: [[u8]] = [],
+  text: [u8]? = none,
+) -> Post {
+  line = Line(@people.at(actor).source(), verb, preceded(outcome.room_name, words), text)
+  Post { to: outcome.witnesses, line }
+}
+
+fn Chat.announce_successor(self, outcome: Outcome, departed: ClientId) -> List<Post> {
+  successor = outcome.successor else return []
+  line = Line(server_name, "MODE", [outcome.room_name, "+o", @people.at(successor).name()])
+  [Post { to: outcome.witnesses.filter(id => id != departed), line }]
+}
+
+fn Chat.join(edit self, sender: ClientId, room: [u8]) -> List<Post> fails Refusal {
+  if @rooms.find(room) is some(found) and found.members.has(sender) { return [] }
+  outcome = @act(sender, room, :join)
+  [@announce(sender, outcome, "JOIN")] + @names(sender, room)
+}
+
+fn Chat.part(edit self, sender: ClientId, room: [u8], reason: [u8]?) -> List<Post> fails Refusal {
+  outcome = @act(sender, room, :leave)
+  [@announce(sender, outcome, "PART", [], reason)] + @announce_successor(outcome, sender)
+}
+
+fn Chat.part_all(edit self, sender: ClientId) -> List<Post> fails Refusal {
+  var posts = List<Post>()
+  for room in @rooms.joined_by(sender) { posts.append(@part(sender, room, none)) }
+  posts
+}
+
+fn Chat.quit(edit self, sender: ClientId, reason: [u8]) -> List<Post> {
+  var posts = List<Post>()
+  if @is_registered(sender) {
+    line = Line(@people.at(sender).source(), "QUIT", [], reason)
+    posts.push(Post { to: @rooms.neighbors(sender), line })
+  }
+
+  for room in @rooms.joined_by(sender) {
+    outcome = @act(sender, room, :leave) catch _ { panic("a member can always leave") }
+    posts.append(@announce_successor(outcome, sender))
+  }
+
+  @people.remove(sender)
+  posts
+}

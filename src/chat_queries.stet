@@ -1,0 +1,34 @@
+// The commands that ask about rooms and people.
+part of chat
+
+fn Chat.names(self, asker: ClientId, name: [u8]) -> List<Post> {
+  end = "End of NAMES list"
+  room = @rooms.find(name) else return [@reply(asker, "366", [wire.as_word(name)], end)]
+  nicks = room.members.map(id => concat([chair_mark(room, id), @people.at(id).name()]))
+  @reply_with_list(asker, "353", ["=", room.name], nicks) + [@reply(asker, "366", [room.name], end)]
+}
+
+fn chair_mark(room: Room, id: ClientId) -> Str {
+  if room.chairs.has(id) { "@" } else { "" }
+}
+
+// Sends the items on as many lines as they need.
+fn Chat.reply_with_list(
+  self,
+  to: ClientId,
+  code: Str,
+  words: [[u8]],
+  items: [List<u8>],
+) -> List<Post> {
+  width = wire.max_line_size - @reply(to, code, words, "").line.bytes.size
+  var texts = List<List<u8>>()
+  for item in items {
+    if texts.last() is some(text) and text.size + 1 + item.size <= width {
+      texts[texts.size - 1].append(concat([" ", item]))
+    } else {
+      texts.push(item)
+    }
+  }
+
+  texts.map(text => @reply(to, code, words, text))
+}

@@ -1,0 +1,96 @@
+// The rooms, and who may do what in them. `Rooms.apply` is the only way to act in a room. People
+// are known here only by their ids, so a nickname never gives anyone a right.
+import shared_state { Table, Visitor }
+import ./names { Folded, fold }
+import ./people { ClientId }
+import ./refusal { Problem }
+
+pub const max_rooms = 2000
+pub const max_rooms_each = 50
+
+pub type Room {
+  pub readonly name: List<u8>,          // as its first member spelled it
+  pub readonly members: Set<ClientId>,  // in the order that they joined
+  pub readonly chairs: Set<ClientId>,
+}
+
+pub type Action = join | leave
+
+// `witnesses` are those who may be told of an action. `successor` is whoever became chair because
+// the last one left.
+pub data Outcome { room_name: List<u8>, witnesses: List<ClientId>, successor: ClientId? = none }
+
+fn Room.new(name: [u8], founder: ClientId) -> Room {
+  Room { name, members: Set.of([founder]), chairs: Set.of([founder]) }
+}
+
+// Why `actor` can't do this, or none if they can.
+fn Room.objection(self, actor: ClientId, action: Action) -> Problem? {
+  is_member = @members.has(actor)
+  match action {
+    :join => none
+    _ if not is_member => :not_in_room
+    :leave => none
+  }
+}
+
+fn Room.apply(edit self, actor: ClientId, action: Action) -> Outcome fails Problem {
+  if @objection(actor, action) is some(problem) { fail problem }
+  var outcome = Outcome { room_name: @name, witnesses: @members.keys() }
+  match action {
+    :join => if @members.add(actor) { outcome.witnesses.push(actor) }
+    :leave => outcome.successor = @remove(actor)
+  }
+
+  outcome
+}
+
+// If that leaves no chair, whoever has been here longest takes over, and is returned.
+fn Room.remove(edit self, id: ClientId) -> ClientId? {
+  @members.retain(member => member != id)
+  @chairs.swap_remove(id)
+  if @members.is_empty() or not @chairs.is_empty() { return none }
+  successor = @members.key_at(0)
+  @chairs.add(successor)
+  successor
+}
+
+pub type Rooms { by_name: Table<Folded, Room> = Table() }
+
+pub fn Rooms.new() -> Rooms { Rooms {} }
+
+pub fn Rooms.visit_tables(edit self, edit visitor: Visitor) { @by_name.visit(edit visitor) }
+
+// A room begins when someone joins it, and ends when its last member leaves.
+pub fn Rooms.apply(edit self, name: [u8], actor: ClientId, action: Action) -> Outcome
+    fails Problem {
+  key = fold(name)
+  if action is :join and @joined_by(actor).size >= max_rooms_each { fail Problem.too_many_rooms }
+  if action is :join and not @by_name.has(key) { return @found(name, actor) }
+  var room = copy @by_name.get(key) else fail Problem.no_such_room
+  outcome = room.apply(actor, action)
+  if room.members.is_empty() { @by_name.remove(key) } else { @by_name.put(key, room) }
+  outcome
+}
+
+fn Rooms.found(edit self, name: [u8], founder: ClientId) -> Outcome fails Problem {
+  if not names.is_room_name(name) { fail Problem.no_such_room }
+  if @by_name.size() >= max_rooms { fail Problem.server_full }
+  @by_name.put(fold(name), Room(name, founder))
+  Outcome { room_name: name, witnesses: [founder] }
+}
+
+pub fn Rooms.find(self, name: [u8]) -> read Room? { @by_name.get(fold(name)) }
+
+// The names of the rooms that someone is in, in order.
+pub fn Rooms.joined_by(self, id: ClientId) -> List<List<u8>> {
+  @by_name.keys_where((_, room) => room.members.has(id)).map(key => key.bytes).sorted()
+}
+
+// Everyone else who shares a room with someone, once each.
+pub fn Rooms.neighbors(self, id: ClientId) -> List<ClientId> {
+  var found = Set<ClientId>()
+  for name in @joined_by(id) { found.add_all(@by_name.at(fold(name)).members) }
+  found.swap_remove(id)
+  found.into_list()
+}
