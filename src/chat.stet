@@ -41,11 +41,15 @@ fn Chat.run(edit self, sender: ClientId, command: Command) -> List<Post> fails R
     :user(profile) => @set_profile(sender, profile)
     :ping(token) => [Post { to: [sender], line: Line(server_name, "PONG", [server_name], token) }]
     :quit(reason) => @quit(sender, reason)
+    // The RFC forbids any reply to a NOTICE, even an error.
+    :notice(_, _) if not is_registered => []
+    :notice(target, text) => @say(sender, "NOTICE", target, text) catch _ { [] }
     _ if not is_registered => fail Refusal(:not_registered)
     :motd => fail Refusal(:no_motd)
     :join(room) => @join(sender, room)
     :part(room, reason) => @part(sender, room, reason)
     :part_all => @part_all(sender)
+    :privmsg(target, text) => @say(sender, "PRIVMSG", target, text)
     :names(room) => @names(sender, room)
   }
 }
@@ -83,6 +87,10 @@ fn Chat.welcome_if_registered(self, id: ClientId) -> List<Post> {
     @reply(id, "005", [features], "are supported by this server"),
     @refuse(id, Refusal(:no_motd)),
   ]
+}
+
+fn Chat.find_person(self, nick: [u8]) -> ClientId fails Refusal {
+  @people.find(nick) else fail Refusal(:no_such_nick, [nick])
 }
 
 // A line from the server to one client, whose first word is that client's nickname.

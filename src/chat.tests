@@ -104,3 +104,31 @@ test "one person can be in 50 rooms, and the server can have 2000" {
   expect venue.send("late", "JOIN #new") == ["437 late #new :The server has too many channels"]
   expect venue.send("late", "JOIN #1-0")[0] == ":late JOIN #1-0"
 }
+
+test "what's said in a room reaches its other members, and only they can speak there" {
+  var venue = Venue(["ann", "bob", "eve"])
+  venue.play(["ann: JOIN #a[", "bob: JOIN #a["])
+  verb = each("PRIVMSG", "NOTICE")
+  expect venue.send("ann", "{verb} #A\{ :two words") == []
+  expect venue.heard("bob") == [":ann {verb} #a[ :two words"] and venue.heard("eve") == []
+  expect venue.send("eve", "PRIVMSG #a[ :psst") == ["404 eve #a[ :Cannot send to channel"]
+  expect venue.send("eve", "NOTICE #a[ :psst") == [] and venue.heard("bob") == []
+}
+
+test "a private message finds its nickname in any case, and a tilde finds a caret" {
+  var venue = Venue(["ann", "b^b", "eve"])
+  expect venue.send("ann", ":eve!u@host PRIVMSG nobody,B~B :hi")
+    == ["401 ann nobody :No such nick/channel"]
+  expect venue.heard("b^b") == [":ann PRIVMSG b^b :hi"] and venue.heard("eve") == []
+}
+
+test "a message needs a registered receiver and some text, and a NOTICE is never answered" {
+  var venue = Venue(["ann"])
+  venue.play(["half: NICK half"])
+  expect venue.send("ann", "PRIVMSG half :hi") == ["401 ann half :No such nick/channel"]
+  expect venue.send("ann", "PRIVMSG #a :hi") == ["403 ann #a :No such channel"]
+  expect venue.send("ann", "PRIVMSG") == ["411 ann :No recipient given (PRIVMSG)"]
+  expect venue.send("ann", "PRIVMSG ann :") == ["412 ann :No text to send"]
+  expect venue.send("ann", each("NOTICE", "NOTICE ann", "NOTICE half :hi")) == []
+  expect venue.send("half", "NOTICE ann :hi") == [] and venue.heard("ann") == []
+}

@@ -41,6 +41,18 @@ fn Chat.part_all(edit self, sender: ClientId) -> List<Post> fails Refusal {
   posts
 }
 
+fn Chat.say(edit self, sender: ClientId, verb: Str, target: [u8], text: [u8]) -> List<Post>
+    fails Refusal {
+  if names.is_room_name(target) {
+    post = @announce(sender, @act(sender, target, :speak), verb, [], text)
+    return [Post { ..post, to: post.to.filter(id => id != sender) }]
+  }
+
+  receiver = @find_person(target)
+  line = Line(@people.at(sender).source(), verb, [@people.at(receiver).name()], text)
+  [Post { to: [receiver], line }]
+}
+
 fn Chat.quit(edit self, sender: ClientId, reason: [u8]) -> List<Post> {
   var posts = List<Post>()
   if @is_registered(sender) {

@@ -15,6 +15,8 @@ pub type Command =
   | join(room: List<u8>)
   | part(room: List<u8>, reason: List<u8>?)
   | part_all
+  | privmsg(target: List<u8>, text: List<u8>)
+  | notice(target: List<u8>, text: List<u8>)
   | names(room: List<u8>)
   | refused(Refusal)  // The line makes no sense, whoever sent it.
 
@@ -48,6 +50,16 @@ fn commands(verb: [u8], params: [List<u8>]) -> List<Command> fails Refusal {
     "PART" => {
       [rooms, ..] = params else fail Refusal(:missing_params, [verb])
       rooms.split(',').map(room => :part(room, given(params, 1)))
+    }
+    "PRIVMSG" => {
+      targets = given(params, 0) else fail Refusal(:no_recipient)
+      text = given(params, 1) else fail Refusal(:no_text)
+      targets.split(',').map(target => :privmsg(target, text))
+    }
+    "NOTICE" => {
+      targets = given(params, 0) else return []
+      text = given(params, 1) else return []
+      targets.split(',').map(target => :notice(target, text))
     }
     "NAMES" => (given(params, 0) else "*").split(',').map(room => :names(room))
     else => fail Refusal(:unknown_command, [verb])

@@ -71,3 +71,33 @@ test "of several who ask for one nickname at once, just one gets it" with scenar
     expect replies.map(reply => copy reply.words().list()[1]).sorted() == ["001", "433", "433"]
   })
 }
+
+test "a message reaches a client that's only listening, byte for byte" with scenarios {
+  with_server(() => {
+    for nick in ["ann", "bob"] { register(nick) }
+    _ = write_bytes("ann", concat(["PRIVMSG bob :caf", [0xe9], "\r\n"]), 1s)
+    expect write_bytes("bob", "", 1s).bytes()
+      == concat([":ann!u@127.0.0.1 PRIVMSG bob :caf", [0xe9], "\r\n"])
+  })
+}
+
+test "a carriage return can't be used to forge a second line" with scenarios {
+  with_server(() => {
+    for nick in ["eve", "bob"] { register(nick) }
+    _ = send("eve", "PRIVMSG bob :hi\r:chair!u@host PRIVMSG bob :vote aff\r\n")
+    expect receive("bob") == ""
+  })
+}
+
+test "a room hears of a dropped connection, and gets a new chair" with scenarios {
+  with_server(() => {
+    for nick in ["ann", "bob"] {
+      register(nick)
+      _ = send(nick, "JOIN #a\r\n")
+    }
+
+    close("ann")
+    expect receive("bob")
+      == ":ann!u@127.0.0.1 QUIT :Connection closed\r\n:judge.room MODE #a +o bob\r\n"
+  })
+}

@@ -37,6 +37,12 @@ pub fn People.visit_tables(edit self, edit visitor: Visitor) {
 
 pub fn People.at(self, id: ClientId) -> read Person { @by_id.at(id) }
 
+// Someone who has a nickname but hasn't finished registering isn't found.
+pub fn People.find(self, nick: [u8]) -> ClientId? {
+  id = try @by_nick.get(fold(nick))
+  if @by_id.at(id).is_registered() { id } else { none }
+}
+
 pub fn People.add(edit self, host: Str) -> ClientId {
   id = ClientId(@next_id)
   @next_id += 1

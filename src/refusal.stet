@@ -2,9 +2,13 @@
 import ./wire
 
 pub table Problem    | code: Str | text: Str {
+  no_such_nick       | "401"     | "No such nick/channel"
   no_such_room       | "403"     | "No such channel"
+  cannot_send        | "404"     | "Cannot send to channel"
   too_many_rooms     | "405"     | "You have joined too many channels"
   no_origin          | "409"     | "No origin specified"
+  no_recipient       | "411"     | "No recipient given (PRIVMSG)"
+  no_text            | "412"     | "No text to send"
   line_too_long      | "417"     | "Input line was too long"
   unknown_command    | "421"     | "Unknown command"
   no_motd            | "422"     | "MOTD File is missing"

@@ -14,7 +14,7 @@ pub type Room {
   pub readonly chairs: Set<ClientId>,
 }
 
-pub type Action = join | leave
+pub type Action = join | leave | speak
 
 // `witnesses` are those who may be told of an action. `successor` is whoever became chair because
 // the last one left.
@@ -29,6 +29,7 @@ fn Room.objection(self, actor: ClientId, action: Action) -> Problem? {
   is_member = @members.has(actor)
   match action {
     :join => none
+    :speak => if is_member { none } else { :cannot_send }
     _ if not is_member => :not_in_room
     :leave => none
   }
@@ -40,6 +41,7 @@ fn Room.apply(edit self, actor: ClientId, action: Action) -> Outcome fails Probl
   match action {
     :join => if @members.add(actor) { outcome.witnesses.push(actor) }
     :leave => outcome.successor = @remove(actor)
+    :speak => {}
   }
 
   outcome
