@@ -2,7 +2,7 @@
 part chat_actions, chat_queries
 
 import shared_state { Visitor }
-import ./command { Command }
+import ./command { Command, Mode }
 import ./names
 import ./people { ClientId, People, Profile }
 import ./refusal { Refusal }
@@ -50,6 +50,11 @@ fn Chat.run(edit self, sender: ClientId, command: Command) -> List<Post> fails R
     :part(room, reason) => @part(sender, room, reason)
     :part_all => @part_all(sender)
     :privmsg(target, text) => @say(sender, "PRIVMSG", target, text)
+    :set_mode(room, mode, is_on) => @set_mode(sender, room, mode, is_on)
+    :room_modes(room) => @room_modes(sender, room)
+    :user_modes(nick, flags) => @user_modes(sender, nick, flags)
+    // Many clients ask for this as they join.
+    :bans(room) => [@reply(sender, "368", [room], "End of channel ban list")]
     :names(room) => @names(sender, room)
   }
 }
@@ -74,6 +79,7 @@ fn Chat.welcome_if_registered(self, id: ClientId) -> List<Post> {
   features = [
     "CASEMAPPING=rfc1459",
     "CHANLIMIT=#&:{rooms.max_rooms_each}",
+    "CHANMODES=,,,int",
     "CHANNELLEN={names.max_room_name_size}",
     "CHANTYPES=#&",
     "NICKLEN={names.max_nick_size}",

@@ -132,3 +132,65 @@ test "a message needs a registered receiver and some text, and a NOTICE is never
   expect venue.send("ann", each("NOTICE", "NOTICE ann", "NOTICE half :hi")) == []
   expect venue.send("half", "NOTICE ann :hi") == [] and venue.heard("ann") == []
 }
+
+// Ann chairs #r[1] and has closed it. Bob is in it too, and Cy and Eve aren't.
+fn deliberation() -> Venue {
+  var venue = Venue(["ann", "bob", "cy", "eve"])
+  venue.play(["ann: JOIN #r[1]", "bob: JOIN #r[1]", "ann: MODE #R\{1} +i"])
+  venue
+}
+
+test "a closed room keeps an outsider out under every spelling, until it's opened" {
+  var venue = deliberation()
+  name = each("#r[1]", "#R[1]", "#r\{1}", "#R\{1]")
+  expect venue.send("eve", "JOIN {name}") == ["473 eve {name} :Cannot join channel (+i)"]
+  expect venue.send("eve", "NAMES {name}") == ["366 eve {name} :End of NAMES list"]
+  expect venue.send("eve", "MODE {name}") == ["442 eve {name} :You're not on that channel"]
+  expect venue.send("bob", "MODE {name}") == ["324 bob #r[1] +in"]
+  expect venue.send("ann", "MODE {name} -i") == [":ann MODE #r[1] -i"]
+  expect venue.send("eve", "JOIN {name}")[0] == ":eve JOIN #r[1]"
+}
+
+test "only a chair changes a room's modes" {
+  var venue = deliberation()
+  change = each("-i", "+o bob", "-o ann")
+  expect venue.send("bob", "MODE #r[1] {change}") == ["482 bob #r[1] :You're not channel operator"]
+  expect venue.send("eve", "MODE #r[1] {change}") == ["442 eve #r[1] :You're not on that channel"]
+  expect venue.heard("ann") == []
+}
+
+test "a chair can hand the room to a member, but can't leave it with no chair" {
+  var venue = deliberation()
+  expect venue.send("ann", "MODE #r[1] -o+oo ann eve nobody") == [
+    "482 ann #r[1] :Appoint another channel operator first",
+    "441 ann eve #r[1] :They aren't on that channel",
+    "401 ann nobody :No such nick/channel",
+  ]
+  _ = venue.send("ann", each("MODE #r[1] +o-o BOB ann", "MODE #r[1] +o BOB -o ann"))
+  expect venue.heard("bob") == [":ann MODE #r[1] +o bob", ":ann MODE #r[1] -o ann"]
+  expect venue.send("ann", "NAMES #r[1]")[0] == "353 ann = #r[1] :ann @bob"
+}
+
+test "a MODE line that contradicts itself or has a bad flag never opens the room" {
+  var venue = deliberation()
+  expect venue.send("ann", "MODE #r[1] -i+ni") == [":ann MODE #r[1] +i"]
+  expect venue.send("ann", "MODE #r[1] -i+k secret") == ["472 ann k :is unknown mode char to me"]
+  expect venue.send("ann", "MODE #r[1] -in") == ["472 ann n :is unknown mode char to me"]
+  expect venue.send("ann", "MODE #r[1] -io") == ["461 ann MODE :Not enough parameters"]
+  expect venue.send("ann", "MODE #r[1]") == ["324 ann #r[1] +in"]
+}
+
+test "the MODE questions that clients ask by themselves are answered" {
+  var venue = deliberation()
+  expect venue.send("bob", "MODE #r[1] b") == ["368 bob #r[1] :End of channel ban list"]
+  expect venue.send("bob", each("MODE BOB", "MODE bob +o")) == ["221 bob +"]
+  expect venue.send("bob", "MODE bob +w") == ["501 bob :Unknown MODE flag"]
+  expect venue.send("bob", "MODE ann") == ["502 bob :Cannot change mode for other users"]
+  expect venue.send("bob", "MODE #none") == ["403 bob #none :No such channel"]
+}
+
+test "a room that has emptied starts again open" {
+  var venue = deliberation()
+  venue.play(["ann: PART #r[1]", "bob: QUIT", "eve: JOIN #R[1]"])
+  expect venue.send("eve", "MODE #r[1]") == ["324 eve #R[1] +n"]
+}

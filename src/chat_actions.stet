@@ -2,7 +2,13 @@
 part of chat
 
 fn Chat.act(edit self, actor: ClientId, room: [u8], action: Action) -> Outcome fails Refusal {
-  @rooms.apply(room, actor, action) catch problem { fail Refusal(problem, [room]) }
+  @rooms.apply(room, actor, action) catch problem {
+    if problem is :not_a_member and action is :set_chair(target, _) {
+      fail Refusal(problem, [@people.at(target).name(), room])
+    }
+
+    fail Refusal(problem, [room])
+  }
 }
 
 // Tells an action's witnesses of it, as ":actor verb room words :text".
@@ -25,7 +31,7 @@ fn Chat.announce_successor(self, outcome: Outcome, departed: ClientId) -> List<P
 }
 
 fn Chat.join(edit self, sender: ClientId, room: [u8]) -> List<Post> fails Refusal {
-  if @rooms.find(room) is some(found) and found.members.has(sender) { return [] }
+  if @rooms.find(room, sender) is some(found) and found.members.has(sender) { return [] }
   outcome = @act(sender, room, :join)
   [@announce(sender, outcome, "JOIN")] + @names(sender, room)
 }
@@ -51,6 +57,19 @@ fn Chat.say(edit self, sender: ClientId, verb: Str, target: [u8], text: [u8]) ->
   receiver = @find_person(target)
   line = Line(@people.at(sender).source(), verb, [@people.at(receiver).name()], text)
   [Post { to: [receiver], line }]
+}
+
+fn Chat.set_mode(edit self, sender: ClientId, room: [u8], mode: Mode, is_on: Bool) -> List<Post>
+    fails Refusal {
+  sign = if is_on { "+" } else { "-" }
+  match mode {
+    :closed => [@announce(sender, @act(sender, room, :set_closed(is_on)), "MODE", ["{sign}i"])]
+    :chair(nick) => {
+      target = @find_person(nick)
+      outcome = @act(sender, room, :set_chair(target, is_on))
+      [@announce(sender, outcome, "MODE", ["{sign}o", @people.at(target).name()])]
+    }
+  }
 }
 
 fn Chat.quit(edit self, sender: ClientId, reason: [u8]) -> List<Post> {

@@ -3,9 +3,26 @@ part of chat
 
 fn Chat.names(self, asker: ClientId, name: [u8]) -> List<Post> {
   end = "End of NAMES list"
-  room = @rooms.find(name) else return [@reply(asker, "366", [wire.as_word(name)], end)]
+  room = @rooms.find(name, asker) else return [@reply(asker, "366", [wire.as_word(name)], end)]
   nicks = room.members.map(id => concat([chair_mark(room, id), @people.at(id).name()]))
   @reply_with_list(asker, "353", ["=", room.name], nicks) + [@reply(asker, "366", [room.name], end)]
+}
+
+fn Chat.room_modes(self, asker: ClientId, name: [u8]) -> List<Post> fails Refusal {
+  room = @look_at(asker, name)
+  [@reply(asker, "324", [room.name, if room.is_closed { "+in" } else { "+n" }])]
+}
+
+// There are no user modes but +o, which the RFC says that nobody can give themselves.
+fn Chat.user_modes(self, asker: ClientId, nick: [u8], flags: [u8]) -> List<Post> fails Refusal {
+  if @find_person(nick) != asker { fail Refusal(:not_your_mode) }
+  if flags.any(flag => flag is not '+' | '-' | 'o' | 'O') { fail Refusal(:unknown_user_mode) }
+  [@reply(asker, "221", ["+"])]
+}
+
+fn Chat.look_at(self, asker: ClientId, name: [u8]) -> read Room fails Refusal {
+  @rooms.find(name, asker)
+    else fail Refusal(if @rooms.has(name) { :not_in_room } else { :no_such_room }, [name])
 }
 
 fn chair_mark(room: Room, id: ClientId) -> Str {

@@ -1,9 +1,13 @@
 // Works out what a client's line asks for.
+import ./names
 import ./people { Profile }
 import ./refusal { Refusal }
 import ./wire
 
 const max_user_size = 10
+
+// The modes of a room that can be turned on and off.
+pub type Mode = closed | chair(nick: List<u8>)
 
 pub type Command =
   | password
@@ -17,6 +21,10 @@ pub type Command =
   | part_all
   | privmsg(target: List<u8>, text: List<u8>)
   | notice(target: List<u8>, text: List<u8>)
+  | set_mode(room: List<u8>, mode: Mode, is_on: Bool)
+  | room_modes(room: List<u8>)
+  | user_modes(nick: List<u8>, flags: List<u8>)
+  | bans(room: List<u8>)
   | names(room: List<u8>)
   | refused(Refusal)  // The line makes no sense, whoever sent it.
 
@@ -61,9 +69,45 @@ fn commands(verb: [u8], params: [List<u8>]) -> List<Command> fails Refusal {
       text = given(params, 1) else return []
       targets.split(',').map(target => :notice(target, text))
     }
+    "MODE" => {
+      [target, ..] = params else fail Refusal(:missing_params, [verb])
+      if not names.is_room_name(target) { return [:user_modes(target, given(params, 1) else [])] }
+      if params.size == 1 { [:room_modes(target)] } else { mode_commands(target, params[1..]) }
+    }
     "NAMES" => (given(params, 0) else "*").split(',').map(room => :names(room))
     else => fail Refusal(:unknown_command, [verb])
   }
+}
+
+// Reads words such as "+io-o ann bob" or "+o ann +i". One bad flag refuses them all, since there's
+// no telling which of the words after it were meant for it.
+fn mode_commands(room: [u8], words: [List<u8>]) -> List<Command> fails Refusal {
+  var found = List<Command>(), next = 0
+  while next < words.size {
+    flags = words[next]
+    next += 1
+    var is_on = true
+    for flag in flags {
+      match flag {
+        '+' | '-' => is_on = flag == '+'
+        'i' => {
+          // Only the last of these counts, or "-i+i" would open the room for a moment.
+          found.retain(earlier => earlier is not :set_mode(_, :closed, _))
+          found.push(:set_mode(room, :closed, is_on))
+        }
+        'o' => {
+          nick = given(words, next) else fail Refusal(:missing_params, ["MODE"])
+          next += 1
+          found.push(:set_mode(room, :chair(nick), is_on))
+        }
+        'n' if is_on => {}  // Every room refuses messages from outside.
+        'b' if next == words.size => found.push(:bans(room))
+        else => fail Refusal(:unknown_mode, [[flag]])
+      }
+    }
+  }
+
+  found
 }
 
 // A parameter, unless it's missing or empty.

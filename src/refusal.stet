@@ -16,10 +16,17 @@ pub table Problem    | code: Str | text: Str {
   bad_nick           | "432"     | "Erroneous nickname"
   nick_in_use        | "433"     | "Nickname is already in use"
   server_full        | "437"     | "The server has too many channels"
+  not_a_member       | "441"     | "They aren't on that channel"
   not_in_room        | "442"     | "You're not on that channel"
   not_registered     | "451"     | "You have not registered"
   missing_params     | "461"     | "Not enough parameters"
   already_registered | "462"     | "Unauthorized command (already registered)"
+  unknown_mode       | "472"     | "is unknown mode char to me"
+  invite_only        | "473"     | "Cannot join channel (+i)"
+  not_chair          | "482"     | "You're not channel operator"
+  last_chair         | "482"     | "Appoint another channel operator first"
+  unknown_user_mode  | "501"     | "Unknown MODE flag"
+  not_your_mode      | "502"     | "Cannot change mode for other users"
 }
 
 // `about` is what the reply names before its text, such as a nickname and a room.

@@ -12,9 +12,10 @@ pub type Room {
   pub readonly name: List<u8>,          // as its first member spelled it
   pub readonly members: Set<ClientId>,  // in the order that they joined
   pub readonly chairs: Set<ClientId>,
+  pub readonly is_closed: Bool = false,  // invite-only
 }
 
-pub type Action = join | leave | speak
+pub type Action = join | leave | speak | set_closed(Bool) | set_chair(ClientId, Bool)
 
 // `witnesses` are those who may be told of an action. `successor` is whoever became chair because
 // the last one left.
@@ -28,10 +29,15 @@ fn Room.new(name: [u8], founder: ClientId) -> Room {
 fn Room.objection(self, actor: ClientId, action: Action) -> Problem? {
   is_member = @members.has(actor)
   match action {
-    :join => none
+    :join => if @is_closed { :invite_only } else { none }
     :speak => if is_member { none } else { :cannot_send }
     _ if not is_member => :not_in_room
     :leave => none
+    _ if not @chairs.has(actor) => :not_chair
+    :set_closed(_) => none
+    :set_chair(target, _) if not @members.has(target) => :not_a_member
+    :set_chair(target, false) if @chairs.all(chair => chair == target) => :last_chair
+    :set_chair(_, _) => none
   }
 }
 
@@ -42,6 +48,9 @@ fn Room.apply(edit self, actor: ClientId, action: Action) -> Outcome fails Probl
     :join => if @members.add(actor) { outcome.witnesses.push(actor) }
     :leave => outcome.successor = @remove(actor)
     :speak => {}
+    :set_closed(is_closed) => @is_closed = is_closed
+    :set_chair(target, true) => @chairs.add(target)
+    :set_chair(target, false) => @chairs.swap_remove(target)
   }
 
   outcome
@@ -82,7 +91,13 @@ fn Rooms.found(edit self, name: [u8], founder: ClientId) -> Outcome fails Proble
   Outcome { room_name: name, witnesses: [founder] }
 }
 
-pub fn Rooms.find(self, name: [u8]) -> read Room? { @by_name.get(fold(name)) }
+// The only way to look at a room. To an outsider, a closed one looks as if it weren't there.
+pub fn Rooms.find(self, name: [u8], asker: ClientId) -> read Room? {
+  room = try @by_name.get(fold(name))
+  if room.is_closed and not room.members.has(asker) { none } else { room }
+}
+
+pub fn Rooms.has(self, name: [u8]) -> Bool { @by_name.has(fold(name)) }
 
 // The names of the rooms that someone is in, in order.
 pub fn Rooms.joined_by(self, id: ClientId) -> List<List<u8>> {
