@@ -50,6 +50,7 @@ fn Chat.run(edit self, sender: ClientId, command: Command) -> List<Post> fails R
     :part(room, reason) => @part(sender, room, reason)
     :part_all => @part_all(sender)
     :privmsg(target, text) => @say(sender, "PRIVMSG", target, text)
+    :invite(nick, room) => @invite(sender, nick, room)
     :set_mode(room, mode, is_on) => @set_mode(sender, room, mode, is_on)
     :room_modes(room) => @room_modes(sender, room)
     :user_modes(nick, flags) => @user_modes(sender, nick, flags)

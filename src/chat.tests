@@ -194,3 +194,81 @@ test "a room that has emptied starts again open" {
   venue.play(["ann: PART #r[1]", "bob: QUIT", "eve: JOIN #R[1]"])
   expect venue.send("eve", "MODE #r[1]") == ["324 eve #R[1] +n"]
 }
+
+// Tries to join the room of `deliberation`.
+fn Venue.gets_in(edit self, label: Str) -> Bool {
+  _ = @heard(label)
+  answer = @send(label, "JOIN #r[1]")[0]
+  expect answer.ends_with(" JOIN #r[1]") or answer.starts_with("473 ")
+  not answer.starts_with("473 ")
+}
+
+test "a chair's invitation lets that person in, once" {
+  var venue = deliberation()
+  expect venue.send("ann", "INVITE CY #R\{1}") == ["341 ann cy #r[1]"]
+  expect venue.heard("cy") == [":ann INVITE cy #r[1]"] and venue.heard("bob") == []
+  expect not venue.gets_in("eve") and venue.gets_in("cy")
+  venue.play(["cy: PART #r[1]"])
+  expect not venue.gets_in("cy")
+}
+
+test "a guest hears nothing before joining" {
+  var venue = deliberation()
+  venue.play(["ann: INVITE cy #r[1]"])
+  _ = venue.send("ann", "PRIVMSG #r[1] :secret")
+  expect venue.send("cy", "NAMES #r[1]") == ["366 cy #r[1] :End of NAMES list"]
+}
+
+test "an invitation follows a change of nickname, and the old nickname gains nothing" {
+  var venue = deliberation()
+  venue.play(["ann: INVITE cy #r[1]", "cy: NICK cyrus", "eve: NICK {each("cy", "CY")}"])
+  expect not venue.gets_in("eve") and venue.gets_in("cy")
+}
+
+test "an invitation ends with its connection" {
+  var venue = deliberation()
+  venue.play(["ann: INVITE cy #r[1]"])
+  cy = venue.chat.people.find("cy") else panic("cy has registered")
+  venue.play(["cy: QUIT", "cy: NICK cy", "cy: USER u 0 * :Judge cy"])
+  expect not venue.gets_in("cy") and venue.chat.rooms.invited_to(cy) == []
+}
+
+test "taking a chair's old nickname doesn't make a chair" {
+  var venue = deliberation()
+  venue.play(["ann: NICK anna", "bob: NICK ann"])
+  expect venue.send("bob", "INVITE eve #r[1]") == ["482 ann #r[1] :You're not channel operator"]
+  expect venue.send("ann", "INVITE eve #r[1]") == ["341 anna eve #r[1]"]
+}
+
+test "an invitation that's refused reaches nobody" {
+  var venue = deliberation()
+  expect venue.send("cy", "INVITE eve #r[1]") == ["442 cy #r[1] :You're not on that channel"]
+  expect venue.send("cy", "INVITE bob #r[1]") == ["442 cy #r[1] :You're not on that channel"]
+  expect venue.send("ann", "INVITE bob #r[1]") == ["443 ann bob #r[1] :is already on channel"]
+  expect venue.send("ann", "INVITE di #r[1]") == ["401 ann di :No such nick/channel"]
+  expect venue.send("ann", "INVITE eve :a b") == ["403 ann * :No such channel"]
+  expect venue.send("ann", "INVITE eve") == ["461 ann INVITE :Not enough parameters"]
+  expect venue.heard("eve") == [] and venue.heard("bob") == [] and not venue.gets_in("eve")
+}
+
+test "of the invitations from before a room closed, only a chair's count" {
+  var venue = deliberation()
+  venue.play(["ann: MODE #r[1] -i", "ann: INVITE cy #r[1]"])
+  expect venue.send("bob", "INVITE eve #r[1]") == ["341 bob eve #r[1]"]
+  venue.play(["ann: MODE #r[1] +i"])
+  expect not venue.gets_in("eve") and venue.gets_in("cy")
+}
+
+test "opening a room ends its unused invitations" {
+  var venue = deliberation()
+  venue.play(["ann: INVITE cy #r[1]", "ann: MODE #r[1] -i", "ann: MODE #r[1] +i"])
+  expect not venue.gets_in("cy")
+}
+
+test "an invitation from before the room began counts for nothing" {
+  var venue = Venue(["ann", "cy", "eve"])
+  expect venue.send("eve", "INVITE eve #r[1]") == ["341 eve eve #r[1]", ":eve INVITE eve #r[1]"]
+  venue.play(["eve: JOIN #r[1]", "eve: INVITE cy #r[1]", "eve: PART #r[1]"])
+  venue.play(["ann: JOIN #r[1]", "ann: MODE #r[1] +i"])
+  expect not venue.gets_in("eve") and not venue.gets_in("cy")
+}

@@ -3,7 +3,7 @@ part of chat
 
 fn Chat.act(edit self, actor: ClientId, room: [u8], action: Action) -> Outcome fails Refusal {
   @rooms.apply(room, actor, action) catch problem {
-    if problem is :not_a_member and action is :set_chair(target, _) {
+    if problem is :not_a_member | :already_in_room and action.target() is some(target) {
       fail Refusal(problem, [@people.at(target).name(), room])
     }
 
@@ -59,6 +59,21 @@ fn Chat.say(edit self, sender: ClientId, verb: Str, target: [u8], text: [u8]) ->
   [Post { to: [receiver], line }]
 }
 
+// The RFC allows an invitation to a room that doesn't exist. It's passed on, and gives no right.
+fn Chat.invite(edit self, sender: ClientId, nick: [u8], room: [u8]) -> List<Post> fails Refusal {
+  guest = @find_person(nick)
+  if not names.is_room_name(room) { fail Refusal(:no_such_room, [room]) }
+  room_name = if @rooms.has(room) {
+    @act(sender, room, :invite(guest)).room_name
+  } else {
+    copy room
+  }
+
+  guest_name = @people.at(guest).name()
+  line = Line(@people.at(sender).source(), "INVITE", [guest_name, room_name])
+  [@reply(sender, "341", [guest_name, room_name]), Post { to: [guest], line }]
+}
+
 fn Chat.set_mode(edit self, sender: ClientId, room: [u8], mode: Mode, is_on: Bool) -> List<Post>
     fails Refusal {
   sign = if is_on { "+" } else { "-" }
@@ -82,6 +97,10 @@ fn Chat.quit(edit self, sender: ClientId, reason: [u8]) -> List<Post> {
   for room in @rooms.joined_by(sender) {
     outcome = @act(sender, room, :leave) catch _ { panic("a member can always leave") }
     posts.append(@announce_successor(outcome, sender))
+  }
+
+  for room in @rooms.invited_to(sender) {
+    _ = @act(sender, room, :decline) catch _ { panic("a guest can always decline") }
   }
 
   @people.remove(sender)

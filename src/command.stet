@@ -21,6 +21,7 @@ pub type Command =
   | part_all
   | privmsg(target: List<u8>, text: List<u8>)
   | notice(target: List<u8>, text: List<u8>)
+  | invite(nick: List<u8>, room: List<u8>)
   | set_mode(room: List<u8>, mode: Mode, is_on: Bool)
   | room_modes(room: List<u8>)
   | user_modes(nick: List<u8>, flags: List<u8>)
@@ -68,6 +69,10 @@ fn commands(verb: [u8], params: [List<u8>]) -> List<Command> fails Refusal {
       targets = given(params, 0) else return []
       text = given(params, 1) else return []
       targets.split(',').map(target => :notice(target, text))
+    }
+    "INVITE" => {
+      [nick, room, ..] = params else fail Refusal(:missing_params, [verb])
+      [:invite(nick, room)]
     }
     "MODE" => {
       [target, ..] = params else fail Refusal(:missing_params, [verb])

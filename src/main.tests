@@ -101,3 +101,19 @@ test "a room hears of a dropped connection, and gets a new chair" with scenarios
       == ":ann!u@127.0.0.1 QUIT :Connection closed\r\n:judge.room MODE #a +o bob\r\n"
   })
 }
+
+test "someone who joins just as a room closes is seen to come in, or hears nothing" with scenarios {
+  with_server(() => {
+    for nick in ["ann", "eve"] { register(nick) }
+    _ = send("ann", "JOIN #a\r\n")
+    turns = [("ann", "MODE #a +i\r\nPRIVMSG #a :secret\r\n"), ("eve", "JOIN #A\r\n")]
+    replies = simulate(only: [], () => tasks.map(turns, ((nick, text)) => send(nick, text)))
+    (ann, eve) = (replies[0] + receive("ann"), replies[1] + receive("eve"))
+    closing = ":ann!u@127.0.0.1 MODE #a +i\r\n"
+    if eve.contains(" 473 ") {
+      expect ann == closing and eve == ":judge.room 473 eve #A :Cannot join channel (+i)\r\n"
+    } else {
+      expect ann == ":eve!u@127.0.0.1 JOIN #a\r\n" + closing
+    }
+  })
+}

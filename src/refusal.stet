@@ -18,6 +18,7 @@ pub table Problem    | code: Str | text: Str {
   server_full        | "437"     | "The server has too many channels"
   not_a_member       | "441"     | "They aren't on that channel"
   not_in_room        | "442"     | "You're not on that channel"
+  already_in_room    | "443"     | "is already on channel"
   not_registered     | "451"     | "You have not registered"
   missing_params     | "461"     | "Not enough parameters"
   already_registered | "462"     | "Unauthorized command (already registered)"

@@ -12,10 +12,26 @@ pub type Room {
   pub readonly name: List<u8>,          // as its first member spelled it
   pub readonly members: Set<ClientId>,  // in the order that they joined
   pub readonly chairs: Set<ClientId>,
+  pub readonly invited: Set<ClientId> = Set(),
   pub readonly is_closed: Bool = false,  // invite-only
 }
 
-pub type Action = join | leave | speak | set_closed(Bool) | set_chair(ClientId, Bool)
+pub type Action =
+  | join
+  | leave
+  | speak
+  | invite(ClientId)
+  | decline  // gives up the actor's own invitation
+  | set_closed(Bool)
+  | set_chair(ClientId, Bool)
+
+// The person that an action is done to.
+pub fn Action.target(self) -> ClientId? {
+  match self {
+    :invite(target) | :set_chair(target, _) => target
+    else => none
+  }
+}
 
 // `witnesses` are those who may be told of an action. `successor` is whoever became chair because
 // the last one left.
@@ -29,12 +45,15 @@ fn Room.new(name: [u8], founder: ClientId) -> Room {
 fn Room.objection(self, actor: ClientId, action: Action) -> Problem? {
   is_member = @members.has(actor)
   match action {
-    :join => if @is_closed { :invite_only } else { none }
+    :join => if @is_closed and not @invited.has(actor) { :invite_only } else { none }
+    :decline => none
     :speak => if is_member { none } else { :cannot_send }
     _ if not is_member => :not_in_room
     :leave => none
+    :invite(target) if @members.has(target) => :already_in_room
+    :invite(_) if not @is_closed => none
     _ if not @chairs.has(actor) => :not_chair
-    :set_closed(_) => none
+    :invite(_) | :set_closed(_) => none
     :set_chair(target, _) if not @members.has(target) => :not_a_member
     :set_chair(target, false) if @chairs.all(chair => chair == target) => :last_chair
     :set_chair(_, _) => none
@@ -45,10 +64,20 @@ fn Room.apply(edit self, actor: ClientId, action: Action) -> Outcome fails Probl
   if @objection(actor, action) is some(problem) { fail problem }
   var outcome = Outcome { room_name: @name, witnesses: @members.keys() }
   match action {
-    :join => if @members.add(actor) { outcome.witnesses.push(actor) }
+    :join => {
+      @invited.swap_remove(actor)
+      if @members.add(actor) { outcome.witnesses.push(actor) }
+    }
     :leave => outcome.successor = @remove(actor)
     :speak => {}
-    :set_closed(is_closed) => @is_closed = is_closed
+    // Any member may suggest an open room, but that mustn't let the guest in once it has closed.
+    :invite(target) => if @chairs.has(actor) { @invited.add(target) }
+    :decline => @invited.swap_remove(actor)
+    :set_closed(is_closed) => {
+      // One round's panel isn't invited to the next round's deliberation.
+      if @is_closed and not is_closed { @invited.clear() }
+      @is_closed = is_closed
+    }
     :set_chair(target, true) => @chairs.add(target)
     :set_chair(target, false) => @chairs.swap_remove(target)
   }
@@ -102,6 +131,10 @@ pub fn Rooms.has(self, name: [u8]) -> Bool { @by_name.has(fold(name)) }
 // The names of the rooms that someone is in, in order.
 pub fn Rooms.joined_by(self, id: ClientId) -> List<List<u8>> {
   @by_name.keys_where((_, room) => room.members.has(id)).map(key => key.bytes).sorted()
+}
+
+pub fn Rooms.invited_to(self, id: ClientId) -> List<List<u8>> {
+  @by_name.keys_where((_, room) => room.invited.has(id)).map(key => key.bytes)
 }
 
 // Everyone else who shares a room with someone, once each.
