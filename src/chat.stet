@@ -51,6 +51,7 @@ fn Chat.run(edit self, sender: ClientId, command: Command) -> List<Post> fails R
     :part_all => @part_all(sender)
     :privmsg(target, text) => @say(sender, "PRIVMSG", target, text)
     :invite(nick, room) => @invite(sender, nick, room)
+    :kick(room, nick, reason) => @kick(sender, room, nick, reason)
     :set_mode(room, mode, is_on) => @set_mode(sender, room, mode, is_on)
     :room_modes(room) => @room_modes(sender, room)
     :user_modes(nick, flags) => @user_modes(sender, nick, flags)

@@ -272,3 +272,39 @@ test "an invitation from before the room began counts for nothing" {
   venue.play(["ann: JOIN #r[1]", "ann: MODE #r[1] +i"])
   expect not venue.gets_in("eve") and not venue.gets_in("cy")
 }
+
+test "someone who's kicked is told, hears no more, and needs a new invitation" {
+  var venue = deliberation()
+  venue.play(["ann: INVITE cy #r[1]", "cy: JOIN #r[1]"])
+  expect venue.send("ann", "KICK #R\{1} CY :conflict") == [":ann KICK #r[1] cy :conflict"]
+  _ = venue.send("bob", "PRIVMSG #r[1] :secret")
+  expect venue.heard("cy") == [":ann KICK #r[1] cy :conflict"] and not venue.gets_in("cy")
+  venue.play(["ann: INVITE cy #r[1]"])
+  expect venue.gets_in("cy")
+}
+
+test "only a chair kicks, and only someone who's there" {
+  var venue = deliberation()
+  expect venue.send("bob", "KICK #r[1] ann") == ["482 bob #r[1] :You're not channel operator"]
+  expect venue.send("eve", "KICK #r[1] {each("ann", "cy")}")
+    == ["442 eve #r[1] :You're not on that channel"]
+  expect venue.send("ann", "KICK #r[1] eve,bob")
+    == ["441 ann eve #r[1] :They aren't on that channel", ":ann KICK #r[1] bob :ann"]
+}
+
+test "KICK pairs its rooms with its nicknames" {
+  var venue = Venue(["ann", "bob"])
+  venue.play(["ann: JOIN #a,#b", "bob: JOIN #a,#b"])
+  expect venue.send("ann", "KICK #a,#b bob") == ["461 ann KICK :Not enough parameters"]
+  expect venue.send("ann", "KICK #a,#b bob,ann")
+    == [":ann KICK #a bob :ann", ":ann KICK #b ann :ann"]
+  expect venue.heard("bob")[2..] == ["MODE #b +o bob"]
+}
+
+test "a chair who kicks a guest takes back the invitation" {
+  var venue = deliberation()
+  venue.play(["ann: INVITE eve #r[1]"])
+  expect venue.send("bob", "KICK #r[1] eve") == ["482 bob #r[1] :You're not channel operator"]
+  expect venue.send("ann", "KICK #r[1] eve") == ["NOTICE ann :eve is no longer invited to #r[1]"]
+  expect not venue.gets_in("eve")
+}

@@ -74,6 +74,22 @@ fn Chat.invite(edit self, sender: ClientId, nick: [u8], room: [u8]) -> List<Post
   [@reply(sender, "341", [guest_name, room_name]), Post { to: [guest], line }]
 }
 
+// IRC has no command to take back an invitation, so kicking a guest who hasn't come in does that.
+fn Chat.kick(edit self, sender: ClientId, room: [u8], nick: [u8], reason: [u8]?) -> List<Post>
+    fails Refusal {
+  target = @find_person(nick)
+  name = @people.at(target).name()
+  if @rooms.find(room, sender) is some(found) and found.invited.has(target) {
+    room_name = @act(sender, room, :uninvite(target)).room_name
+    return [@reply(sender, "NOTICE", [], concat([name, " is no longer invited to ", room_name]))]
+  }
+
+  outcome = @act(sender, room, :kick(target))
+  own_name = @people.at(sender).name()
+  kick = @announce(sender, outcome, "KICK", [name], reason else own_name)
+  [kick] + @announce_successor(outcome, target)
+}
+
 fn Chat.set_mode(edit self, sender: ClientId, room: [u8], mode: Mode, is_on: Bool) -> List<Post>
     fails Refusal {
   sign = if is_on { "+" } else { "-" }

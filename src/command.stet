@@ -22,6 +22,7 @@ pub type Command =
   | privmsg(target: List<u8>, text: List<u8>)
   | notice(target: List<u8>, text: List<u8>)
   | invite(nick: List<u8>, room: List<u8>)
+  | kick(room: List<u8>, nick: List<u8>, reason: List<u8>?)
   | set_mode(room: List<u8>, mode: Mode, is_on: Bool)
   | room_modes(room: List<u8>)
   | user_modes(nick: List<u8>, flags: List<u8>)
@@ -74,6 +75,10 @@ fn commands(verb: [u8], params: [List<u8>]) -> List<Command> fails Refusal {
       [nick, room, ..] = params else fail Refusal(:missing_params, [verb])
       [:invite(nick, room)]
     }
+    "KICK" => {
+      [rooms, nicks, ..] = params else fail Refusal(:missing_params, [verb])
+      kick_commands(rooms.split(',').list(), nicks.split(',').list(), given(params, 2))
+    }
     "MODE" => {
       [target, ..] = params else fail Refusal(:missing_params, [verb])
       if not names.is_room_name(target) { return [:user_modes(target, given(params, 1) else [])] }
@@ -82,6 +87,13 @@ fn commands(verb: [u8], params: [List<u8>]) -> List<Command> fails Refusal {
     "NAMES" => (given(params, 0) else "*").split(',').map(room => :names(room))
     else => fail Refusal(:unknown_command, [verb])
   }
+}
+
+// There's either one room, or one for each nickname.
+fn kick_commands(rooms: [[u8]], nicks: [[u8]], reason: List<u8>?) -> List<Command> fails Refusal {
+  if rooms.size == 1 { return nicks.map(nick => :kick(rooms[0], nick, reason)) }
+  if rooms.size != nicks.size { fail Refusal(:missing_params, ["KICK"]) }
+  List.filled_by(nicks.size, i => :kick(rooms[i], nicks[i], reason))
 }
 
 // Reads words such as "+io-o ann bob" or "+o ann +i". One bad flag refuses them all, since there's

@@ -22,13 +22,15 @@ pub type Action =
   | speak
   | invite(ClientId)
   | decline  // gives up the actor's own invitation
+  | uninvite(ClientId)
+  | kick(ClientId)
   | set_closed(Bool)
   | set_chair(ClientId, Bool)
 
 // The person that an action is done to.
 pub fn Action.target(self) -> ClientId? {
   match self {
-    :invite(target) | :set_chair(target, _) => target
+    :invite(target) | :uninvite(target) | :kick(target) | :set_chair(target, _) => target
     else => none
   }
 }
@@ -53,10 +55,10 @@ fn Room.objection(self, actor: ClientId, action: Action) -> Problem? {
     :invite(target) if @members.has(target) => :already_in_room
     :invite(_) if not @is_closed => none
     _ if not @chairs.has(actor) => :not_chair
-    :invite(_) | :set_closed(_) => none
-    :set_chair(target, _) if not @members.has(target) => :not_a_member
+    :invite(_) | :uninvite(_) | :set_closed(_) => none
+    :kick(target) | :set_chair(target, _) if not @members.has(target) => :not_a_member
     :set_chair(target, false) if @chairs.all(chair => chair == target) => :last_chair
-    :set_chair(_, _) => none
+    :kick(_) | :set_chair(_, _) => none
   }
 }
 
@@ -73,6 +75,8 @@ fn Room.apply(edit self, actor: ClientId, action: Action) -> Outcome fails Probl
     // Any member may suggest an open room, but that mustn't let the guest in once it has closed.
     :invite(target) => if @chairs.has(actor) { @invited.add(target) }
     :decline => @invited.swap_remove(actor)
+    :uninvite(target) => @invited.swap_remove(target)
+    :kick(target) => outcome.successor = @remove(target)
     :set_closed(is_closed) => {
       // One round's panel isn't invited to the next round's deliberation.
       if @is_closed and not is_closed { @invited.clear() }
