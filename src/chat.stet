@@ -2,7 +2,7 @@
 part chat_actions, chat_queries
 
 import shared_state { Visitor }
-import ./command { Command, Mode }
+import ./command { Command, Mode, max_topic_size }
 import ./names
 import ./people { ClientId, People, Profile }
 import ./refusal { Refusal }
@@ -52,6 +52,8 @@ fn Chat.run(edit self, sender: ClientId, command: Command) -> List<Post> fails R
     :privmsg(target, text) => @say(sender, "PRIVMSG", target, text)
     :invite(nick, room) => @invite(sender, nick, room)
     :kick(room, nick, reason) => @kick(sender, room, nick, reason)
+    :topic(room) => @topic(sender, room)
+    :set_topic(room, topic) => @set_topic(sender, room, topic)
     :set_mode(room, mode, is_on) => @set_mode(sender, room, mode, is_on)
     :room_modes(room) => @room_modes(sender, room)
     :user_modes(nick, flags) => @user_modes(sender, nick, flags)
@@ -86,6 +88,7 @@ fn Chat.welcome_if_registered(self, id: ClientId) -> List<Post> {
     "CHANTYPES=#&",
     "NICKLEN={names.max_nick_size}",
     "PREFIX=(o)@",
+    "TOPICLEN={max_topic_size}",
   ].join(" ")
   [
     @reply(id, "001", [], concat(["Welcome to the Internet Relay Network ", source])),

@@ -308,3 +308,32 @@ test "a chair who kicks a guest takes back the invitation" {
   expect venue.send("ann", "KICK #r[1] eve") == ["NOTICE ann :eve is no longer invited to #r[1]"]
   expect not venue.gets_in("eve")
 }
+
+test "a topic is announced, shown to newcomers, and can be cleared" {
+  var venue = deliberation()
+  expect venue.send("bob", "TOPIC #r[1]") == ["331 bob #r[1] :No topic is set"]
+  expect venue.send("bob", "TOPIC #R\{1} :Round 1") == [":bob TOPIC #r[1] :Round 1"]
+  expect venue.heard("ann") == [":bob TOPIC #r[1] :Round 1"]
+  venue.play(["ann: INVITE cy #r[1]"])
+  expect venue.send("cy", "JOIN #r[1]")[..2] == [":cy JOIN #r[1]", "332 cy #r[1] :Round 1"]
+  venue.play(["ann: TOPIC #r[1] :"])
+  expect venue.send("bob", "TOPIC #r[1]") == ["331 bob #r[1] :No topic is set"]
+}
+
+test "an outsider can't set a topic, or read a closed room's" {
+  var venue = deliberation()
+  venue.play(["ann: TOPIC #r[1] :secret"])
+  expect venue.send("eve", "TOPIC #r[1]") == ["442 eve #r[1] :You're not on that channel"]
+  venue.play(["ann: MODE #r[1] -i", "ann: TOPIC #r[1] :Round 2"])
+  expect venue.send("eve", "TOPIC #r[1] :mine") == ["442 eve #r[1] :You're not on that channel"]
+  expect venue.send("eve", "TOPIC #r[1]") == ["332 eve #r[1] :Round 2"]
+}
+
+test "with +t, only a chair sets the topic" {
+  var venue = deliberation()
+  expect venue.send("ann", "MODE #r[1] +t") == [":ann MODE #r[1] +t"]
+  expect venue.send("ann", "MODE #r[1]") == ["324 ann #r[1] +int"]
+  venue.play(["ann: TOPIC #r[1] :{"x".repeat(400)}"])
+  expect venue.send("bob", "TOPIC #r[1] :mine") == ["482 bob #r[1] :You're not channel operator"]
+  expect venue.send("bob", "TOPIC #r[1]") == ["332 bob #r[1] :{"x".repeat(300)}"]
+}

@@ -33,7 +33,9 @@ fn Chat.announce_successor(self, outcome: Outcome, departed: ClientId) -> List<P
 fn Chat.join(edit self, sender: ClientId, room: [u8]) -> List<Post> fails Refusal {
   if @rooms.find(room, sender) is some(found) and found.members.has(sender) { return [] }
   outcome = @act(sender, room, :join)
-  [@announce(sender, outcome, "JOIN")] + @names(sender, room)
+  var posts: List<Post> = [@announce(sender, outcome, "JOIN")]
+  if not @look_at(sender, room).topic.is_empty() { posts.append(@topic(sender, room)) }
+  posts + @names(sender, room)
 }
 
 fn Chat.part(edit self, sender: ClientId, room: [u8], reason: [u8]?) -> List<Post> fails Refusal {
@@ -90,11 +92,24 @@ fn Chat.kick(edit self, sender: ClientId, room: [u8], nick: [u8], reason: [u8]?)
   [kick] + @announce_successor(outcome, target)
 }
 
+fn Chat.set_topic(edit self, sender: ClientId, room: [u8], topic: [u8]) -> List<Post>
+    fails Refusal {
+  outcome = @act(sender, room, :set_topic(topic))
+  [@announce(sender, outcome, "TOPIC", [], topic)]
+}
+
 fn Chat.set_mode(edit self, sender: ClientId, room: [u8], mode: Mode, is_on: Bool) -> List<Post>
     fails Refusal {
   sign = if is_on { "+" } else { "-" }
   match mode {
-    :closed => [@announce(sender, @act(sender, room, :set_closed(is_on)), "MODE", ["{sign}i"])]
+    :closed => {
+      outcome = @act(sender, room, :set_closed(is_on))
+      [@announce(sender, outcome, "MODE", ["{sign}i"])]
+    }
+    :topic_locked => {
+      outcome = @act(sender, room, :set_topic_locked(is_on))
+      [@announce(sender, outcome, "MODE", ["{sign}t"])]
+    }
     :chair(nick) => {
       target = @find_person(nick)
       outcome = @act(sender, room, :set_chair(target, is_on))

@@ -8,9 +8,19 @@ fn Chat.names(self, asker: ClientId, name: [u8]) -> List<Post> {
   @reply_with_list(asker, "353", ["=", room.name], nicks) + [@reply(asker, "366", [room.name], end)]
 }
 
+fn Chat.topic(self, asker: ClientId, name: [u8]) -> List<Post> fails Refusal {
+  room = @look_at(asker, name)
+  if room.topic.is_empty() {
+    return [@reply(asker, "331", [room.name], "No topic is set")]
+  }
+
+  [@reply(asker, "332", [room.name], room.topic)]
+}
+
 fn Chat.room_modes(self, asker: ClientId, name: [u8]) -> List<Post> fails Refusal {
   room = @look_at(asker, name)
-  [@reply(asker, "324", [room.name, if room.is_closed { "+in" } else { "+n" }])]
+  flags = "+{if room.is_closed { "i" } else { "" }}n{if room.is_topic_locked { "t" } else { "" }}"
+  [@reply(asker, "324", [room.name, flags])]
 }
 
 // There are no user modes but +o, which the RFC says that nobody can give themselves.

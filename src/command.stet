@@ -5,9 +5,10 @@ import ./refusal { Refusal }
 import ./wire
 
 const max_user_size = 10
+pub const max_topic_size = 300  // This fits in every line that quotes a topic.
 
 // The modes of a room that can be turned on and off.
-pub type Mode = closed | chair(nick: List<u8>)
+pub type Mode = closed | topic_locked | chair(nick: List<u8>)
 
 pub type Command =
   | password
@@ -23,6 +24,8 @@ pub type Command =
   | notice(target: List<u8>, text: List<u8>)
   | invite(nick: List<u8>, room: List<u8>)
   | kick(room: List<u8>, nick: List<u8>, reason: List<u8>?)
+  | topic(room: List<u8>)
+  | set_topic(room: List<u8>, topic: List<u8>)
   | set_mode(room: List<u8>, mode: Mode, is_on: Bool)
   | room_modes(room: List<u8>)
   | user_modes(nick: List<u8>, flags: List<u8>)
@@ -79,6 +82,11 @@ fn commands(verb: [u8], params: [List<u8>]) -> List<Command> fails Refusal {
       [rooms, nicks, ..] = params else fail Refusal(:missing_params, [verb])
       kick_commands(rooms.split(',').list(), nicks.split(',').list(), given(params, 2))
     }
+    "TOPIC" => match params {
+      [] => fail Refusal(:missing_params, [verb])
+      [room] => [:topic(room)]
+      [room, topic, ..] => [:set_topic(room, wire.shorten(topic, max_topic_size))]
+    }
     "MODE" => {
       [target, ..] = params else fail Refusal(:missing_params, [verb])
       if not names.is_room_name(target) { return [:user_modes(target, given(params, 1) else [])] }
@@ -107,10 +115,12 @@ fn mode_commands(room: [u8], words: [List<u8>]) -> List<Command> fails Refusal {
     for flag in flags {
       match flag {
         '+' | '-' => is_on = flag == '+'
-        'i' => {
-          // Only the last of these counts, or "-i+i" would open the room for a moment.
-          found.retain(earlier => earlier is not :set_mode(_, :closed, _))
-          found.push(:set_mode(room, :closed, is_on))
+        'i' | 't' => {
+          mode: Mode = if flag == 'i' { :closed } else { :topic_locked }
+
+          // Only the last setting counts, or "-i+i" would open the room for a moment.
+          found.retain(earlier => earlier != :set_mode(room, mode, not is_on))
+          found.push_unique(:set_mode(room, mode, is_on))
         }
         'o' => {
           nick = given(words, next) else fail Refusal(:missing_params, ["MODE"])

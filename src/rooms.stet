@@ -14,6 +14,8 @@ pub type Room {
   pub readonly chairs: Set<ClientId>,
   pub readonly invited: Set<ClientId> = Set(),
   pub readonly is_closed: Bool = false,  // invite-only
+  pub readonly topic: List<u8> = [],
+  pub readonly is_topic_locked: Bool = false,  // to all but chairs
 }
 
 pub type Action =
@@ -24,6 +26,8 @@ pub type Action =
   | decline  // gives up the actor's own invitation
   | uninvite(ClientId)
   | kick(ClientId)
+  | set_topic(List<u8>)
+  | set_topic_locked(Bool)
   | set_closed(Bool)
   | set_chair(ClientId, Bool)
 
@@ -54,8 +58,9 @@ fn Room.objection(self, actor: ClientId, action: Action) -> Problem? {
     :leave => none
     :invite(target) if @members.has(target) => :already_in_room
     :invite(_) if not @is_closed => none
+    :set_topic(_) if not @is_topic_locked => none
     _ if not @chairs.has(actor) => :not_chair
-    :invite(_) | :uninvite(_) | :set_closed(_) => none
+    :invite(_) | :uninvite(_) | :set_topic(_) | :set_topic_locked(_) | :set_closed(_) => none
     :kick(target) | :set_chair(target, _) if not @members.has(target) => :not_a_member
     :set_chair(target, false) if @chairs.all(chair => chair == target) => :last_chair
     :kick(_) | :set_chair(_, _) => none
@@ -77,6 +82,8 @@ fn Room.apply(edit self, actor: ClientId, action: Action) -> Outcome fails Probl
     :decline => @invited.swap_remove(actor)
     :uninvite(target) => @invited.swap_remove(target)
     :kick(target) => outcome.successor = @remove(target)
+    :set_topic(topic) => @topic = topic
+    :set_topic_locked(is_locked) => @is_topic_locked = is_locked
     :set_closed(is_closed) => {
       // One round's panel isn't invited to the next round's deliberation.
       if @is_closed and not is_closed { @invited.clear() }
