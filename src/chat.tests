@@ -337,3 +337,13 @@ test "with +t, only a chair sets the topic" {
   expect venue.send("bob", "TOPIC #r[1] :mine") == ["482 bob #r[1] :You're not channel operator"]
   expect venue.send("bob", "TOPIC #r[1]") == ["332 bob #r[1] :{"x".repeat(300)}"]
 }
+
+test "opening a room clears a topic that was set while it was closed, and no other" {
+  var venue = deliberation()
+  venue.play(["bob: TOPIC #r[1] :secret"])
+  expect venue.send("ann", "MODE #r[1] -i") == [":ann MODE #r[1] -i", ":ann TOPIC #r[1] :"]
+  expect venue.send("eve", "TOPIC #r[1]") == ["331 eve #r[1] :No topic is set"]
+  venue.play(["bob: TOPIC #r[1] :Round 2", "ann: MODE #r[1] +i"])
+  expect venue.send("ann", "MODE #r[1] -i") == [":ann MODE #r[1] -i"]
+  expect venue.send("eve", "TOPIC #r[1]") == ["332 eve #r[1] :Round 2"]
+}

@@ -34,7 +34,7 @@ fn Chat.join(edit self, sender: ClientId, room: [u8]) -> List<Post> fails Refusa
   if @rooms.find(room, sender) is some(found) and found.members.has(sender) { return [] }
   outcome = @act(sender, room, :join)
   var posts: List<Post> = [@announce(sender, outcome, "JOIN")]
-  if not @look_at(sender, room).topic.is_empty() { posts.append(@topic(sender, room)) }
+  if @has_topic(sender, room) { posts.append(@topic(sender, room)) }
   posts + @names(sender, room)
 }
 
@@ -103,8 +103,11 @@ fn Chat.set_mode(edit self, sender: ClientId, room: [u8], mode: Mode, is_on: Boo
   sign = if is_on { "+" } else { "-" }
   match mode {
     :closed => {
+      had_topic = @has_topic(sender, room)
       outcome = @act(sender, room, :set_closed(is_on))
-      [@announce(sender, outcome, "MODE", ["{sign}i"])]
+      change = @announce(sender, outcome, "MODE", ["{sign}i"])
+      if @has_topic(sender, room) == had_topic { return [change] }
+      [change, @announce(sender, outcome, "TOPIC", [], "")]
     }
     :topic_locked => {
       outcome = @act(sender, room, :set_topic_locked(is_on))

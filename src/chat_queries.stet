@@ -17,6 +17,10 @@ fn Chat.topic(self, asker: ClientId, name: [u8]) -> List<Post> fails Refusal {
   [@reply(asker, "332", [room.name], room.topic)]
 }
 
+fn Chat.has_topic(self, asker: ClientId, name: [u8]) -> Bool {
+  @rooms.find(name, asker) is some(room) and not room.topic.is_empty()
+}
+
 fn Chat.room_modes(self, asker: ClientId, name: [u8]) -> List<Post> fails Refusal {
   room = @look_at(asker, name)
   flags = "+{if room.is_closed { "i" } else { "" }}n{if room.is_topic_locked { "t" } else { "" }}"

@@ -119,8 +119,8 @@ fn mode_commands(room: [u8], words: [List<u8>]) -> List<Command> fails Refusal {
           mode: Mode = if flag == 'i' { :closed } else { :topic_locked }
 
           // Only the last setting counts, or "-i+i" would open the room for a moment.
-          found.retain(earlier => earlier != :set_mode(room, mode, not is_on))
-          found.push_unique(:set_mode(room, mode, is_on))
+          found.retain(earlier => not (earlier is :set_mode(_, other, _) and other == mode))
+          found.push(:set_mode(room, mode, is_on))
         }
         'o' => {
           nick = given(words, next) else fail Refusal(:missing_params, ["MODE"])

@@ -15,6 +15,7 @@ pub type Room {
   pub readonly invited: Set<ClientId> = Set(),
   pub readonly is_closed: Bool = false,  // invite-only
   pub readonly topic: List<u8> = [],
+  pub readonly is_topic_secret: Bool = false,  // It was set while the room was closed.
   pub readonly is_topic_locked: Bool = false,  // to all but chairs
 }
 
@@ -82,18 +83,27 @@ fn Room.apply(edit self, actor: ClientId, action: Action) -> Outcome fails Probl
     :decline => @invited.swap_remove(actor)
     :uninvite(target) => @invited.swap_remove(target)
     :kick(target) => outcome.successor = @remove(target)
-    :set_topic(topic) => @topic = topic
-    :set_topic_locked(is_locked) => @is_topic_locked = is_locked
-    :set_closed(is_closed) => {
-      // One round's panel isn't invited to the next round's deliberation.
-      if @is_closed and not is_closed { @invited.clear() }
-      @is_closed = is_closed
+    :set_topic(topic) => {
+      @topic = topic
+      @is_topic_secret = @is_closed
     }
+    :set_topic_locked(is_locked) => @is_topic_locked = is_locked
+    :set_closed(true) => @is_closed = true
+    :set_closed(false) => if @is_closed { @open() }
     :set_chair(target, true) => @chairs.add(target)
     :set_chair(target, false) => @chairs.swap_remove(target)
   }
 
   outcome
+}
+
+// Nothing of a deliberation outlasts it: neither its invitations, nor a topic that was set during
+// it.
+fn Room.open(edit self) {
+  @is_closed = false
+  @invited.clear()
+  if @is_topic_secret { @topic = [] }
+  @is_topic_secret = false
 }
 
 // If that leaves no chair, whoever has been here longest takes over, and is returned.
