@@ -60,6 +60,9 @@ fn Chat.run(edit self, sender: ClientId, command: Command) -> List<Post> fails R
     // Many clients ask for this as they join.
     :bans(room) => [@reply(sender, "368", [room], "End of channel ban list")]
     :names(room) => @names(sender, room)
+    :list(wanted) => @list(sender, wanted else @rooms.visible_to(sender))
+    :who(room_or_nick) => @who(sender, room_or_nick)
+    :whois(nick) => @whois(sender, nick)
   }
 }
 

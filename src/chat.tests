@@ -347,3 +347,34 @@ test "opening a room clears a topic that was set while it was closed, and no oth
   expect venue.send("ann", "MODE #r[1] -i") == [":ann MODE #r[1] -i"]
   expect venue.send("eve", "TOPIC #r[1]") == ["332 eve #r[1] :Round 2"]
 }
+
+test "LIST shows a closed room only to its members" {
+  var venue = deliberation()
+  venue.play(["ann: TOPIC #r[1] :secret", "ann: JOIN #Lobby"])
+  line = each("LIST", "LIST #lobby,#none,#R\{1}")
+  expect venue.send("eve", line) == ["322 eve #Lobby 1 :", "323 eve :End of LIST"]
+  expect venue.send("bob", line)
+    == ["322 bob #Lobby 1 :", "322 bob #r[1] 2 :secret", "323 bob :End of LIST"]
+}
+
+test "WHO shows a closed room's members only to each other" {
+  var venue = deliberation()
+  expect venue.send("bob", "WHO #R[1]") == [
+    "352 bob #r[1] u host judge.room ann H@ :0 Judge ann",
+    "352 bob #r[1] u host judge.room bob H :0 Judge bob",
+    "315 bob #R[1] :End of WHO list",
+  ]
+  expect venue.send("eve", "WHO #R[1]") == ["315 eve #R[1] :End of WHO list"]
+  expect venue.send("eve", "WHO ANN")
+    == ["352 eve * u host judge.room ann H :0 Judge ann", "315 eve ANN :End of WHO list"]
+}
+
+test "WHOIS leaves out the closed rooms that the asker isn't in" {
+  var venue = deliberation()
+  venue.play(["ann: JOIN #Lobby"])
+  expect venue.send("eve", each("WHOIS ANN", "WHOIS judge.room ANN"))
+    == ["311 eve ann u host * :Judge ann", "319 eve ann :@#Lobby", "318 eve ANN :End of WHOIS list"]
+  expect venue.send("bob", "WHOIS ann")[1] == "319 bob ann :@#Lobby @#r[1]"
+  expect venue.send("bob", "WHOIS di")
+    == ["401 bob di :No such nick/channel", "318 bob di :End of WHOIS list"]
+}

@@ -8,6 +8,52 @@ fn Chat.names(self, asker: ClientId, name: [u8]) -> List<Post> {
   @reply_with_list(asker, "353", ["=", room.name], nicks) + [@reply(asker, "366", [room.name], end)]
 }
 
+fn Chat.list(self, asker: ClientId, wanted: [List<u8>]) -> List<Post> {
+  entries = wanted.filter_map(name => {
+    room = try @rooms.find(name, asker)
+    @reply(asker, "322", [room.name, "{room.members.size}"], room.topic)
+  })
+
+  entries + [@reply(asker, "323", [], "End of LIST")]
+}
+
+fn Chat.who(self, asker: ClientId, name: [u8]) -> List<Post> {
+  entries: List<Post> = if @rooms.find(name, asker) is some(room) {
+    room.members.map(id => @who_entry(asker, id, room.name, chair_mark(room, id)))
+  } else if @people.find(name) is some(id) {
+    [@who_entry(asker, id, "*", "")]
+  } else {
+    []
+  }
+
+  entries + [@reply(asker, "315", [wire.as_word(name)], "End of WHO list")]
+}
+
+fn Chat.who_entry(self, asker: ClientId, id: ClientId, room: [u8], mark: Str) -> Post {
+  person = @people.at(id)
+  profile = person.details()
+  @reply(
+    asker,
+    "352",
+    [room, profile.user, person.host, server_name, person.name(), "H{mark}"],
+    concat(["0 ", profile.real_name]),
+  )
+}
+
+fn Chat.whois(self, asker: ClientId, nick: [u8]) -> List<Post> {
+  end = @reply(asker, "318", [wire.as_word(nick)], "End of WHOIS list")
+  id = @people.find(nick) else return [@refuse(asker, Refusal(:no_such_nick, [nick])), end]
+  person = @people.at(id)
+  profile = person.details()
+  user = @reply(asker, "311", [person.name(), profile.user, person.host, "*"], profile.real_name)
+  visible_rooms = @rooms.joined_by(id).filter_map(name => {
+    room = try @rooms.find(name, asker)
+    concat([chair_mark(room, id), room.name])
+  })
+
+  [user] + @reply_with_list(asker, "319", [person.name()], visible_rooms) + [end]
+}
+
 fn Chat.topic(self, asker: ClientId, name: [u8]) -> List<Post> fails Refusal {
   room = @look_at(asker, name)
   if room.topic.is_empty() {

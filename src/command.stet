@@ -31,6 +31,9 @@ pub type Command =
   | user_modes(nick: List<u8>, flags: List<u8>)
   | bans(room: List<u8>)
   | names(room: List<u8>)
+  | list(rooms: List<List<u8>>?)  // With none, it's all of them.
+  | who(room_or_nick: List<u8>)
+  | whois(nick: List<u8>)
   | refused(Refusal)  // The line makes no sense, whoever sent it.
 
 // A line with several targets, such as "JOIN #a,#b", gives a command for each. So each succeeds or
@@ -93,6 +96,13 @@ fn commands(verb: [u8], params: [List<u8>]) -> List<Command> fails Refusal {
       if params.size == 1 { [:room_modes(target)] } else { mode_commands(target, params[1..]) }
     }
     "NAMES" => (given(params, 0) else "*").split(',').map(room => :names(room))
+    "LIST" => [:list(given(params, 0).map(rooms => rooms.split(',').map(room => copy room)))]
+    "WHO" => [:who(given(params, 0) else "*")]
+    "WHOIS" => {
+      // A server's name may come before the nicknames.
+      nicks = given(params, 1) else given(params, 0) else fail Refusal(:no_nick_given)
+      nicks.split(',').map(nick => :whois(nick))
+    }
     else => fail Refusal(:unknown_command, [verb])
   }
 }

@@ -16,11 +16,12 @@ pub fn Person.is_registered(self) -> Bool { @nick is not none and @profile is no
 // Replies call someone who has no nickname yet "*".
 pub fn Person.name(self) -> List<u8> { @nick else "*" }
 
-// The "nick!user@host" that begins each line that this person causes.
-pub fn Person.source(self) -> List<u8> {
-  profile = @profile else panic("only a registered person is heard from")
-  concat([@name(), "!", profile.user, "@{@host}"])
+pub fn Person.details(self) -> read Profile {
+  @profile else panic("only a registered person is seen by others")
 }
+
+// The "nick!user@host" that begins each line that this person causes.
+pub fn Person.source(self) -> List<u8> { concat([@name(), "!", @details().user, "@{@host}"]) }
 
 pub type People {
   by_id: Table<ClientId, Person> = Table(),

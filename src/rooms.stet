@@ -48,6 +48,8 @@ fn Room.new(name: [u8], founder: ClientId) -> Room {
   Room { name, members: Set.of([founder]), chairs: Set.of([founder]) }
 }
 
+fn Room.is_visible_to(self, id: ClientId) -> Bool { not @is_closed or @members.has(id) }
+
 // Why `actor` can't do this, or none if they can.
 fn Room.objection(self, actor: ClientId, action: Action) -> Problem? {
   is_member = @members.has(actor)
@@ -144,18 +146,26 @@ fn Rooms.found(edit self, name: [u8], founder: ClientId) -> Outcome fails Proble
 // The only way to look at a room. To an outsider, a closed one looks as if it weren't there.
 pub fn Rooms.find(self, name: [u8], asker: ClientId) -> read Room? {
   room = try @by_name.get(fold(name))
-  if room.is_closed and not room.members.has(asker) { none } else { room }
+  if room.is_visible_to(asker) { room } else { none }
 }
 
 pub fn Rooms.has(self, name: [u8]) -> Bool { @by_name.has(fold(name)) }
 
-// The names of the rooms that someone is in, in order.
+pub fn Rooms.visible_to(self, asker: ClientId) -> List<List<u8>> {
+  @names_where(room => room.is_visible_to(asker))
+}
+
 pub fn Rooms.joined_by(self, id: ClientId) -> List<List<u8>> {
-  @by_name.keys_where((_, room) => room.members.has(id)).map(key => key.bytes).sorted()
+  @names_where(room => room.members.has(id))
 }
 
 pub fn Rooms.invited_to(self, id: ClientId) -> List<List<u8>> {
-  @by_name.keys_where((_, room) => room.invited.has(id)).map(key => key.bytes)
+  @names_where(room => room.invited.has(id))
+}
+
+// The names are in lowercase, and in order.
+fn Rooms.names_where(self, matches: fn(Room) -> Bool) -> List<List<u8>> {
+  @by_name.keys_where((_, room) => matches(room)).map(key => key.bytes).sorted()
 }
 
 // Everyone else who shares a room with someone, once each.
