@@ -8,13 +8,25 @@ import ./command { Command }
 import ./people { ClientId }
 import ./wire { Line }
 
+const max_outbox_size = 1 << 20  // The largest reply, a LIST of every room, is about 820 KB.
 const output_added = tasks.Notify.new()
 
 pub shared port Shared = SharedState<Hub>
 
-// What a client has yet to be sent. Once `is_ending` is set, it has left the chat, and the last
-// line says why.
-type Outbox { lines: Queue<Frozen<List<u8>>> = Queue(), is_ending: Bool = false }
+// With `ending`, the client has left the chat, and the last line in its outbox says why.
+type Status = open | overflowed | ending
+
+// What a client has yet to be sent. `size` counts the bytes that were offered and accepted.
+type Outbox { lines: Queue<Frozen<List<u8>>> = Queue(), size: Int = 0, status: Status = :open }
+
+fn Outbox.offer(edit self, line: Frozen<List<u8>>) {
+  if @size + line.size > max_outbox_size {
+    @status = :overflowed
+  } else {
+    @size += line.size
+    @lines.push_back(line)
+  }
+}
 
 pub type Hub { chat: Chat, outboxes: Table<ClientId, Outbox> = Table() }
 
@@ -45,12 +57,26 @@ pub fn Hub.disconnect(edit self, edit tx: Tx, id: ClientId, reason: Str) {
   @outboxes.remove(id)
 }
 
+// Anyone whose outbox overflows is made to quit, so nobody stays on with a gap in what they've
+// heard.
 pub fn Hub.handle(edit self, edit tx: Tx, sender: ClientId, command: Command) {
-  if @outboxes.at(sender).is_ending { return }
+  var overflowed = @run(edit tx, sender, command)
+  while overflowed.pop() is some(id) {
+    overflowed.append(@run(edit tx, id, :quit("Too far behind")))
+  }
+}
+
+// Returns the clients whose outboxes this made overflow.
+fn Hub.run(edit self, edit tx: Tx, sender: ClientId, command: Command) -> List<ClientId> {
+  var overflowed = List<ClientId>()
+  if @outboxes.at(sender).status is :ending { return overflowed }
   for post in @chat.handle(sender, command) {
     line = Frozen.of(post.line.with_ending())
     for id in post.to {
-      @outboxes.at_to_edit(id).lines.push_back(line)
+      edit outbox = @outboxes.at_to_edit(id)
+      if outbox.status is not :open { continue }
+      outbox.offer(line)
+      if outbox.status is :overflowed { overflowed.push(id) }
       tx.wake_all(output_for(id))
     }
   }
@@ -58,9 +84,11 @@ pub fn Hub.handle(edit self, edit tx: Tx, sender: ClientId, command: Command) {
   if command is :quit(reason) {
     edit outbox = @outboxes.at_to_edit(sender)
     outbox.lines.push_back(Frozen.of(Line.farewell(reason).with_ending()))
-    outbox.is_ending = true
+    outbox.status = :ending
     tx.wake_all(output_for(sender))
   }
+
+  overflowed
 }
 
 pub fn Hub.has_output(self, id: ClientId) -> Bool { not @outboxes.at(id).lines.is_empty() }
@@ -71,5 +99,6 @@ pub fn Hub.take_output(edit self, id: ClientId) -> Output {
   edit outbox = @outboxes.at_to_edit(id)
   var bytes = List<u8>()
   while outbox.lines.pop_front() is some(line) { bytes.extend(line.value) }
-  Output { bytes, is_last: outbox.is_ending }
+  outbox.size = 0
+  Output { bytes, is_last: outbox.status is :ending }
 }

@@ -1,6 +1,6 @@
 // These tests run the real main on a simulated network and clock.
 import tasks
-import server/scenarios { checkpoint, close, send_sigterm, write_bytes }
+import server/scenarios { checkpoint, close, send_sigterm, wait, write_bytes, write_bytes_until }
 
 fn with_server(scenario: fn()) {
   scenarios.run(main, settings: ["--listen", "127.0.0.1:8090"], scenario)
@@ -115,5 +115,46 @@ test "someone who joins just as a room closes is seen to come in, or hears nothi
     } else {
       expect ann == ":eve!u@127.0.0.1 JOIN #a\r\n" + closing
     }
+  })
+}
+
+// Sends text, and reads until what has arrived ends with `last`.
+fn send_until(connection: Str, text: Str, last: Str) -> Text {
+  write_bytes_until(connection, text, 50s, reply => reply.bytes().ends_with(last))
+    .bytes()
+    .utf8_lossy()
+}
+
+test "a flood is slowed down without losing a line, and others are served meanwhile"
+    with scenarios {
+  with_server(() => {
+    for nick in ["eve", "bob", "cy"] { register(nick) }
+    since = checkpoint()
+    _ = send("eve", List.filled_by(400, i => "PRIVMSG bob :{i}\r\n").join(""))
+    expect send("cy", "PING x\r\n") == ":judge.room PONG judge.room :x\r\n"
+    expect send_until("bob", "", " :399\r\n")
+      == List.filled_by(400, i => ":eve!u@127.0.0.1 PRIVMSG bob :{i}\r\n").join("")
+    expect 9900 <= checkpoint().at - since.at <= 11_000
+  })
+}
+
+test "a client that stops reading is dropped, and a reader beside it gets every line"
+    with scenarios {
+  set_time_limit(120s)
+  with_server(() => {
+    talkers = List.filled_by(16, i => "t{i}")
+    for nick in ["slow", "bob"] + talkers { register(nick) }
+    for nick in ["slow", "bob"] { _ = send(nick, "JOIN #a\r\n") }
+    for nick in talkers {
+      _ = send(nick, "PRIVMSG slow :{"x".repeat(450)}\r\n".repeat(170) + "PRIVMSG bob :done\r\n")
+    }
+
+    lines = receive("bob").lines().map(line => copy line)
+    expect lines.filter(line => line.ends_with(":done"))
+      == talkers.map(nick => ":{nick}!u@127.0.0.1 PRIVMSG bob :done")
+    expect lines.filter(line => not line.ends_with(":done"))
+      == [":slow!u@127.0.0.1 QUIT :Too far behind", ":judge.room MODE #a +o bob"]
+    expect send_until("slow", "", "behind\r\n")
+      .ends_with("x\r\nERROR :Closing link: Too far behind\r\n")
   })
 }

@@ -2,6 +2,7 @@
 // this task writes to the socket, so nobody else ever waits for this client.
 import addr
 import net
+import rate_limit { Bucket, BucketLimit }
 import shared_state
 import tasks
 import server/listener
@@ -11,10 +12,16 @@ import ./people { ClientId }
 import ./refusal { Refusal }
 import ./wire { Line, max_line_size }
 
+// A client that sends commands faster than this is slowed down, and loses none of them. Otherwise
+// one flood could fill the outboxes of a whole room.
+const pace = BucketLimit { n: 20, per: 1s, burst: 200 }
+
 pub const options: listener.Options = listener.Options {
+  max_connections: 1000,
   shutdown_timeout: 4s,
   limits: tasks.Limits { cpu: :per_slice(10s), memory: 16 << 20 },
   files_per_connection: 0,
+  memory_per_connection: 2 << 20,  // a full outbox, and the one before it that's being sent
 }
 
 // However the connection ends, even in a panic, its Seat is dropped, and the client leaves the
@@ -28,7 +35,7 @@ fn disconnect(id: ClientId, reason: Str) {
 pub fn handle_connection(edit connection: listener.Connection) {
   host = host_name(connection.address() else fail listener.EndReason.closed)
   seat = Seat { id: shared_state.change(Shared, (state, _) => state.connect(host)) }
-  var pending = Deque<Command>()
+  var pending = Deque<Command>(), allowance = Bucket.full(pace, Clock.monotonic())
   loop {
     output = shared_state.change(Shared, (state, _) => state.take_output(seat.id))
     connection.send(output.bytes)
@@ -36,10 +43,18 @@ pub fn handle_connection(edit connection: listener.Connection) {
 
     connection.mark_idle()
     if pending.pop_front() is some(next) {
+      wait_for_turn(edit connection, edit allowance)
       shared_state.change(Shared, (state, tx) => state.handle(edit tx, seat.id, next))
     } else {
       for each in read_commands(edit connection, seat.id) { pending.push_back(each) }
     }
+  }
+}
+
+fn wait_for_turn(edit connection: listener.Connection, edit allowance: Bucket) {
+  while allowance.try_take(pace, Clock.monotonic()) is :wait(delay) {
+    connection.flush()
+    if tasks.sleep(delay) is not :woke { fail listener.EndReason.draining }
   }
 }
 
