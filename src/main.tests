@@ -158,3 +158,28 @@ test "a client that stops reading is dropped, and a reader beside it gets every 
       .ends_with("x\r\nERROR :Closing link: Too far behind\r\n")
   })
 }
+
+test "a client that only answers PING stays, and a silent one is dropped" with scenarios {
+  with_server(() => {
+    for nick in ["ann", "bob"] {
+      register(nick)
+      _ = send(nick, "JOIN #a\r\n")
+    }
+
+    // Neither half a line nor what it's sent keeps a client alive.
+    _ = send("ann", each("", "PRIV"))
+    ping = "PING :judge.room\r\n"
+    wait(85s)
+    expect receive("bob") == ""
+    wait(5s)
+    expect receive("bob") == ping and receive("ann") == ping
+    _ = send("bob", "PONG :judge.room\r\nPRIVMSG #a :hello?\r\n")
+    wait(80s)
+    expect receive("bob") == ""
+    wait(10s)
+    expect receive("bob")
+      == ":ann!u@127.0.0.1 QUIT :Ping timeout\r\n:judge.room MODE #a +o bob\r\n" + ping
+    expect receive("ann")
+      == ":bob!u@127.0.0.1 PRIVMSG #a :hello?\r\nERROR :Closing link: Ping timeout\r\n"
+  })
+}

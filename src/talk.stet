@@ -10,14 +10,18 @@ import ./command { Command }
 import ./hub { Shared }
 import ./people { ClientId }
 import ./refusal { Refusal }
-import ./wire { Line, max_line_size }
+import ./wire { Line, max_line_size, server_name }
 
 // A client that sends commands faster than this is slowed down, and loses none of them. Otherwise
 // one flood could fill the outboxes of a whole room.
 const pace = BucketLimit { n: 20, per: 1s, burst: 200 }
 
+// A client that's silent for this long is sent a PING, and then has as long again to answer.
+const ping_after = 90s
+
 pub const options: listener.Options = listener.Options {
   max_connections: 1000,
+  idle_timeout: ping_after,
   shutdown_timeout: 4s,
   limits: tasks.Limits { cpu: :per_slice(10s), memory: 16 << 20 },
   files_per_connection: 0,
@@ -60,16 +64,33 @@ fn wait_for_turn(edit connection: listener.Connection, edit allowance: Bucket) {
 
 // Returns no commands if there's something to send before a whole line has arrived.
 fn read_commands(edit connection: listener.Connection, id: ClientId) -> List<Command> {
-  line = connection.read_line_or(
+  received = connection.read_line_or(
     max_line_size,
     hub.output_for(id),
     () => shared_state.read(Shared, state => state.has_output(id)),
-  ) catch :too_long {
-    connection.skip_line()
-    return [:refused(Refusal(:line_too_long))]
+  ) catch reason {
+    match reason {
+      :too_long => {
+        connection.skip_line()
+        connection.idle_timeout = ping_after
+        return [:refused(Refusal(:line_too_long))]
+      }
+      :idle => return handle_silence(edit connection)
+      else => fail reason
+    }
   }
 
-  command.parse(line else return [])
+  line = received else return []
+  connection.idle_timeout = ping_after
+  command.parse(line)
+}
+
+// The timeout counts from the client's last input, so a longer one means that a PING is unanswered.
+fn handle_silence(edit connection: listener.Connection) -> List<Command> {
+  if connection.idle_timeout > ping_after { return [:quit("Ping timeout")] }
+  connection.idle_timeout = ping_after * 2
+  connection.send("PING :{server_name}\r\n")
+  []
 }
 
 // A word of a reply can't begin with a colon, as "::1" does.
