@@ -1,7 +1,105 @@
-// A short check of the built server, on real sockets. PROGRAM is its path, and PORT is a free port.
+// Runs the built server on real sockets, at the largest sizes that it allows. PROGRAM is its path,
+// and PORT is a free port.
 import exec
 import net
 import settings
+import tasks
+import server/listener
+
+const max_clients = 1000
+
+// One judge's connection.
+unique type Judge { socket: net.Conn, connection: listener.Connection }
+
+fn Judge.new(port: net.Port) -> Judge {
+  socket = net.connect("127.0.0.1", port)
+  connection = listener.wrap_outgoing(socket.id(), 60s)
+  Judge { socket, connection }
+}
+
+fn Judge.send(edit self, line: Str) {
+  @connection.send("{line}\r\n")
+  @connection.flush()
+}
+
+// Returns the lines before the first one that contains `last`. None may be over 512 bytes.
+fn Judge.read_until(edit self, last: Str) -> List<Text> {
+  var lines = List<Text>()
+  loop {
+    line = @connection.read_line(510).utf8_lossy()
+    if line.contains(last) { return lines }
+    if line.starts_with("PING ") { @send("PONG x") } else { lines.push(line) }
+  }
+}
+
+// Returns all that the server has to say up to the end of its reply to `line`.
+fn Judge.ask(edit self, line: Str) -> List<Text> {
+  @send("{line}\r\nPING done")
+  @read_until(" PONG ")
+}
+
+fn nick(number: Int) -> Text { "judge[{number.zero_pad(23)}]" }
+
+fn insist(holds: Bool, what: Str) {
+  if not holds { panic("expected that {what}") }
+}
+
+fn fill_the_server(port: net.Port) -> List<Judge> {
+  var judges = List<Judge>()
+  for number in 0..max_clients {
+    var judge = Judge(port)
+    welcome = judge.ask("NICK {nick(number)}\r\nUSER judge 0 * :{"n".repeat(490)}")
+    insist(welcome[0].contains(" 001 "), "every client is welcomed")
+    judges.push(judge)
+  }
+
+  var extra = Judge(port)
+  _ = extra.read_until("Server is full")
+  judges
+}
+
+// All but the last judge meet in one closed room, where each speaks once.
+fn deliberate(edit judges: List<Judge>) {
+  outsider = max_clients - 1
+  _ = judges[0].ask("JOIN #all")
+  tasks.each(edit judges[1..outsider], (_, judge) => _ = judge.ask("JOIN #all"))
+  _ = judges[0].ask("MODE #all +i")
+
+  tasks.each(edit judges[..outsider], (number, judge) => {
+    judge.send("PRIVMSG #ALL :vote {number}")
+    for _ in 0..outsider - 1 { _ = judge.read_until(" PRIVMSG #all :vote ") }
+  })
+
+  insist(judges[0].ask("WHO #all").size == outsider + 1, "WHO lists every member")
+  heard = judges[outsider].ask("JOIN #ALL")
+  insist(
+    heard.size == 1 and heard[0].contains(" 473 "),
+    "the outsider is refused, and hears nothing",
+  )
+}
+
+// With #all, this makes 2000 rooms, whose names and topics are as long as they can be.
+fn list_every_room(edit judges: List<Judge>) {
+  for number in 1..2000 {
+    room = "#{number.zero_pad(49)}"
+    _ = judges[number % 100].ask("JOIN {room}\r\nTOPIC {room} :{"t".repeat(300)}")
+  }
+
+  insist(judges[0].ask("LIST").count(line => line.contains(" 322 ")) == 2000, "LIST has every room")
+}
+
+// The judge who is written to never reads. It takes megabytes to fill the system's own buffers.
+fn drop_a_slow_reader(edit judges: List<Judge>) {
+  flood = "PRIVMSG {nick(500)} :{"x".repeat(400)}\r\n".repeat(150)
+  tasks.each(edit judges[100..400], (_, judge) => _ = judge.ask(flood))
+  _ = judges[0].read_until(":{nick(500)}!judge@127.0.0.1 QUIT :Too far behind")
+}
+
+fn timed<E>(what: Str, work: fn() fails E) {
+  start = Clock.monotonic()
+  work()
+  Console.print("{what}: {Clock.monotonic() - start}")
+}
 
 fn main() {
   program = Env.get("PROGRAM") else panic("PROGRAM isn't set")
@@ -11,8 +109,9 @@ fn main() {
     else panic("the server didn't start")
   if Exec.stream(server, :output)?.next() is none { panic("the server didn't start") }
 
-  client = net.connect("127.0.0.1", port)
-  client.add("PING x\r\n".bytes)
-  if (client.next() else []) != ":judge.room PONG judge.room :x\r\n" { panic("no PONG") }
-  if exec.stop(server, :term, 10s) is not :exited(0) { panic("the server didn't stop cleanly") }
+  var judges = fill_the_server(port)
+  timed("a full room", () => deliberate(edit judges))
+  timed("every room", () => list_every_room(edit judges))
+  timed("a slow reader", () => drop_a_slow_reader(edit judges))
+  timed("a shutdown", () => insist(exec.stop(server, :term, 10s) is :exited(0), "it stops cleanly"))
 }
