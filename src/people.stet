@@ -1,6 +1,6 @@
 // Who is connected, and who has which nickname.
 import shared_state { Table, Visitor }
-import ./names { Folded, fold }
+import ./names { Folded, differ_only_by_case, fold }
 
 // Stands for one connection, and is never used again. Everything that a person is allowed is
 // recorded under this, and never under a nickname.
@@ -28,6 +28,37 @@ pub type People {
   by_nick: Table<Folded, ClientId> = Table(),
   next_id: Int = 1,
 }
+  // The two tables agree.
+  claim every id: ClientId {
+    if @by_id.get(id) is some(person) and person.nick is some(nick) {
+      @by_nick.get(fold(nick)) == id
+    }
+  }
+  claim every key: Folded {
+    if @by_nick.get(key) is some(id) {
+      @by_id.get(id) is some(person) and person.nick is some(nick) and fold(nick) == key
+    }
+  }
+  claim every id: ClientId {
+    if @by_id.has(id) { @has_issued(id) }
+  }
+  claim every method {
+    every id: ClientId {
+      if (old self).has_issued(id) { @has_issued(id) }
+    }
+  }
+
+// Whether anyone has ever had this id, even if they've since left.
+spec fn People.has_issued(self, id: ClientId) -> Bool { Int(id) < @next_id }
+
+spec fn People.goes_by(self, id: ClientId, name: [u8]) -> Bool {
+  @by_id.get(id) is some(person) and person.nick is some(nick) and differ_only_by_case(nick, name)
+}
+
+pub proof fn no_two_share_a_nickname(people: People, a: ClientId, b: ClientId, name: [u8]) {
+  require people.goes_by(a, name), people.goes_by(b, name)
+  claim a == b
+}
 
 pub fn People.new() -> People { People {} }
 
@@ -40,11 +71,18 @@ pub fn People.at(self, id: ClientId) -> read Person { @by_id.at(id) }
 
 // Someone who has a nickname but hasn't finished registering isn't found.
 pub fn People.find(self, nick: [u8]) -> ClientId? {
+  claim every id: ClientId {
+    (result == id) == (@goes_by(id, nick) and @by_id.at(id).is_registered())
+  }
+
   id = try @by_nick.get(fold(nick))
   if @by_id.at(id).is_registered() { id } else { none }
 }
 
 pub fn People.add(edit self, host: Str) -> ClientId {
+  // So a newcomer can't inherit anything that's recorded under an id.
+  claim not (old self).has_issued(result) and @has_issued(result)
+
   id = ClientId(@next_id)
   @next_id += 1
   @by_id.put(id, Person { host })
@@ -58,6 +96,15 @@ pub fn People.remove(edit self, id: ClientId) {
 
 // Returns false if someone else has that nickname.
 pub fn People.rename(edit self, id: ClientId, nick: [u8]) -> Bool {
+  claim result == every other: ClientId { other == id or not (old self).goes_by(other, nick) }
+  claim if result {
+    @by_id.get(id) is some(person) and person.nick == nick
+  } else {
+    identical(self, old self)
+  }
+
+  claim every other: ClientId { other == id or @by_id.get(other) == (old @by_id).get(other) }
+
   key = fold(nick)
   if @by_nick.get(key) is some(holder) and holder != id { return false }
   person = copy @by_id.at(id)
