@@ -18,6 +18,15 @@ pub type Room {
   pub readonly is_topic_secret: Bool = false,  // It was set while the room was closed.
   pub readonly is_topic_locked: Bool = false,  // to all but chairs
 }
+  // Its chairs are members, and it has one for as long as anyone is in it.
+  claim every id in @chairs { @members.has(id) }
+  claim @members.is_empty() or not @chairs.is_empty()
+
+  // No member has a spare invitation, which would undo a kick.
+  claim every id in @invited { not @members.has(id) }
+
+  // A topic that was set in private is gone once the room is open.
+  claim @is_closed or not @is_topic_secret
 
 pub type Action =
   | join
@@ -71,6 +80,8 @@ fn Room.objection(self, actor: ClientId, action: Action) -> Problem? {
 }
 
 fn Room.apply(edit self, actor: ClientId, action: Action) -> Outcome fails Problem {
+  proved require not @members.is_empty()
+
   if @objection(actor, action) is some(problem) { fail problem }
   var outcome = Outcome { room_name: @name, witnesses: @members.keys() }
   match action {
@@ -119,6 +130,56 @@ fn Room.remove(edit self, id: ClientId) -> ClientId? {
 }
 
 pub type Rooms { by_name: Table<Folded, Room> = Table() }
+  claim every key: Folded {
+    if @by_name.get(key) is some(room) { not room.members.is_empty() }
+  }
+
+// These are all false of a room that doesn't exist.
+pub spec fn Rooms.is_closed(self, key: Folded) -> Bool {
+  @by_name.get(key) is some(room) and room.is_closed
+}
+
+pub spec fn Rooms.is_member(self, key: Folded, id: ClientId) -> Bool {
+  @by_name.get(key) is some(room) and room.members.has(id)
+}
+
+pub spec fn Rooms.is_chair(self, key: Folded, id: ClientId) -> Bool {
+  @by_name.get(key) is some(room) and room.chairs.has(id)
+}
+
+pub spec fn Rooms.is_guest(self, key: Folded, id: ClientId) -> Bool {
+  @by_name.get(key) is some(room) and room.invited.has(id)
+}
+
+// People only come into a room by themselves, and into a closed one only as its guests.
+pub spec fn nobody_intruded(before: Rooms, after: Rooms, actor: ClientId) -> Bool {
+  every key: Folded {
+    every id: ClientId {
+      if after.is_member(key, id) and not before.is_member(key, id) {
+        id == actor and (before.is_guest(key, id) or not before.is_closed(key))
+      }
+    }
+  }
+}
+
+// In a room that `actor` doesn't chair, they can't open or close it, give anyone an invitation, or
+// change anyone else's standing. They only become its chair by founding it.
+pub spec fn only_chairs_ruled(before: Rooms, after: Rooms, actor: ClientId) -> Bool {
+  every key: Folded {
+    if not before.is_chair(key, actor) {
+      after.is_closed(key) == before.is_closed(key)
+        and (before.is_guest(key, actor) or not after.is_guest(key, actor))
+        and not (after.is_chair(key, actor) and before.by_name.has(key))
+        and every id: ClientId { id == actor or has_same_standing(before, after, key, id) }
+    }
+  }
+}
+
+spec fn has_same_standing(before: Rooms, after: Rooms, key: Folded, id: ClientId) -> Bool {
+  after.is_member(key, id) == before.is_member(key, id)
+    and after.is_chair(key, id) == before.is_chair(key, id)
+    and after.is_guest(key, id) == before.is_guest(key, id)
+}
 
 pub fn Rooms.new() -> Rooms { Rooms {} }
 
@@ -127,6 +188,34 @@ pub fn Rooms.visit_tables(edit self, edit visitor: Visitor) { @by_name.visit(edi
 // A room begins when someone joins it, and ends when its last member leaves.
 pub fn Rooms.apply(edit self, name: [u8], actor: ClientId, action: Action) -> Outcome
     fails Problem {
+  claim nobody_intruded(old self, self, actor)
+  claim only_chairs_ruled(old self, self, actor)
+  claim every other: Folded {
+    other == fold(name) or identical(@by_name.get(other), (old @by_name).get(other))
+  }
+
+  claim if fails { identical(self, old self) }
+
+  // Only those who are in the room, or were until now, are told.
+  claim if succeeds {
+    every id in result.witnesses {
+      (old self).is_member(fold(name), id) or @is_member(fold(name), id)
+    }
+  }
+
+  // A chair's invitation is recorded, and its guest is never turned away as uninvited.
+  claim if succeeds and action is :invite(guest) and (old self).is_chair(fold(name), actor) {
+    @is_guest(fold(name), guest)
+  }
+
+  claim if action is :join and (old self).is_guest(fold(name), actor) {
+    fails :too_many_rooms or (succeeds and @is_member(fold(name), actor))
+  }
+
+  claim if succeeds and action is :kick(target) {
+    not @is_member(fold(name), target) and not @is_guest(fold(name), target)
+  }
+
   key = fold(name)
   if action is :join and @joined_by(actor).size >= max_rooms_each { fail Problem.too_many_rooms }
   if action is :join and not @by_name.has(key) { return @found(name, actor) }
@@ -145,6 +234,8 @@ fn Rooms.found(edit self, name: [u8], founder: ClientId) -> Outcome fails Proble
 
 // The only way to look at a room. To an outsider, a closed one looks as if it weren't there.
 pub fn Rooms.find(self, name: [u8], asker: ClientId) -> read Room? {
+  claim if @is_closed(fold(name)) { (result is not none) == @is_member(fold(name), asker) }
+
   room = try @by_name.get(fold(name))
   if room.is_visible_to(asker) { room } else { none }
 }
