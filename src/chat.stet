@@ -1,12 +1,12 @@
 // Carries out each command, and says who is to be told what. Nothing here waits or sends.
-part chat_actions, chat_queries
+part chat_actions, chat_queries, chat_rules
 
 import shared_state { Visitor }
 import ./command { Command, Mode, max_topic_size }
-import ./names
+import ./names { fold }
 import ./people { ClientId, People, Profile }
 import ./refusal { Refusal }
-import ./rooms { Action, Outcome, Room, Rooms }
+import ./rooms { Action, Outcome, Room, Rooms, nobody_intruded, only_chairs_ruled }
 import ./wire { Line, server_name }
 
 const version = "judge-room-1"
@@ -28,10 +28,25 @@ pub fn Chat.is_registered(self, id: ClientId) -> Bool { @people.at(id).is_regist
 
 // After `:quit`, the sender is gone and mustn't be passed again.
 pub fn Chat.handle(edit self, sender: ClientId, command: Command) -> List<Post> {
+  claim kept_the_rules(old @rooms, @rooms, sender)
+  claim if room_of(command) is some(room) { stays_inside(result, old @rooms, room, sender) }
+  claim if command is :invite(nick, room) { invited_only(old self, @rooms, room, nick) }
+
+  // Dropping or taking a nickname moves no invitation, membership or chair.
+  claim if command is :nick(_) { identical(@rooms, old @rooms) }
+
   @run(sender, command) catch refusal { [@refuse(sender, refusal)] }
 }
 
 fn Chat.run(edit self, sender: ClientId, command: Command) -> List<Post> fails Refusal {
+  claim kept_the_rules(old @rooms, @rooms, sender)
+  claim if succeeds and room_of(command) is some(room) {
+    stays_inside(result, old @rooms, room, sender)
+  }
+
+  claim if command is :invite(nick, room) { invited_only(old self, @rooms, room, nick) }
+  claim if command is :nick(_) { identical(@rooms, old @rooms) }
+
   is_registered = @is_registered(sender)
   match command {
     :refused(refusal) => fail refusal

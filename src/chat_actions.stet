@@ -31,6 +31,9 @@ fn Chat.announce_successor(self, outcome: Outcome, departed: ClientId) -> List<P
 }
 
 fn Chat.join(edit self, sender: ClientId, room: [u8]) -> List<Post> fails Refusal {
+  claim kept_the_rules(old @rooms, @rooms, sender)
+  claim if succeeds { stays_inside(result, old @rooms, room, sender) }
+
   if @rooms.find(room, sender) is some(found) and found.members.has(sender) { return [] }
   outcome = @act(sender, room, :join)
   var posts: List<Post> = [@announce(sender, outcome, "JOIN")]
@@ -39,18 +42,33 @@ fn Chat.join(edit self, sender: ClientId, room: [u8]) -> List<Post> fails Refusa
 }
 
 fn Chat.part(edit self, sender: ClientId, room: [u8], reason: [u8]?) -> List<Post> fails Refusal {
+  claim kept_the_rules(old @rooms, @rooms, sender)
+  claim if succeeds { stays_inside(result, old @rooms, room, sender) }
+
   outcome = @act(sender, room, :leave)
   [@announce(sender, outcome, "PART", [], reason)] + @announce_successor(outcome, sender)
 }
 
 fn Chat.part_all(edit self, sender: ClientId) -> List<Post> fails Refusal {
+  claim kept_the_rules(old @rooms, @rooms, sender)
+
   var posts = List<Post>()
-  for room in @rooms.joined_by(sender) { posts.append(@part(sender, room, none)) }
+  for room in @rooms.joined_by(sender) {
+    invariant kept_the_rules(old @rooms, @rooms, sender)
+
+    posts.append(@part(sender, room, none))
+  }
+
   posts
 }
 
 fn Chat.say(edit self, sender: ClientId, verb: Str, target: [u8], text: [u8]) -> List<Post>
     fails Refusal {
+  claim kept_the_rules(old @rooms, @rooms, sender)
+  claim if succeeds and names.is_room_name(target) {
+    stays_inside(result, old @rooms, target, sender)
+  }
+
   if names.is_room_name(target) {
     post = @announce(sender, @act(sender, target, :speak), verb, [], text)
     return [Post { ..post, to: post.to.filter(id => id != sender) }]
@@ -63,6 +81,9 @@ fn Chat.say(edit self, sender: ClientId, verb: Str, target: [u8], text: [u8]) ->
 
 // The RFC allows an invitation to a room that doesn't exist. It's passed on, and gives no right.
 fn Chat.invite(edit self, sender: ClientId, nick: [u8], room: [u8]) -> List<Post> fails Refusal {
+  claim kept_the_rules(old @rooms, @rooms, sender)
+  claim invited_only(old self, @rooms, room, nick)
+
   guest = @find_person(nick)
   if not names.is_room_name(room) { fail Refusal(:no_such_room, [room]) }
   room_name = if @rooms.has(room) {
@@ -79,6 +100,9 @@ fn Chat.invite(edit self, sender: ClientId, nick: [u8], room: [u8]) -> List<Post
 // IRC has no command to take back an invitation, so kicking a guest who hasn't come in does that.
 fn Chat.kick(edit self, sender: ClientId, room: [u8], nick: [u8], reason: [u8]?) -> List<Post>
     fails Refusal {
+  claim kept_the_rules(old @rooms, @rooms, sender)
+  claim if succeeds { stays_inside(result, old @rooms, room, sender) }
+
   target = @find_person(nick)
   name = @people.at(target).name()
   if @rooms.find(room, sender) is some(found) and found.invited.has(target) {
@@ -94,12 +118,18 @@ fn Chat.kick(edit self, sender: ClientId, room: [u8], nick: [u8], reason: [u8]?)
 
 fn Chat.set_topic(edit self, sender: ClientId, room: [u8], topic: [u8]) -> List<Post>
     fails Refusal {
+  claim kept_the_rules(old @rooms, @rooms, sender)
+  claim if succeeds { stays_inside(result, old @rooms, room, sender) }
+
   outcome = @act(sender, room, :set_topic(topic))
   [@announce(sender, outcome, "TOPIC", [], topic)]
 }
 
 fn Chat.set_mode(edit self, sender: ClientId, room: [u8], mode: Mode, is_on: Bool) -> List<Post>
     fails Refusal {
+  claim kept_the_rules(old @rooms, @rooms, sender)
+  claim if succeeds { stays_inside(result, old @rooms, room, sender) }
+
   sign = if is_on { "+" } else { "-" }
   match mode {
     :closed => {
@@ -122,6 +152,8 @@ fn Chat.set_mode(edit self, sender: ClientId, room: [u8], mode: Mode, is_on: Boo
 }
 
 fn Chat.quit(edit self, sender: ClientId, reason: [u8]) -> List<Post> {
+  claim kept_the_rules(old @rooms, @rooms, sender)
+
   var posts = List<Post>()
   if @is_registered(sender) {
     line = Line(@people.at(sender).source(), "QUIT", [], reason)
@@ -129,11 +161,15 @@ fn Chat.quit(edit self, sender: ClientId, reason: [u8]) -> List<Post> {
   }
 
   for room in @rooms.joined_by(sender) {
+    invariant kept_the_rules(old @rooms, @rooms, sender)
+
     outcome = @act(sender, room, :leave) catch _ { panic("a member can always leave") }
     posts.append(@announce_successor(outcome, sender))
   }
 
   for room in @rooms.invited_to(sender) {
+    invariant kept_the_rules(old @rooms, @rooms, sender)
+
     _ = @act(sender, room, :decline) catch _ { panic("a guest can always decline") }
   }
 

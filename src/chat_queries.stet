@@ -2,6 +2,8 @@
 part of chat
 
 fn Chat.names(self, asker: ClientId, name: [u8]) -> List<Post> {
+  claim every post in result { post.to == [asker] }
+
   end = "End of NAMES list"
   room = @rooms.find(name, asker) else return [@reply(asker, "366", [wire.as_word(name)], end)]
   nicks = room.members.map(id => concat([chair_mark(room, id), @people.at(id).name()]))
@@ -97,6 +99,8 @@ fn Chat.reply_with_list(
   words: [[u8]],
   items: [List<u8>],
 ) -> List<Post> {
+  claim every post in result { post.to == [to] }
+
   width = wire.max_line_size - @reply(to, code, words, "").line.bytes.size
   var texts = List<List<u8>>()
   for item in items {

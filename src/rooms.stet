@@ -208,6 +208,12 @@ pub fn Rooms.apply(edit self, name: [u8], actor: ClientId, action: Action) -> Ou
     @is_guest(fold(name), guest)
   }
 
+  claim every id: ClientId {
+    if @is_guest(fold(name), id) and not (old self).is_guest(fold(name), id) {
+      action == :invite(id)
+    }
+  }
+
   claim if action is :join and (old self).is_guest(fold(name), actor) {
     fails :too_many_rooms or (succeeds and @is_member(fold(name), actor))
   }
