@@ -5,6 +5,8 @@
   everyone who is there, as on any IRC server, so the chair should read the names and kick strays.
 - **Should a closed room outlive its last member?** We say no, as RFC 2811 does. Whoever joins that
   name next chairs a new, open room, with none of the old one's topic or invitations.
+- **Who may be a judge or a chair?** The spec has no accounts, so anyone who can connect may take a
+  free nickname, or chair a room by joining it first. PASS is accepted and ignored.
 - **May a nickname contain a tilde?** The RFC's case rule names it, but its grammar for nicknames
   leaves it out. We follow both: `NICK ann~` is refused, and `ann~` as a target finds `ann^`.
 - **Do letters outside ASCII have a case?** The RFC gives them none, so `#É` and `#é` are two rooms.
@@ -19,3 +21,38 @@
 5. Only a chair can close or open a room, kick someone or appoint a chair, and a room always has one.
 6. Nobody can make a line that I receive look as if it came from someone else.
 7. A slow or noisy client doesn't hold up anyone else, and I never miss a line while I stay connected.
+
+## Other rules
+Chairs
+- The first to join a room chairs it, and a chair appoints or removes others with `+o` and `-o`.
+- When the last chair leaves, whoever has been there longest takes over. The last chair can't use `-o`.
+- Any member may set the topic, unless a chair has set `+t`. Only members can speak in a room.
+- In one MODE line, only the last setting of `i` or `t` counts, and an unknown flag refuses the line.
+- There are no bans, keys, voices, user modes or server operators.
+
+Invitations
+- An invitation lasts until it's used, the guest disconnects, a chair kicks the guest, or the room
+  is opened again or empties. It doesn't end with time, or when the chair who gave it leaves.
+- A chair's invitation to an open room still counts once it closes. Another member's, or one to a
+  room that doesn't exist, is passed on but lets nobody in.
+- Reply 341 has the nickname before the room, as clients expect, although RFC 2812 prints it after.
+
+What outsiders see
+- Anyone can see an open room's members and topic. A closed room is left out of an outsider's LIST,
+  NAMES, WHO and WHOIS, though a refusal shows that it exists.
+- Opening a room clears a topic that was set while it was closed.
+- WHO takes a room or a nickname, and no wildcards. NAMES with no room lists nothing.
+- Everyone can see a person's IP address, which is their host.
+
+Slow, noisy and silent clients
+- A client that has more than 1 MiB waiting, or reads nothing that it's sent for 60 s, is dropped.
+- After a burst of 200 commands, a client is slowed to 20 a second. Each target in a list counts as one.
+- A client that's silent for 90 s is sent a PING, and is dropped after 90 s more.
+
+Sizes
+- The server holds 1000 connections, or fewer if memory is short, and 2000 rooms. One person can be in 50.
+- A nickname may have 30 characters, where the RFC has 9. It's reserved from the moment of NICK.
+- A room's name begins with `#` or `&`, and may have 50 bytes.
+- A topic is cut to 300 bytes, and a user name to 10, with `_` for all but letters, digits, `-` and `.`.
+- A line of over 512 bytes is refused with 417, and one with a NUL or a bare CR is ignored. A message
+  that's too long once its sender's name is added loses its end.
