@@ -3,7 +3,7 @@ part chat_actions, chat_queries, chat_rules
 
 import shared_state { Visitor }
 import ./command { Command, Mode, max_topic_size }
-import ./names { fold }
+import ./names { Folded, fold }
 import ./people { ClientId, People, Profile }
 import ./refusal { Refusal }
 import ./rooms { Action, Outcome, Room, Rooms, nobody_intruded, only_chairs_ruled }
@@ -29,6 +29,11 @@ pub fn Chat.is_registered(self, id: ClientId) -> Bool { @people.at(id).is_regist
 // After `:quit`, the sender is gone and mustn't be passed again.
 pub fn Chat.handle(edit self, sender: ClientId, command: Command) -> List<Post> {
   claim kept_the_rules(old @rooms, @rooms, sender)
+  claim did_as_asked(old self, @rooms, sender, command)
+  claim if (old @people).has_registered(sender) {
+    closes_when_asked(old @rooms, @rooms, sender, command)
+  }
+
   claim if room_of(command) is some(room) { stays_inside(result, old @rooms, room, sender) }
   claim if command is :invite(nick, room) { invited_only(old self, @rooms, room, nick) }
 
@@ -40,6 +45,11 @@ pub fn Chat.handle(edit self, sender: ClientId, command: Command) -> List<Post> 
 
 fn Chat.run(edit self, sender: ClientId, command: Command) -> List<Post> fails Refusal {
   claim kept_the_rules(old @rooms, @rooms, sender)
+  claim did_as_asked(old self, @rooms, sender, command)
+  claim if (old @people).has_registered(sender) {
+    closes_when_asked(old @rooms, @rooms, sender, command)
+  }
+
   claim if succeeds and room_of(command) is some(room) {
     stays_inside(result, old @rooms, room, sender)
   }

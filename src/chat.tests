@@ -180,6 +180,36 @@ test "a MODE line that contradicts itself or has a bad flag never opens the room
   expect venue.send("ann", "MODE #r[1]") == ["324 ann #r[1] +in"]
 }
 
+// The claims begin after parsing, so this checks which lines count as asking to open or close.
+test "a chair's MODE line opens or closes the room by its last i, and by no other flag" {
+  var venue = deliberation()
+  was_closed = each(true, false)
+  if not was_closed { venue.play(["ann: MODE #r[1] -i"]) }
+  settings = ["", "+i", "-i", "+t", "-t", "+n", "+o bob", "-o bob"]
+  words = [settings[each(0..settings.size)], settings[each(0..settings.size)]]
+  venue.play(["ann: MODE #r[1] {words.join(" ")}"])
+  is_closed = if words.last_where(word => word.ends_with("i")) is some(last) {
+    last == "+i"
+  } else {
+    was_closed
+  }
+
+  expect venue.gets_in("eve") != is_closed
+}
+
+test "a sign in a MODE line holds for the flags after it, until the next sign" {
+  var venue = deliberation()
+  expect venue.send("ann", "MODE #r[1] -t+i") == [":ann MODE #r[1] -t", ":ann MODE #r[1] +i"]
+  expect venue.send("ann", "MODE #r[1] -t i") == [":ann MODE #r[1] -t", ":ann MODE #r[1] +i"]
+  expect venue.send("ann", "MODE #r[1] -ti") == [":ann MODE #r[1] -t", ":ann MODE #r[1] -i"]
+}
+
+test "a room stays closed when its chair goes" {
+  var venue = deliberation()
+  venue.play(["ann: {each("PART #r[1]", "JOIN 0", "QUIT", "KICK #r[1] ann")}"])
+  expect not venue.gets_in("eve")
+}
+
 test "the MODE questions that clients ask by themselves are answered" {
   var venue = deliberation()
   expect venue.send("bob", "MODE #r[1] b") == ["368 bob #r[1] :End of channel ban list"]

@@ -32,6 +32,7 @@ fn Chat.announce_successor(self, outcome: Outcome, departed: ClientId) -> List<P
 
 fn Chat.join(edit self, sender: ClientId, room: [u8]) -> List<Post> fails Refusal {
   claim kept_the_rules(old @rooms, @rooms, sender)
+  claim did_as_asked(old self, @rooms, sender, :join(room))
   claim if succeeds { stays_inside(result, old @rooms, room, sender) }
 
   if @rooms.find(room, sender) is some(found) and found.members.has(sender) { return [] }
@@ -43,6 +44,7 @@ fn Chat.join(edit self, sender: ClientId, room: [u8]) -> List<Post> fails Refusa
 
 fn Chat.part(edit self, sender: ClientId, room: [u8], reason: [u8]?) -> List<Post> fails Refusal {
   claim kept_the_rules(old @rooms, @rooms, sender)
+  claim did_as_asked(old self, @rooms, sender, :part(room, reason))
   claim if succeeds { stays_inside(result, old @rooms, room, sender) }
 
   outcome = @act(sender, room, :leave)
@@ -51,10 +53,12 @@ fn Chat.part(edit self, sender: ClientId, room: [u8], reason: [u8]?) -> List<Pos
 
 fn Chat.part_all(edit self, sender: ClientId) -> List<Post> fails Refusal {
   claim kept_the_rules(old @rooms, @rooms, sender)
+  claim did_as_asked(old self, @rooms, sender, :part_all)
 
   var posts = List<Post>()
   for room in @rooms.joined_by(sender) {
     invariant kept_the_rules(old @rooms, @rooms, sender)
+    invariant did_as_asked(old self, @rooms, sender, :part_all)
 
     posts.append(@part(sender, room, none))
   }
@@ -65,6 +69,7 @@ fn Chat.part_all(edit self, sender: ClientId) -> List<Post> fails Refusal {
 fn Chat.say(edit self, sender: ClientId, verb: Str, target: [u8], text: [u8]) -> List<Post>
     fails Refusal {
   claim kept_the_rules(old @rooms, @rooms, sender)
+  claim did_as_asked(old self, @rooms, sender, :privmsg(target, text))
   claim if succeeds and names.is_room_name(target) {
     stays_inside(result, old @rooms, target, sender)
   }
@@ -82,6 +87,7 @@ fn Chat.say(edit self, sender: ClientId, verb: Str, target: [u8], text: [u8]) ->
 // The RFC allows an invitation to a room that doesn't exist. It's passed on, and gives no right.
 fn Chat.invite(edit self, sender: ClientId, nick: [u8], room: [u8]) -> List<Post> fails Refusal {
   claim kept_the_rules(old @rooms, @rooms, sender)
+  claim did_as_asked(old self, @rooms, sender, :invite(nick, room))
   claim invited_only(old self, @rooms, room, nick)
 
   guest = @find_person(nick)
@@ -101,6 +107,7 @@ fn Chat.invite(edit self, sender: ClientId, nick: [u8], room: [u8]) -> List<Post
 fn Chat.kick(edit self, sender: ClientId, room: [u8], nick: [u8], reason: [u8]?) -> List<Post>
     fails Refusal {
   claim kept_the_rules(old @rooms, @rooms, sender)
+  claim did_as_asked(old self, @rooms, sender, :kick(room, nick, reason))
   claim if succeeds { stays_inside(result, old @rooms, room, sender) }
 
   target = @find_person(nick)
@@ -119,6 +126,7 @@ fn Chat.kick(edit self, sender: ClientId, room: [u8], nick: [u8], reason: [u8]?)
 fn Chat.set_topic(edit self, sender: ClientId, room: [u8], topic: [u8]) -> List<Post>
     fails Refusal {
   claim kept_the_rules(old @rooms, @rooms, sender)
+  claim did_as_asked(old self, @rooms, sender, :set_topic(room, topic))
   claim if succeeds { stays_inside(result, old @rooms, room, sender) }
 
   outcome = @act(sender, room, :set_topic(topic))
@@ -128,6 +136,8 @@ fn Chat.set_topic(edit self, sender: ClientId, room: [u8], topic: [u8]) -> List<
 fn Chat.set_mode(edit self, sender: ClientId, room: [u8], mode: Mode, is_on: Bool) -> List<Post>
     fails Refusal {
   claim kept_the_rules(old @rooms, @rooms, sender)
+  claim did_as_asked(old self, @rooms, sender, :set_mode(room, mode, is_on))
+  claim closes_when_asked(old @rooms, @rooms, sender, :set_mode(room, mode, is_on))
   claim if succeeds { stays_inside(result, old @rooms, room, sender) }
 
   sign = if is_on { "+" } else { "-" }
@@ -153,6 +163,7 @@ fn Chat.set_mode(edit self, sender: ClientId, room: [u8], mode: Mode, is_on: Boo
 
 fn Chat.quit(edit self, sender: ClientId, reason: [u8]) -> List<Post> {
   claim kept_the_rules(old @rooms, @rooms, sender)
+  claim did_as_asked(old self, @rooms, sender, :quit(reason))
 
   var posts = List<Post>()
   if @is_registered(sender) {
@@ -162,6 +173,7 @@ fn Chat.quit(edit self, sender: ClientId, reason: [u8]) -> List<Post> {
 
   for room in @rooms.joined_by(sender) {
     invariant kept_the_rules(old @rooms, @rooms, sender)
+    invariant did_as_asked(old self, @rooms, sender, :quit(reason))
 
     outcome = @act(sender, room, :leave) catch _ { panic("a member can always leave") }
     posts.append(@announce_successor(outcome, sender))
@@ -169,6 +181,7 @@ fn Chat.quit(edit self, sender: ClientId, reason: [u8]) -> List<Post> {
 
   for room in @rooms.invited_to(sender) {
     invariant kept_the_rules(old @rooms, @rooms, sender)
+    invariant did_as_asked(old self, @rooms, sender, :quit(reason))
 
     _ = @act(sender, room, :decline) catch _ { panic("a guest can always decline") }
   }

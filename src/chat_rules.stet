@@ -30,3 +30,30 @@ spec fn room_of(command: Command) -> List<u8>? {
     else => none
   }
 }
+
+// Whoever sends a command, even a chair, the rooms change in no way that it didn't ask for.
+spec fn did_as_asked(before: Chat, after: Rooms, sender: ClientId, command: Command) -> Bool {
+  closed_as_asked(before.rooms, after, sender, command)
+}
+
+// Until it empties, a room stays closed or open unless one of its chairs asks for the other. A new
+// one is open.
+spec fn closed_as_asked(before: Rooms, after: Rooms, sender: ClientId, command: Command) -> Bool {
+  every key: Folded {
+    if after.exists(key) and after.is_closed(key) != before.is_closed(key) {
+      before.is_chair(key, sender)
+        and command is :set_mode(room, :closed, wanted)
+        and fold(room) == key
+        and wanted == after.is_closed(key)
+    }
+  }
+}
+
+// A server that ignored its chairs would keep the rules above.
+spec fn closes_when_asked(before: Rooms, after: Rooms, sender: ClientId, command: Command) -> Bool {
+  if command is :set_mode(room, :closed, wanted) and before.is_chair(fold(room), sender) {
+    after.is_closed(fold(room)) == wanted
+  } else {
+    true
+  }
+}

@@ -55,6 +55,10 @@ pub spec fn People.goes_by(self, id: ClientId, name: [u8]) -> Bool {
   @by_id.get(id) is some(person) and person.nick is some(nick) and differ_only_by_case(nick, name)
 }
 
+pub spec fn People.has_registered(self, id: ClientId) -> Bool {
+  @by_id.get(id) is some(person) and person.nick is not none and person.profile is not none
+}
+
 pub proof fn no_two_share_a_nickname(people: People, a: ClientId, b: ClientId, name: [u8]) {
   require people.goes_by(a, name), people.goes_by(b, name)
   claim a == b

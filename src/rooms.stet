@@ -134,6 +134,8 @@ pub type Rooms { by_name: Table<Folded, Room> = Table() }
     if @by_name.get(key) is some(room) { not room.members.is_empty() }
   }
 
+pub spec fn Rooms.exists(self, key: Folded) -> Bool { @by_name.has(key) }
+
 // These are all false of a room that doesn't exist.
 pub spec fn Rooms.is_closed(self, key: Folded) -> Bool {
   @by_name.get(key) is some(room) and room.is_closed
@@ -195,6 +197,13 @@ pub fn Rooms.apply(edit self, name: [u8], actor: ClientId, action: Action) -> Ou
   }
 
   claim if fails { identical(self, old self) }
+
+  // Only `:set_closed` opens or closes a room, and a chair's always does.
+  claim if action is :set_closed(wanted) and (old self).is_chair(fold(name), actor) {
+    succeeds and @is_closed(fold(name)) == wanted
+  } else if @exists(fold(name)) {
+    @is_closed(fold(name)) == (old self).is_closed(fold(name))
+  }
 
   // Only those who are in the room, or were until now, are told.
   claim if succeeds {
