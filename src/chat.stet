@@ -6,7 +6,7 @@ import ./command { Command, Mode, max_topic_size }
 import ./names { Folded, fold }
 import ./people { ClientId, People, Profile }
 import ./refusal { Refusal }
-import ./rooms { Action, Outcome, Room, Rooms, nobody_intruded, only_chairs_ruled }
+import ./rooms { Action, Outcome, Room, Rooms, nobody_intruded, only_chairs_ruled, only_withdrew }
 import ./wire { Line, server_name }
 
 const version = "judge-room-1"
@@ -30,12 +30,9 @@ pub fn Chat.is_registered(self, id: ClientId) -> Bool { @people.at(id).is_regist
 pub fn Chat.handle(edit self, sender: ClientId, command: Command) -> List<Post> {
   claim kept_the_rules(old @rooms, @rooms, sender)
   claim did_as_asked(old self, @rooms, sender, command)
-  claim if (old @people).has_registered(sender) {
-    closes_when_asked(old @rooms, @rooms, sender, command)
-  }
+  claim if (old @people).has_registered(sender) { obeyed(old self, @rooms, sender, command) }
 
   claim if room_of(command) is some(room) { stays_inside(result, old @rooms, room, sender) }
-  claim if command is :invite(nick, room) { invited_only(old self, @rooms, room, nick) }
 
   // Dropping or taking a nickname moves no invitation, membership or chair.
   claim if command is :nick(_) { identical(@rooms, old @rooms) }
@@ -46,15 +43,12 @@ pub fn Chat.handle(edit self, sender: ClientId, command: Command) -> List<Post> 
 fn Chat.run(edit self, sender: ClientId, command: Command) -> List<Post> fails Refusal {
   claim kept_the_rules(old @rooms, @rooms, sender)
   claim did_as_asked(old self, @rooms, sender, command)
-  claim if (old @people).has_registered(sender) {
-    closes_when_asked(old @rooms, @rooms, sender, command)
-  }
+  claim if (old @people).has_registered(sender) { obeyed(old self, @rooms, sender, command) }
 
   claim if succeeds and room_of(command) is some(room) {
     stays_inside(result, old @rooms, room, sender)
   }
 
-  claim if command is :invite(nick, room) { invited_only(old self, @rooms, room, nick) }
   claim if command is :nick(_) { identical(@rooms, old @rooms) }
 
   is_registered = @is_registered(sender)

@@ -33,6 +33,7 @@ fn Chat.announce_successor(self, outcome: Outcome, departed: ClientId) -> List<P
 fn Chat.join(edit self, sender: ClientId, room: [u8]) -> List<Post> fails Refusal {
   claim kept_the_rules(old @rooms, @rooms, sender)
   claim did_as_asked(old self, @rooms, sender, :join(room))
+  claim obeyed(old self, @rooms, sender, :join(room))
   claim if succeeds { stays_inside(result, old @rooms, room, sender) }
 
   if @rooms.find(room, sender) is some(found) and found.members.has(sender) { return [] }
@@ -45,6 +46,8 @@ fn Chat.join(edit self, sender: ClientId, room: [u8]) -> List<Post> fails Refusa
 fn Chat.part(edit self, sender: ClientId, room: [u8], reason: [u8]?) -> List<Post> fails Refusal {
   claim kept_the_rules(old @rooms, @rooms, sender)
   claim did_as_asked(old self, @rooms, sender, :part(room, reason))
+  claim obeyed(old self, @rooms, sender, :part(room, reason))
+  claim only_withdrew(old @rooms, @rooms, sender)
   claim if succeeds { stays_inside(result, old @rooms, room, sender) }
 
   outcome = @act(sender, room, :leave)
@@ -57,8 +60,10 @@ fn Chat.part_all(edit self, sender: ClientId) -> List<Post> fails Refusal {
 
   var posts = List<Post>()
   for room in @rooms.joined_by(sender) {
-    invariant kept_the_rules(old @rooms, @rooms, sender)
-    invariant did_as_asked(old self, @rooms, sender, :part_all)
+    invariant only_withdrew(old @rooms, @rooms, sender)
+    invariant every key: Folded {
+      @rooms.is_guest(key, sender) == (old @rooms).is_guest(key, sender)
+    }
 
     posts.append(@part(sender, room, none))
   }
@@ -88,7 +93,7 @@ fn Chat.say(edit self, sender: ClientId, verb: Str, target: [u8], text: [u8]) ->
 fn Chat.invite(edit self, sender: ClientId, nick: [u8], room: [u8]) -> List<Post> fails Refusal {
   claim kept_the_rules(old @rooms, @rooms, sender)
   claim did_as_asked(old self, @rooms, sender, :invite(nick, room))
-  claim invited_only(old self, @rooms, room, nick)
+  claim obeyed(old self, @rooms, sender, :invite(nick, room))
 
   guest = @find_person(nick)
   if not names.is_room_name(room) { fail Refusal(:no_such_room, [room]) }
@@ -108,6 +113,7 @@ fn Chat.kick(edit self, sender: ClientId, room: [u8], nick: [u8], reason: [u8]?)
     fails Refusal {
   claim kept_the_rules(old @rooms, @rooms, sender)
   claim did_as_asked(old self, @rooms, sender, :kick(room, nick, reason))
+  claim obeyed(old self, @rooms, sender, :kick(room, nick, reason))
   claim if succeeds { stays_inside(result, old @rooms, room, sender) }
 
   target = @find_person(nick)
@@ -137,7 +143,7 @@ fn Chat.set_mode(edit self, sender: ClientId, room: [u8], mode: Mode, is_on: Boo
     fails Refusal {
   claim kept_the_rules(old @rooms, @rooms, sender)
   claim did_as_asked(old self, @rooms, sender, :set_mode(room, mode, is_on))
-  claim closes_when_asked(old @rooms, @rooms, sender, :set_mode(room, mode, is_on))
+  claim obeyed(old self, @rooms, sender, :set_mode(room, mode, is_on))
   claim if succeeds { stays_inside(result, old @rooms, room, sender) }
 
   sign = if is_on { "+" } else { "-" }
@@ -172,16 +178,14 @@ fn Chat.quit(edit self, sender: ClientId, reason: [u8]) -> List<Post> {
   }
 
   for room in @rooms.joined_by(sender) {
-    invariant kept_the_rules(old @rooms, @rooms, sender)
-    invariant did_as_asked(old self, @rooms, sender, :quit(reason))
+    invariant only_withdrew(old @rooms, @rooms, sender)
 
     outcome = @act(sender, room, :leave) catch _ { panic("a member can always leave") }
     posts.append(@announce_successor(outcome, sender))
   }
 
   for room in @rooms.invited_to(sender) {
-    invariant kept_the_rules(old @rooms, @rooms, sender)
-    invariant did_as_asked(old self, @rooms, sender, :quit(reason))
+    invariant only_withdrew(old @rooms, @rooms, sender)
 
     _ = @act(sender, room, :decline) catch _ { panic("a guest can always decline") }
   }

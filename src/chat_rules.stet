@@ -12,15 +12,6 @@ spec fn stays_inside(posts: [Post], before: Rooms, room: [u8], sender: ClientId)
   }
 }
 
-// Nobody became the room's guest but whoever had this nickname.
-spec fn invited_only(before: Chat, after: Rooms, room: [u8], nick: [u8]) -> Bool {
-  every id: ClientId {
-    if after.is_guest(fold(room), id) and not before.rooms.is_guest(fold(room), id) {
-      before.people.goes_by(id, nick)
-    }
-  }
-}
-
 // The room that a command is said or done in.
 spec fn room_of(command: Command) -> List<u8>? {
   match command {
@@ -34,6 +25,10 @@ spec fn room_of(command: Command) -> List<u8>? {
 // Whoever sends a command, even a chair, the rooms change in no way that it didn't ask for.
 spec fn did_as_asked(before: Chat, after: Rooms, sender: ClientId, command: Command) -> Bool {
   closed_as_asked(before.rooms, after, sender, command)
+    and invited_as_asked(before, after, sender, command)
+    and uninvited_as_asked(before, after, sender, command)
+    and seated_as_asked(before, after, sender, command)
+    and chaired_as_asked(before, after, sender, command)
 }
 
 // Until it empties, a room stays closed or open unless one of its chairs asks for the other. A new
@@ -49,11 +44,105 @@ spec fn closed_as_asked(before: Rooms, after: Rooms, sender: ClientId, command: 
   }
 }
 
-// A server that ignored its chairs would keep the rules above.
-spec fn closes_when_asked(before: Rooms, after: Rooms, sender: ClientId, command: Command) -> Bool {
-  if command is :set_mode(room, :closed, wanted) and before.is_chair(fold(room), sender) {
-    after.is_closed(fold(room)) == wanted
-  } else {
-    true
+// Only a chair's INVITE makes a guest, in the room that it names, of the nickname's holder.
+spec fn invited_as_asked(before: Chat, after: Rooms, sender: ClientId, command: Command) -> Bool {
+  every key: Folded {
+    every id: ClientId {
+      if after.is_guest(key, id) and not before.rooms.is_guest(key, id) {
+        before.rooms.is_chair(key, sender)
+          and command is :invite(nick, room)
+          and fold(room) == key
+          and before.people.goes_by(id, nick)
+      }
+    }
+  }
+}
+
+// An invitation lasts until its guest comes in, quits or is kicked, or the room opens or empties.
+spec fn uninvited_as_asked(before: Chat, after: Rooms, sender: ClientId, command: Command) -> Bool {
+  every key: Folded {
+    every id: ClientId {
+      if before.rooms.is_guest(key, id) and not after.is_guest(key, id) {
+        after.is_member(key, id)
+          or (id == sender and command is :quit(_))
+          or is_kick_of(before, sender, command, key, id)
+          or (before.rooms.is_closed(key) and not after.is_closed(key))
+          or not after.exists(key)
+      }
+    }
+  }
+}
+
+// People come into a room by their own JOIN of it, and stay until they leave or a chair kicks them.
+spec fn seated_as_asked(before: Chat, after: Rooms, sender: ClientId, command: Command) -> Bool {
+  every key: Folded {
+    every id: ClientId {
+      if after.is_member(key, id) and not before.rooms.is_member(key, id) {
+        id == sender and command is :join(room) and fold(room) == key
+      } else if before.rooms.is_member(key, id) and not after.is_member(key, id) {
+        (id == sender and is_leaving(command, key)) or is_kick_of(before, sender, command, key, id)
+      }
+    }
+  }
+}
+
+// A member becomes a chair, or stops being one, only by a chair's MODE that names them, or because
+// the room has none of its earlier chairs in it.
+spec fn chaired_as_asked(before: Chat, after: Rooms, sender: ClientId, command: Command) -> Bool {
+  every key: Folded {
+    every id: ClientId {
+      if after.is_member(key, id) and after.is_chair(key, id) != before.rooms.is_chair(key, id) {
+        (before.rooms.is_chair(key, sender)
+            and command is :set_mode(room, :chair(nick), wanted)
+            and fold(room) == key
+            and before.people.goes_by(id, nick)
+            and wanted == after.is_chair(key, id))
+          or every chair: ClientId {
+            not (before.rooms.is_chair(key, chair) and after.is_member(key, chair))
+          }
+      }
+    }
+  }
+}
+
+spec fn is_leaving(command: Command, key: Folded) -> Bool {
+  command is :part_all | :quit(_) or (command is :part(room, _) and fold(room) == key)
+}
+
+// Whether this is a chair's KICK of that person from that room.
+spec fn is_kick_of(
+  before: Chat,
+  sender: ClientId,
+  command: Command,
+  key: Folded,
+  id: ClientId,
+) -> Bool {
+  before.rooms.is_chair(key, sender)
+    and command is :kick(room, nick, _)
+    and fold(room) == key
+    and before.people.goes_by(id, nick)
+}
+
+// A server that refused everything would keep the rules above. These commands take effect.
+spec fn obeyed(before: Chat, after: Rooms, sender: ClientId, command: Command) -> Bool {
+  match command {
+    :set_mode(room, :closed, wanted) if before.rooms.is_chair(fold(room), sender) => {
+      after.is_closed(fold(room)) == wanted
+    }
+    :invite(nick, room) if before.rooms.is_chair(fold(room), sender) => every id: ClientId {
+      if before.people.answers_to(id, nick) and names.is_room_name(room) {
+        after.is_guest(fold(room), id) or after.is_member(fold(room), id)
+      }
+    }
+    :kick(room, nick, _) if before.rooms.is_chair(fold(room), sender) => every id: ClientId {
+      if before.people.answers_to(id, nick) {
+        not after.is_guest(fold(room), id) and not after.is_member(fold(room), id)
+      }
+    }
+    :join(room) if before.rooms.is_guest(fold(room), sender) => {
+      after.is_member(fold(room), sender) or before.rooms.joined_by(sender).size >= 50
+    }
+    :part(room, _) => not after.is_member(fold(room), sender)
+    else => true
   }
 }

@@ -59,6 +59,12 @@ pub spec fn People.has_registered(self, id: ClientId) -> Bool {
   @by_id.get(id) is some(person) and person.nick is not none and person.profile is not none
 }
 
+// A nickname is reserved from the moment of NICK, but nobody can use it to reach its holder until
+// they've registered.
+pub spec fn People.answers_to(self, id: ClientId, name: [u8]) -> Bool {
+  @goes_by(id, name) and @has_registered(id)
+}
+
 pub proof fn no_two_share_a_nickname(people: People, a: ClientId, b: ClientId, name: [u8]) {
   require people.goes_by(a, name), people.goes_by(b, name)
   claim a == b

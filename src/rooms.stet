@@ -183,6 +183,35 @@ spec fn has_same_standing(before: Rooms, after: Rooms, key: Folded, id: ClientId
     and after.is_guest(key, id) == before.is_guest(key, id)
 }
 
+// All that has happened is that `actor` has left some rooms, or given up some invitations. Unlike
+// the rules above, this stays true when it happens twice, so a loop can keep it.
+pub spec fn only_withdrew(before: Rooms, after: Rooms, actor: ClientId) -> Bool {
+  every key: Folded {
+    (before.exists(key) or not after.exists(key))
+      and after.is_closed(key) == (before.is_closed(key) and after.exists(key))
+      and (before.is_member(key, actor) or not after.is_member(key, actor))
+      and (before.is_guest(key, actor) or not after.is_guest(key, actor))
+      and after.is_chair(key, actor)
+        == (before.is_chair(key, actor) and after.is_member(key, actor))
+      and every id: ClientId { id == actor or stayed_behind(before, after, key, actor, id) }
+  }
+}
+
+spec fn stayed_behind(
+  before: Rooms,
+  after: Rooms,
+  key: Folded,
+  actor: ClientId,
+  id: ClientId,
+) -> Bool {
+  after.is_member(key, id) == before.is_member(key, id)
+    and after.is_guest(key, id) == (before.is_guest(key, id) and after.exists(key))
+    and (after.is_chair(key, id) == before.is_chair(key, id)
+      or (after.is_chair(key, id)
+        and not after.is_member(key, actor)
+        and every chair: ClientId { before.is_chair(key, chair) == (chair == actor) }))
+}
+
 pub fn Rooms.new() -> Rooms { Rooms {} }
 
 pub fn Rooms.visit_tables(edit self, edit visitor: Visitor) { @by_name.visit(edit visitor) }
@@ -197,6 +226,7 @@ pub fn Rooms.apply(edit self, name: [u8], actor: ClientId, action: Action) -> Ou
   }
 
   claim if fails { identical(self, old self) }
+  claim if action is :leave | :decline { only_withdrew(old self, self, actor) }
 
   // Only `:set_closed` opens or closes a room, and a chair's always does.
   claim if action is :set_closed(wanted) and (old self).is_chair(fold(name), actor) {
