@@ -1,5 +1,5 @@
 // Carries out each command, and says who is to be told what. Nothing here waits or sends.
-part chat_actions, chat_queries, chat_rules
+part chat_actions, chat_audience, chat_queries, chat_rules
 
 import shared_state { Visitor }
 import ./command { Command, Mode, max_topic_size }
@@ -32,7 +32,11 @@ pub fn Chat.handle(edit self, sender: ClientId, command: Command) -> List<Post> 
   claim did_as_asked(old self, @rooms, sender, command)
   claim if (old @people).has_registered(sender) { obeyed(old self, @rooms, sender, command) }
 
-  claim if room_of(command) is some(room) { stays_inside(result, old @rooms, room, sender) }
+  claim told_only_its_audience(result, old self, sender, command)
+  claim if (old @people).has_registered(sender)
+      and command is :privmsg(target, _) | :notice(target, _) {
+    reached_its_audience(result, old self, sender, target)
+  }
 
   // Dropping or taking a nickname moves no invitation, membership or chair.
   claim if command is :nick(_) { identical(@rooms, old @rooms) }
@@ -45,8 +49,14 @@ fn Chat.run(edit self, sender: ClientId, command: Command) -> List<Post> fails R
   claim did_as_asked(old self, @rooms, sender, command)
   claim if (old @people).has_registered(sender) { obeyed(old self, @rooms, sender, command) }
 
-  claim if succeeds and room_of(command) is some(room) {
-    stays_inside(result, old @rooms, room, sender)
+  claim if succeeds { told_only_its_audience(result, old self, sender, command) }
+  claim if (old @people).has_registered(sender)
+      and command is :privmsg(target, _) | :notice(target, _) {
+    if succeeds {
+      reached_its_audience(result, old self, sender, target)
+    } else {
+      reached_its_audience([], old self, sender, target)
+    }
   }
 
   claim if command is :nick(_) { identical(@rooms, old @rooms) }
@@ -86,6 +96,10 @@ fn Chat.run(edit self, sender: ClientId, command: Command) -> List<Post> fails R
 }
 
 fn Chat.set_nick(edit self, sender: ClientId, nick: [u8]) -> List<Post> fails Refusal {
+  claim if succeeds {
+    told_only_its_audience(result, old self, sender, :nick(nick))
+  }
+
   if not names.is_nick(nick) { fail Refusal(:bad_nick, [nick]) }
   before = copy @people.at(sender)
   if before.name() == nick { return [] }

@@ -122,6 +122,23 @@ test "a private message finds its nickname in any case, and a tilde finds a care
   expect venue.heard("b^b") == [":ann PRIVMSG b^b :hi"] and venue.heard("eve") == []
 }
 
+test "a private message or notice reaches nobody else, whatever rooms they share" {
+  var venue = Venue(["ann", "bob", "cy", "di"])
+  venue.play(["ann: JOIN #a", "bob: JOIN #a,#b", "cy: JOIN #a", "di: JOIN #b"])
+  verb = each("PRIVMSG", "NOTICE")
+  expect venue.send("ann", "{verb} BOB :hi") == []
+  expect venue.heard("bob") == [":ann {verb} bob :hi"]
+  expect venue.heard("cy") == [] and venue.heard("di") == []
+}
+
+test "a private message or notice goes to whoever has the nickname now" {
+  var venue = Venue(["ann", "bob", "eve"])
+  venue.play(["bob: NICK robert", "eve: NICK BOB"])
+  verb = each("PRIVMSG", "NOTICE")
+  _ = venue.send("ann", "{verb} bob :hi")
+  expect venue.heard("eve") == [":ann {verb} BOB :hi"] and venue.heard("bob") == []
+}
+
 test "a message needs a registered receiver and some text, and a NOTICE is never answered" {
   var venue = Venue(["ann"])
   venue.play(["half: NICK half"])

@@ -34,7 +34,9 @@ fn Chat.join(edit self, sender: ClientId, room: [u8]) -> List<Post> fails Refusa
   claim kept_the_rules(old @rooms, @rooms, sender)
   claim did_as_asked(old self, @rooms, sender, :join(room))
   claim obeyed(old self, @rooms, sender, :join(room))
-  claim if succeeds { stays_inside(result, old @rooms, room, sender) }
+  claim if succeeds {
+    told_only_its_audience(result, old self, sender, :join(room))
+  }
 
   if @rooms.find(room, sender) is some(found) and found.members.has(sender) { return [] }
   outcome = @act(sender, room, :join)
@@ -48,7 +50,9 @@ fn Chat.part(edit self, sender: ClientId, room: [u8], reason: [u8]?) -> List<Pos
   claim did_as_asked(old self, @rooms, sender, :part(room, reason))
   claim obeyed(old self, @rooms, sender, :part(room, reason))
   claim only_withdrew(old @rooms, @rooms, sender)
-  claim if succeeds { stays_inside(result, old @rooms, room, sender) }
+  claim if succeeds {
+    told_only_its_audience(result, old self, sender, :part(room, reason))
+  }
 
   outcome = @act(sender, room, :leave)
   [@announce(sender, outcome, "PART", [], reason)] + @announce_successor(outcome, sender)
@@ -57,10 +61,12 @@ fn Chat.part(edit self, sender: ClientId, room: [u8], reason: [u8]?) -> List<Pos
 fn Chat.part_all(edit self, sender: ClientId) -> List<Post> fails Refusal {
   claim kept_the_rules(old @rooms, @rooms, sender)
   claim did_as_asked(old self, @rooms, sender, :part_all)
+  claim if succeeds { told_only_its_audience(result, old self, sender, :part_all) }
 
   var posts = List<Post>()
   for room in @rooms.joined_by(sender) {
     invariant only_withdrew(old @rooms, @rooms, sender)
+    invariant told_only_its_audience(posts, old self, sender, :part_all)
     invariant every key: Folded {
       @rooms.is_guest(key, sender) == (old @rooms).is_guest(key, sender)
     }
@@ -75,8 +81,14 @@ fn Chat.say(edit self, sender: ClientId, verb: Str, target: [u8], text: [u8]) ->
     fails Refusal {
   claim kept_the_rules(old @rooms, @rooms, sender)
   claim did_as_asked(old self, @rooms, sender, :privmsg(target, text))
-  claim if succeeds and names.is_room_name(target) {
-    stays_inside(result, old @rooms, target, sender)
+  claim if succeeds {
+    told_only_its_audience(result, old self, sender, :privmsg(target, text))
+  }
+
+  claim if succeeds {
+    reached_its_audience(result, old self, sender, target)
+  } else {
+    reached_its_audience([], old self, sender, target)
   }
 
   if names.is_room_name(target) {
@@ -94,6 +106,9 @@ fn Chat.invite(edit self, sender: ClientId, nick: [u8], room: [u8]) -> List<Post
   claim kept_the_rules(old @rooms, @rooms, sender)
   claim did_as_asked(old self, @rooms, sender, :invite(nick, room))
   claim obeyed(old self, @rooms, sender, :invite(nick, room))
+  claim if succeeds {
+    told_only_its_audience(result, old self, sender, :invite(nick, room))
+  }
 
   guest = @find_person(nick)
   if not names.is_room_name(room) { fail Refusal(:no_such_room, [room]) }
@@ -114,7 +129,9 @@ fn Chat.kick(edit self, sender: ClientId, room: [u8], nick: [u8], reason: [u8]?)
   claim kept_the_rules(old @rooms, @rooms, sender)
   claim did_as_asked(old self, @rooms, sender, :kick(room, nick, reason))
   claim obeyed(old self, @rooms, sender, :kick(room, nick, reason))
-  claim if succeeds { stays_inside(result, old @rooms, room, sender) }
+  claim if succeeds {
+    told_only_its_audience(result, old self, sender, :kick(room, nick, reason))
+  }
 
   target = @find_person(nick)
   name = @people.at(target).name()
@@ -133,7 +150,9 @@ fn Chat.set_topic(edit self, sender: ClientId, room: [u8], topic: [u8]) -> List<
     fails Refusal {
   claim kept_the_rules(old @rooms, @rooms, sender)
   claim did_as_asked(old self, @rooms, sender, :set_topic(room, topic))
-  claim if succeeds { stays_inside(result, old @rooms, room, sender) }
+  claim if succeeds {
+    told_only_its_audience(result, old self, sender, :set_topic(room, topic))
+  }
 
   outcome = @act(sender, room, :set_topic(topic))
   [@announce(sender, outcome, "TOPIC", [], topic)]
@@ -144,7 +163,9 @@ fn Chat.set_mode(edit self, sender: ClientId, room: [u8], mode: Mode, is_on: Boo
   claim kept_the_rules(old @rooms, @rooms, sender)
   claim did_as_asked(old self, @rooms, sender, :set_mode(room, mode, is_on))
   claim obeyed(old self, @rooms, sender, :set_mode(room, mode, is_on))
-  claim if succeeds { stays_inside(result, old @rooms, room, sender) }
+  claim if succeeds {
+    told_only_its_audience(result, old self, sender, :set_mode(room, mode, is_on))
+  }
 
   sign = if is_on { "+" } else { "-" }
   match mode {
@@ -170,6 +191,7 @@ fn Chat.set_mode(edit self, sender: ClientId, room: [u8], mode: Mode, is_on: Boo
 fn Chat.quit(edit self, sender: ClientId, reason: [u8]) -> List<Post> {
   claim kept_the_rules(old @rooms, @rooms, sender)
   claim did_as_asked(old self, @rooms, sender, :quit(reason))
+  claim told_only_its_audience(result, old self, sender, :quit(reason))
 
   var posts = List<Post>()
   if @is_registered(sender) {
@@ -179,6 +201,7 @@ fn Chat.quit(edit self, sender: ClientId, reason: [u8]) -> List<Post> {
 
   for room in @rooms.joined_by(sender) {
     invariant only_withdrew(old @rooms, @rooms, sender)
+    invariant told_only_its_audience(posts, old self, sender, :quit(reason))
 
     outcome = @act(sender, room, :leave) catch _ { panic("a member can always leave") }
     posts.append(@announce_successor(outcome, sender))

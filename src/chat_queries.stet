@@ -11,6 +11,8 @@ fn Chat.names(self, asker: ClientId, name: [u8]) -> List<Post> {
 }
 
 fn Chat.list(self, asker: ClientId, wanted: [List<u8>]) -> List<Post> {
+  claim every post in result { post.to == [asker] }
+
   entries = wanted.filter_map(name => {
     room = try @rooms.find(name, asker)
     @reply(asker, "322", [room.name, "{room.members.size}"], room.topic)
@@ -20,6 +22,8 @@ fn Chat.list(self, asker: ClientId, wanted: [List<u8>]) -> List<Post> {
 }
 
 fn Chat.who(self, asker: ClientId, name: [u8]) -> List<Post> {
+  claim every post in result { post.to == [asker] }
+
   entries: List<Post> = if @rooms.find(name, asker) is some(room) {
     room.members.map(id => @who_entry(asker, id, room.name, chair_mark(room, id)))
   } else if @people.find(name) is some(id) {
@@ -43,6 +47,8 @@ fn Chat.who_entry(self, asker: ClientId, id: ClientId, room: [u8], mark: Str) ->
 }
 
 fn Chat.whois(self, asker: ClientId, nick: [u8]) -> List<Post> {
+  claim every post in result { post.to == [asker] }
+
   end = @reply(asker, "318", [wire.as_word(nick)], "End of WHOIS list")
   id = @people.find(nick) else return [@refuse(asker, Refusal(:no_such_nick, [nick])), end]
   person = @people.at(id)

@@ -1,25 +1,8 @@
-// The terms that the claims about commands use.
+// The terms of the claims about what a command may change.
 part of chat
 
 spec fn kept_the_rules(before: Rooms, after: Rooms, sender: ClientId) -> Bool {
   nobody_intruded(before, after, sender) and only_chairs_ruled(before, after, sender)
-}
-
-// Nothing goes to anyone but the sender and those who were in the room.
-spec fn stays_inside(posts: [Post], before: Rooms, room: [u8], sender: ClientId) -> Bool {
-  every post in posts {
-    every id in post.to { id == sender or before.is_member(fold(room), id) }
-  }
-}
-
-// The room that a command is said or done in.
-spec fn room_of(command: Command) -> List<u8>? {
-  match command {
-    :privmsg(target, _) | :notice(target, _) if names.is_room_name(target) => target
-    :join(room) | :part(room, _) | :kick(room, _, _) => room
-    :set_topic(room, _) | :set_mode(room, _, _) => room
-    else => none
-  }
 }
 
 // Whoever sends a command, even a chair, the rooms change in no way that it didn't ask for.

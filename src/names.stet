@@ -6,6 +6,7 @@ pub const max_room_name_size = 50
 // A name in lowercase. People and rooms are kept under one of these, and only `fold` can make one,
 // so no lookup can forget the case rules.
 pub type Folded { pub readonly bytes: List<u8> }
+  claim every byte in @bytes { lowercase(byte) == byte }
 
 // The RFC's pairs, as it lists them.
 pub spec fn is_lowercase_of(lower: u8, upper: u8) -> Bool {
@@ -28,6 +29,8 @@ pub fn fold(name: [u8]) -> Folded { Folded { bytes: name.map(lowercase) } }
 pub proof fn folding_ignores_just_case(a: [u8], b: [u8]) {
   claim (fold(a) == fold(b)) == differ_only_by_case(a, b)
 }
+
+pub proof fn folding_again_changes_nothing(key: Folded) { claim fold(key.bytes) == key }
 
 // The tilde comes after its lowercase form in ASCII, unlike every other capital.
 fn lowercase(byte: u8) -> u8 {

@@ -153,6 +153,10 @@ pub spec fn Rooms.is_guest(self, key: Folded, id: ClientId) -> Bool {
   @by_name.get(key) is some(room) and room.invited.has(id)
 }
 
+pub spec fn Rooms.share_a_room(self, a: ClientId, b: ClientId) -> Bool {
+  any key: Folded { @is_member(key, a) and @is_member(key, b) }
+}
+
 // People only come into a room by themselves, and into a closed one only as its guests.
 pub spec fn nobody_intruded(before: Rooms, after: Rooms, actor: ClientId) -> Bool {
   every key: Folded {
@@ -292,6 +296,8 @@ pub fn Rooms.visible_to(self, asker: ClientId) -> List<List<u8>> {
 }
 
 pub fn Rooms.joined_by(self, id: ClientId) -> List<List<u8>> {
+  claim every name in result { @is_member(fold(name), id) }
+
   @names_where(room => room.members.has(id))
 }
 
@@ -301,11 +307,29 @@ pub fn Rooms.invited_to(self, id: ClientId) -> List<List<u8>> {
 
 // The names are in lowercase, and in order.
 fn Rooms.names_where(self, matches: fn(Room) -> Bool) -> List<List<u8>> {
-  @by_name.keys_where((_, room) => matches(room)).map(key => key.bytes).sorted()
+  claim every name in result { @by_name.get(fold(name)) is some(room) and matches(room) }
+  claim every key: Folded {
+    if @by_name.get(key) is some(room) and matches(room) { result.has(key.bytes) }
+  }
+
+  keys = @by_name.keys_where((_, room) => matches(room))
+  prove every key in keys { fold(key.bytes) == key } by { names.folding_again_changes_nothing(key) }
+  prove every key in keys { @by_name.get(key) is some(room) and matches(room) }
+  prove every key: Folded {
+    if @by_name.get(key) is some(room) and matches(room) { keys.has(key) }
+  }
+
+  found = keys.map(key => key.bytes)
+  prove every name in found { @by_name.get(fold(name)) is some(room) and matches(room) }
+  prove every key in keys { found.has(key.bytes) }
+  prove every name in found { found.sorted().has(name) }
+  found.sorted()
 }
 
 // Everyone else who shares a room with someone, once each.
 pub fn Rooms.neighbors(self, id: ClientId) -> List<ClientId> {
+  claim every other in result { other != id and @share_a_room(id, other) }
+
   var found = Set<ClientId>()
   for name in @joined_by(id) { found.add_all(@by_name.at(fold(name)).members) }
   found.swap_remove(id)

@@ -1,0 +1,49 @@
+// The terms of the claims about who is told of a command.
+part of chat
+
+spec fn told_only_its_audience(
+  posts: [Post],
+  before: Chat,
+  sender: ClientId,
+  command: Command,
+) -> Bool {
+  every post in posts {
+    every id in post.to { id == sender or is_audience(before, sender, command, id) }
+  }
+}
+
+// Who may hear of a command, apart from its sender.
+spec fn is_audience(before: Chat, sender: ClientId, command: Command, id: ClientId) -> Bool {
+  match command {
+    :privmsg(target, _) | :notice(target, _) => if names.is_room_name(target) {
+      before.rooms.is_member(fold(target), id)
+    } else {
+      before.people.answers_to(id, target)
+    }
+    :invite(nick, _) => before.people.answers_to(id, nick)
+    :join(room)
+        | :part(room, _)
+        | :kick(room, _, _)
+        | :set_topic(room, _)
+        | :set_mode(room, _, _) => {
+      before.rooms.is_member(fold(room), id)
+    }
+    :nick(_) | :quit(_) | :part_all => before.rooms.share_a_room(sender, id)
+    else => false
+  }
+}
+
+// A server that said nothing would keep the rule above. A message goes to the nickname's holder, or
+// from a room's member to all the others.
+spec fn reached_its_audience(posts: [Post], before: Chat, sender: ClientId, target: [u8]) -> Bool {
+  every id: ClientId {
+    if is_listening(before, sender, target, id) { posts.size == 1 and posts[0].to.has(id) }
+  }
+}
+
+spec fn is_listening(before: Chat, sender: ClientId, target: [u8], id: ClientId) -> Bool {
+  if not names.is_room_name(target) { return before.people.answers_to(id, target) }
+  id != sender
+    and before.rooms.is_member(fold(target), sender)
+    and before.rooms.is_member(fold(target), id)
+}
