@@ -33,6 +33,7 @@ pub fn Chat.handle(edit self, sender: ClientId, command: Command) -> List<Post> 
   claim if (old @people).has_registered(sender) { obeyed(old self, @rooms, sender, command) }
 
   claim told_only_its_audience(result, old self, sender, command)
+  claim if command is :part_all | :quit(_) { kept_rooms_apart(result, old @rooms, sender, command) }
   claim if (old @people).has_registered(sender)
       and command is :privmsg(target, _) | :notice(target, _) {
     reached_its_audience(result, old self, sender, target)
@@ -50,6 +51,10 @@ fn Chat.run(edit self, sender: ClientId, command: Command) -> List<Post> fails R
   claim if (old @people).has_registered(sender) { obeyed(old self, @rooms, sender, command) }
 
   claim if succeeds { told_only_its_audience(result, old self, sender, command) }
+  claim if succeeds and command is :part_all | :quit(_) {
+    kept_rooms_apart(result, old @rooms, sender, command)
+  }
+
   claim if (old @people).has_registered(sender)
       and command is :privmsg(target, _) | :notice(target, _) {
     if succeeds {

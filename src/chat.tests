@@ -259,6 +259,19 @@ test "a chair's invitation lets that person in, once" {
   expect not venue.gets_in("cy")
 }
 
+test "someone who leaves all their rooms at once tells each room only of itself" {
+  var venue = deliberation()
+  venue.play(["ann: JOIN #lobby", "eve: JOIN #lobby"])
+  (line, for_eve, for_bob) = each(
+    ("JOIN 0", ":ann PART #lobby", ":ann PART #r[1]"),
+    ("QUIT", ":ann QUIT :Quit", ":ann QUIT :Quit"),
+  )
+  _ = venue.send("ann", line)
+  expect venue.heard("eve") == [for_eve, "MODE #lobby +o eve"]
+  expect venue.heard("bob") == [for_bob, "MODE #r[1] +o bob"]
+  expect venue.heard("cy") == []
+}
+
 test "a guest hears nothing before joining" {
   var venue = deliberation()
   venue.play(["ann: INVITE cy #r[1]"])

@@ -50,6 +50,11 @@ fn Chat.part(edit self, sender: ClientId, room: [u8], reason: [u8]?) -> List<Pos
   claim did_as_asked(old self, @rooms, sender, :part(room, reason))
   claim obeyed(old self, @rooms, sender, :part(room, reason))
   claim only_withdrew(old @rooms, @rooms, sender)
+  claim succeeds == (old @rooms).is_member(fold(room), sender)
+  claim if succeeds {
+    every post in result { tells_one_room(post, old @rooms, sender) }
+  }
+
   claim if succeeds {
     told_only_its_audience(result, old self, sender, :part(room, reason))
   }
@@ -61,17 +66,24 @@ fn Chat.part(edit self, sender: ClientId, room: [u8], reason: [u8]?) -> List<Pos
 fn Chat.part_all(edit self, sender: ClientId) -> List<Post> fails Refusal {
   claim kept_the_rules(old @rooms, @rooms, sender)
   claim did_as_asked(old self, @rooms, sender, :part_all)
+  claim obeyed(old self, @rooms, sender, :part_all)
   claim if succeeds { told_only_its_audience(result, old self, sender, :part_all) }
+  claim if succeeds { kept_rooms_apart(result, old @rooms, sender, :part_all) }
 
   var posts = List<Post>()
-  for room in @rooms.joined_by(sender) {
+  joined = @rooms.joined_by(sender)
+  for at, room in joined {
+    invariant every name in joined[at..] { @rooms.is_member(fold(name), sender) }
+    invariant every name in joined[..at] { not @rooms.is_member(fold(name), sender) }
     invariant only_withdrew(old @rooms, @rooms, sender)
-    invariant told_only_its_audience(posts, old self, sender, :part_all)
+    invariant every post in posts { tells_one_room(post, old @rooms, sender) }
     invariant every key: Folded {
       @rooms.is_guest(key, sender) == (old @rooms).is_guest(key, sender)
     }
 
+    spec before = @rooms
     posts.append(@part(sender, room, none))
+    proof rooms.withdrawals_add_up(old @rooms, before, @rooms, sender)
   }
 
   posts
@@ -191,7 +203,9 @@ fn Chat.set_mode(edit self, sender: ClientId, room: [u8], mode: Mode, is_on: Boo
 fn Chat.quit(edit self, sender: ClientId, reason: [u8]) -> List<Post> {
   claim kept_the_rules(old @rooms, @rooms, sender)
   claim did_as_asked(old self, @rooms, sender, :quit(reason))
+  claim obeyed(old self, @rooms, sender, :quit(reason))
   claim told_only_its_audience(result, old self, sender, :quit(reason))
+  claim kept_rooms_apart(result, old @rooms, sender, :quit(reason))
 
   var posts = List<Post>()
   if @is_registered(sender) {
@@ -199,20 +213,48 @@ fn Chat.quit(edit self, sender: ClientId, reason: [u8]) -> List<Post> {
     posts.push(Post { to: @rooms.neighbors(sender), line })
   }
 
-  for room in @rooms.joined_by(sender) {
-    invariant only_withdrew(old @rooms, @rooms, sender)
-    invariant told_only_its_audience(posts, old self, sender, :quit(reason))
+  spec before = @rooms
+  posts.append(@vacate_rooms(sender))
+  spec vacated = @rooms
+  @decline_invitations(sender)
+  proof rooms.withdrawals_add_up(before, vacated, @rooms, sender)
+  @people.remove(sender)
+  posts
+}
 
+// Leaves every room with no PART, and announces only the new chairs.
+fn Chat.vacate_rooms(edit self, sender: ClientId) -> List<Post> {
+  claim only_withdrew(old @rooms, @rooms, sender)
+  claim every key: Folded { not @rooms.is_member(key, sender) }
+  claim every post in result { tells_one_room(post, old @rooms, sender) }
+
+  var posts = List<Post>()
+  joined = @rooms.joined_by(sender)
+  for at, room in joined {
+    invariant only_withdrew(old @rooms, @rooms, sender)
+    invariant every name in joined[..at] { not @rooms.is_member(fold(name), sender) }
+    invariant every post in posts { tells_one_room(post, old @rooms, sender) }
+
+    spec before = @rooms
     outcome = @act(sender, room, :leave) catch _ { panic("a member can always leave") }
+    proof rooms.withdrawals_add_up(old @rooms, before, @rooms, sender)
     posts.append(@announce_successor(outcome, sender))
   }
 
-  for room in @rooms.invited_to(sender) {
-    invariant only_withdrew(old @rooms, @rooms, sender)
-
-    _ = @act(sender, room, :decline) catch _ { panic("a guest can always decline") }
-  }
-
-  @people.remove(sender)
   posts
+}
+
+fn Chat.decline_invitations(edit self, sender: ClientId) {
+  claim only_withdrew(old @rooms, @rooms, sender)
+  claim every key: Folded { not @rooms.is_guest(key, sender) }
+
+  invited = @rooms.invited_to(sender)
+  for at, room in invited {
+    invariant only_withdrew(old @rooms, @rooms, sender)
+    invariant every name in invited[..at] { not @rooms.is_guest(fold(name), sender) }
+
+    spec before = @rooms
+    _ = @act(sender, room, :decline) catch _ { panic("a guest can always decline") }
+    proof rooms.withdrawals_add_up(old @rooms, before, @rooms, sender)
+  }
 }

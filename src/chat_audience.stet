@@ -47,3 +47,21 @@ spec fn is_listening(before: Chat, sender: ClientId, target: [u8], id: ClientId)
     and before.rooms.is_member(fold(target), sender)
     and before.rooms.is_member(fold(target), id)
 }
+
+// JOIN 0 and QUIT act in several rooms at once. Each of their lines names one room, and goes only
+// to those who were in that one. The exception is the QUIT line itself, which names none.
+spec fn kept_rooms_apart(posts: [Post], before: Rooms, sender: ClientId, command: Command) -> Bool {
+  every post in posts {
+    post.to == [sender] or tells_one_room(post, before, sender) or is_quit_line(post.line, command)
+  }
+}
+
+spec fn tells_one_room(post: Post, before: Rooms, sender: ClientId) -> Bool {
+  post.line.parts.words.first() is some(room)
+    and before.is_member(fold(room), sender)
+    and every id in post.to { before.is_member(fold(room), id) }
+}
+
+spec fn is_quit_line(line: Line, command: Command) -> Bool {
+  command is :quit(reason) and line.parts.words.is_empty() and line.parts.text == reason
+}

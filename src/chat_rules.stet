@@ -126,6 +126,10 @@ spec fn obeyed(before: Chat, after: Rooms, sender: ClientId, command: Command) -
       after.is_member(fold(room), sender) or before.rooms.joined_by(sender).size >= 50
     }
     :part(room, _) => not after.is_member(fold(room), sender)
+    :part_all => every key: Folded { not after.is_member(key, sender) }
+    :quit(_) => every key: Folded {
+      not after.is_member(key, sender) and not after.is_guest(key, sender)
+    }
     else => true
   }
 }

@@ -131,7 +131,7 @@ fn Room.remove(edit self, id: ClientId) -> ClientId? {
 
 pub type Rooms { by_name: Table<Folded, Room> = Table() }
   claim every key: Folded {
-    if @by_name.get(key) is some(room) { not room.members.is_empty() }
+    if @by_name.get(key) is some(room) { not room.members.is_empty() and fold(room.name) == key }
   }
 
 pub spec fn Rooms.exists(self, key: Folded) -> Bool { @by_name.has(key) }
@@ -187,8 +187,7 @@ spec fn has_same_standing(before: Rooms, after: Rooms, key: Folded, id: ClientId
     and after.is_guest(key, id) == before.is_guest(key, id)
 }
 
-// All that has happened is that `actor` has left some rooms, or given up some invitations. Unlike
-// the rules above, this stays true when it happens twice, so a loop can keep it.
+// All that has happened is that `actor` has left some rooms, or given up some invitations.
 pub spec fn only_withdrew(before: Rooms, after: Rooms, actor: ClientId) -> Bool {
   every key: Folded {
     (before.exists(key) or not after.exists(key))
@@ -216,6 +215,11 @@ spec fn stayed_behind(
         and every chair: ClientId { before.is_chair(key, chair) == (chair == actor) }))
 }
 
+pub proof fn withdrawals_add_up(first: Rooms, second: Rooms, third: Rooms, actor: ClientId) {
+  require only_withdrew(first, second, actor), only_withdrew(second, third, actor)
+  claim only_withdrew(first, third, actor)
+}
+
 pub fn Rooms.new() -> Rooms { Rooms {} }
 
 pub fn Rooms.visit_tables(edit self, edit visitor: Visitor) { @by_name.visit(edit visitor) }
@@ -231,6 +235,11 @@ pub fn Rooms.apply(edit self, name: [u8], actor: ClientId, action: Action) -> Ou
 
   claim if fails { identical(self, old self) }
   claim if action is :leave | :decline { only_withdrew(old self, self, actor) }
+  claim if action is :leave {
+    succeeds == (old self).is_member(fold(name), actor) and not @is_member(fold(name), actor)
+  }
+
+  claim if action is :decline { not @is_guest(fold(name), actor) }
 
   // Only `:set_closed` opens or closes a room, and a chair's always does.
   claim if action is :set_closed(wanted) and (old self).is_chair(fold(name), actor) {
@@ -240,6 +249,7 @@ pub fn Rooms.apply(edit self, name: [u8], actor: ClientId, action: Action) -> Ou
   }
 
   // Only those who are in the room, or were until now, are told.
+  claim if succeeds { fold(result.room_name) == fold(name) }
   claim if succeeds {
     every id in result.witnesses {
       (old self).is_member(fold(name), id) or @is_member(fold(name), id)
@@ -296,21 +306,34 @@ pub fn Rooms.visible_to(self, asker: ClientId) -> List<List<u8>> {
 }
 
 pub fn Rooms.joined_by(self, id: ClientId) -> List<List<u8>> {
-  claim every name in result { @is_member(fold(name), id) }
+  claim every name in result { fold(name).bytes == name and @is_member(fold(name), id) }
+  claim result.strictly_sorted((a, b) => a < b)
+  claim every key: Folded {
+    if @is_member(key, id) { result.has(key.bytes) }
+  }
 
   @names_where(room => room.members.has(id))
 }
 
 pub fn Rooms.invited_to(self, id: ClientId) -> List<List<u8>> {
+  claim every key: Folded {
+    if @is_guest(key, id) { result.has(key.bytes) }
+  }
+
   @names_where(room => room.invited.has(id))
 }
 
 // The names are in lowercase, and in order.
 fn Rooms.names_where(self, matches: fn(Room) -> Bool) -> List<List<u8>> {
-  claim every name in result { @by_name.get(fold(name)) is some(room) and matches(room) }
+  claim every name in result {
+    fold(name).bytes == name and @by_name.get(fold(name)) is some(room) and matches(room)
+  }
+
   claim every key: Folded {
     if @by_name.get(key) is some(room) and matches(room) { result.has(key.bytes) }
   }
+
+  claim result.strictly_sorted((a, b) => a < b)
 
   keys = @by_name.keys_where((_, room) => matches(room))
   prove every key in keys { fold(key.bytes) == key } by { names.folding_again_changes_nothing(key) }
@@ -319,11 +342,18 @@ fn Rooms.names_where(self, matches: fn(Room) -> Bool) -> List<List<u8>> {
     if @by_name.get(key) is some(room) and matches(room) { keys.has(key) }
   }
 
-  found = keys.map(key => key.bytes)
-  prove every name in found { @by_name.get(fold(name)) is some(room) and matches(room) }
+  var found = keys.map(key => key.bytes)
+  prove every name in found {
+    fold(name).bytes == name and @by_name.get(fold(name)) is some(room) and matches(room)
+  }
+
   prove every key in keys { found.has(key.bytes) }
-  prove every name in found { found.sorted().has(name) }
-  found.sorted()
+  spec unsorted = found
+  found.sort()
+  found.dedup()  // No key comes twice, but `keys_where` doesn't promise that to a proof.
+  prove every name in unsorted { found.has(name) }
+  prove every name in found { unsorted.has(name) }
+  found
 }
 
 // Everyone else who shares a room with someone, once each.

@@ -45,27 +45,38 @@ fn cut_word(bytes: [u8]) -> ([u8], [u8]) {
   (bytes[..end], bytes[bytes.skip(end, " ")..])
 }
 
+// What a line was made from, so that claims can say what it's about.
+pub data Parts { source: List<u8>, verb: List<u8>, words: List<List<u8>>, text: List<u8>? }
+
 // One line for a client, without its CR LF.
-pub type Line { pub readonly bytes: List<u8> }
+pub type Line { pub readonly bytes: List<u8>, pub readonly parts: ProofOnly<Parts> }
   // Whatever it quotes, it's a single line of a legal size.
   claim @bytes.size <= 510
   claim every byte in @bytes { byte != '\r' and byte != '\n' and byte != 0 }
 
 // Makes ":source verb words :text". A line that would be too long loses the end of its text.
 pub fn Line.new(source: [u8], verb: Str, words: [[u8]], text: [u8]? = none) -> Line {
+  claim result.parts == Parts { source, verb, words, text }
+
   var bytes = concat([":", source, " {verb}"])
   for word in words { bytes.append(concat([" ", word])) }
   if text is some(last) { bytes.append(concat([" :", last])) }
-  Line.of(bytes)
+  Line { bytes: fit(bytes), parts: proof_only(Parts { source, verb, words, text }) }
 }
 
 // The last line that a client is sent.
-pub fn Line.farewell(reason: [u8]) -> Line { Line.of(concat(["ERROR :Closing link: ", reason])) }
+pub fn Line.farewell(reason: [u8]) -> Line {
+  text = concat(["Closing link: ", reason])
+  Line {
+    bytes: fit(concat(["ERROR :", text])),
+    parts: proof_only(Parts { source: [], verb: "ERROR", words: [], text }),
+  }
+}
 
-fn Line.of(bytes: [u8]) -> Line {
+fn fit(bytes: [u8]) -> List<u8> {
   fitted = shorten(bytes, max_line_size)
   if fitted.any(is_line_break) { panic("`parse` refuses every line that has a line break") }
-  Line { bytes: fitted }
+  fitted
 }
 
 pub fn Line.with_ending(self) -> List<u8> { concat([@bytes, "\r\n"]) }
