@@ -32,12 +32,15 @@ pub fn Chat.handle(edit self, sender: ClientId, command: Command) -> List<Post> 
   claim did_as_asked(old self, @rooms, sender, command)
   claim if (old @people).has_registered(sender) { obeyed(old self, @rooms, sender, command) }
 
-  claim told_only_its_audience(result, old self, sender, command)
+  claim told_rightly(result, old self, sender, command)
   claim if command is :part_all | :quit(_) { kept_rooms_apart(result, old @rooms, sender, command) }
   claim if (old @people).has_registered(sender)
       and command is :privmsg(target, _) | :notice(target, _) {
     reached_its_audience(result, old self, sender, target)
   }
+
+  // Nobody can rename anyone else, or take them off the server.
+  claim @people.is_same_but_for(old @people, sender)
 
   // Dropping or taking a nickname moves no invitation, membership or chair.
   claim if command is :nick(_) { identical(@rooms, old @rooms) }
@@ -50,7 +53,7 @@ fn Chat.run(edit self, sender: ClientId, command: Command) -> List<Post> fails R
   claim did_as_asked(old self, @rooms, sender, command)
   claim if (old @people).has_registered(sender) { obeyed(old self, @rooms, sender, command) }
 
-  claim if succeeds { told_only_its_audience(result, old self, sender, command) }
+  claim if succeeds { told_rightly(result, old self, sender, command) }
   claim if succeeds and command is :part_all | :quit(_) {
     kept_rooms_apart(result, old @rooms, sender, command)
   }
@@ -64,6 +67,7 @@ fn Chat.run(edit self, sender: ClientId, command: Command) -> List<Post> fails R
     }
   }
 
+  claim @people.is_same_but_for(old @people, sender)
   claim if command is :nick(_) { identical(@rooms, old @rooms) }
 
   is_registered = @is_registered(sender)
@@ -101,9 +105,7 @@ fn Chat.run(edit self, sender: ClientId, command: Command) -> List<Post> fails R
 }
 
 fn Chat.set_nick(edit self, sender: ClientId, nick: [u8]) -> List<Post> fails Refusal {
-  claim if succeeds {
-    told_only_its_audience(result, old self, sender, :nick(nick))
-  }
+  claim if succeeds { told_rightly(result, old self, sender, :nick(nick)) }
 
   if not names.is_nick(nick) { fail Refusal(:bad_nick, [nick]) }
   before = copy @people.at(sender)
@@ -147,6 +149,8 @@ fn Chat.find_person(self, nick: [u8]) -> ClientId fails Refusal {
 
 // A line from the server to one client, whose first word is that client's nickname.
 fn Chat.reply(self, to: ClientId, code: Str, words: [[u8]], text: [u8]? = none) -> Post {
+  claim is_reply(result, to)
+
   name = @people.at(to).name()
   Post { to: [to], line: Line(server_name, code, preceded(name, words), text) }
 }

@@ -20,6 +20,9 @@ fn Chat.announce(
   words: [[u8]] = [],
   text: [u8]? = none,
 ) -> Post {
+  claim result.to == outcome.witnesses and @people.signs_as(actor, result.line.parts.source)
+  claim result.line.parts.words.first() == outcome.room_name
+
   line = Line(@people.at(actor).source(), verb, preceded(outcome.room_name, words), text)
   Post { to: outcome.witnesses, line }
 }
@@ -34,9 +37,7 @@ fn Chat.join(edit self, sender: ClientId, room: [u8]) -> List<Post> fails Refusa
   claim kept_the_rules(old @rooms, @rooms, sender)
   claim did_as_asked(old self, @rooms, sender, :join(room))
   claim obeyed(old self, @rooms, sender, :join(room))
-  claim if succeeds {
-    told_only_its_audience(result, old self, sender, :join(room))
-  }
+  claim if succeeds { told_rightly(result, old self, sender, :join(room)) }
 
   if @rooms.find(room, sender) is some(found) and found.members.has(sender) { return [] }
   outcome = @act(sender, room, :join)
@@ -55,9 +56,7 @@ fn Chat.part(edit self, sender: ClientId, room: [u8], reason: [u8]?) -> List<Pos
     every post in result { tells_one_room(post, old @rooms, sender) }
   }
 
-  claim if succeeds {
-    told_only_its_audience(result, old self, sender, :part(room, reason))
-  }
+  claim if succeeds { told_rightly(result, old self, sender, :part(room, reason)) }
 
   outcome = @act(sender, room, :leave)
   [@announce(sender, outcome, "PART", [], reason)] + @announce_successor(outcome, sender)
@@ -67,7 +66,7 @@ fn Chat.part_all(edit self, sender: ClientId) -> List<Post> fails Refusal {
   claim kept_the_rules(old @rooms, @rooms, sender)
   claim did_as_asked(old self, @rooms, sender, :part_all)
   claim obeyed(old self, @rooms, sender, :part_all)
-  claim if succeeds { told_only_its_audience(result, old self, sender, :part_all) }
+  claim if succeeds { told_rightly(result, old self, sender, :part_all) }
   claim if succeeds { kept_rooms_apart(result, old @rooms, sender, :part_all) }
 
   var posts = List<Post>()
@@ -76,7 +75,10 @@ fn Chat.part_all(edit self, sender: ClientId) -> List<Post> fails Refusal {
     invariant every name in joined[at..] { @rooms.is_member(fold(name), sender) }
     invariant every name in joined[..at] { not @rooms.is_member(fold(name), sender) }
     invariant only_withdrew(old @rooms, @rooms, sender)
-    invariant every post in posts { tells_one_room(post, old @rooms, sender) }
+    invariant every post in posts {
+      tells_one_room(post, old @rooms, sender) and is_signed(post, @people, sender)
+    }
+
     invariant every key: Folded {
       @rooms.is_guest(key, sender) == (old @rooms).is_guest(key, sender)
     }
@@ -94,7 +96,7 @@ fn Chat.say(edit self, sender: ClientId, verb: Str, target: [u8], text: [u8]) ->
   claim kept_the_rules(old @rooms, @rooms, sender)
   claim did_as_asked(old self, @rooms, sender, :privmsg(target, text))
   claim if succeeds {
-    told_only_its_audience(result, old self, sender, :privmsg(target, text))
+    told_rightly(result, old self, sender, :privmsg(target, text))
   }
 
   claim if succeeds {
@@ -118,9 +120,7 @@ fn Chat.invite(edit self, sender: ClientId, nick: [u8], room: [u8]) -> List<Post
   claim kept_the_rules(old @rooms, @rooms, sender)
   claim did_as_asked(old self, @rooms, sender, :invite(nick, room))
   claim obeyed(old self, @rooms, sender, :invite(nick, room))
-  claim if succeeds {
-    told_only_its_audience(result, old self, sender, :invite(nick, room))
-  }
+  claim if succeeds { told_rightly(result, old self, sender, :invite(nick, room)) }
 
   guest = @find_person(nick)
   if not names.is_room_name(room) { fail Refusal(:no_such_room, [room]) }
@@ -142,7 +142,7 @@ fn Chat.kick(edit self, sender: ClientId, room: [u8], nick: [u8], reason: [u8]?)
   claim did_as_asked(old self, @rooms, sender, :kick(room, nick, reason))
   claim obeyed(old self, @rooms, sender, :kick(room, nick, reason))
   claim if succeeds {
-    told_only_its_audience(result, old self, sender, :kick(room, nick, reason))
+    told_rightly(result, old self, sender, :kick(room, nick, reason))
   }
 
   target = @find_person(nick)
@@ -163,7 +163,7 @@ fn Chat.set_topic(edit self, sender: ClientId, room: [u8], topic: [u8]) -> List<
   claim kept_the_rules(old @rooms, @rooms, sender)
   claim did_as_asked(old self, @rooms, sender, :set_topic(room, topic))
   claim if succeeds {
-    told_only_its_audience(result, old self, sender, :set_topic(room, topic))
+    told_rightly(result, old self, sender, :set_topic(room, topic))
   }
 
   outcome = @act(sender, room, :set_topic(topic))
@@ -176,7 +176,7 @@ fn Chat.set_mode(edit self, sender: ClientId, room: [u8], mode: Mode, is_on: Boo
   claim did_as_asked(old self, @rooms, sender, :set_mode(room, mode, is_on))
   claim obeyed(old self, @rooms, sender, :set_mode(room, mode, is_on))
   claim if succeeds {
-    told_only_its_audience(result, old self, sender, :set_mode(room, mode, is_on))
+    told_rightly(result, old self, sender, :set_mode(room, mode, is_on))
   }
 
   sign = if is_on { "+" } else { "-" }
@@ -204,7 +204,7 @@ fn Chat.quit(edit self, sender: ClientId, reason: [u8]) -> List<Post> {
   claim kept_the_rules(old @rooms, @rooms, sender)
   claim did_as_asked(old self, @rooms, sender, :quit(reason))
   claim obeyed(old self, @rooms, sender, :quit(reason))
-  claim told_only_its_audience(result, old self, sender, :quit(reason))
+  claim told_rightly(result, old self, sender, :quit(reason))
   claim kept_rooms_apart(result, old @rooms, sender, :quit(reason))
 
   var posts = List<Post>()
@@ -226,14 +226,18 @@ fn Chat.quit(edit self, sender: ClientId, reason: [u8]) -> List<Post> {
 fn Chat.vacate_rooms(edit self, sender: ClientId) -> List<Post> {
   claim only_withdrew(old @rooms, @rooms, sender)
   claim every key: Folded { not @rooms.is_member(key, sender) }
-  claim every post in result { tells_one_room(post, old @rooms, sender) }
+  claim every post in result {
+    tells_one_room(post, old @rooms, sender) and is_signed(post, @people, sender)
+  }
 
   var posts = List<Post>()
   joined = @rooms.joined_by(sender)
   for at, room in joined {
     invariant only_withdrew(old @rooms, @rooms, sender)
     invariant every name in joined[..at] { not @rooms.is_member(fold(name), sender) }
-    invariant every post in posts { tells_one_room(post, old @rooms, sender) }
+    invariant every post in posts {
+      tells_one_room(post, old @rooms, sender) and is_signed(post, @people, sender)
+    }
 
     spec before = @rooms
     outcome = @act(sender, room, :leave) catch _ { panic("a member can always leave") }

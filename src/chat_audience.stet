@@ -1,15 +1,24 @@
-// The terms of the claims about who is told of a command.
+// The terms of the claims about who is told of a command, and in whose name.
 part of chat
 
-spec fn told_only_its_audience(
-  posts: [Post],
-  before: Chat,
-  sender: ClientId,
-  command: Command,
-) -> Bool {
+spec fn told_rightly(posts: [Post], before: Chat, sender: ClientId, command: Command) -> Bool {
   every post in posts {
-    every id in post.to { id == sender or is_audience(before, sender, command, id) }
+    is_signed(post, before.people, sender)
+      and every id in post.to { id == sender or is_audience(before, sender, command, id) }
   }
+}
+
+// A line bears its sender's own name. The server's name is only on a reply, or on the MODE line
+// that announces a successor, which has no text for anyone to write in.
+spec fn is_signed(post: Post, people: People, sender: ClientId) -> Bool {
+  parts = post.line.parts
+  people.signs_as(sender, parts.source)
+    or is_reply(post, sender)
+    or (parts.source == server_name and parts.verb == "MODE" and parts.text is none)
+}
+
+spec fn is_reply(post: Post, asker: ClientId) -> Bool {
+  post.to == [asker] and post.line.parts.source == server_name
 }
 
 // Who may hear of a command, apart from its sender.
@@ -52,7 +61,9 @@ spec fn is_listening(before: Chat, sender: ClientId, target: [u8], id: ClientId)
 // to those who were in that one. The exception is the QUIT line itself, which names none.
 spec fn kept_rooms_apart(posts: [Post], before: Rooms, sender: ClientId, command: Command) -> Bool {
   every post in posts {
-    post.to == [sender] or tells_one_room(post, before, sender) or is_quit_line(post.line, command)
+    is_reply(post, sender)
+      or tells_one_room(post, before, sender)
+      or is_quit_line(post.line, command)
   }
 }
 

@@ -2,7 +2,7 @@
 part of chat
 
 fn Chat.names(self, asker: ClientId, name: [u8]) -> List<Post> {
-  claim every post in result { post.to == [asker] }
+  claim every post in result { is_reply(post, asker) }
 
   end = "End of NAMES list"
   room = @rooms.find(name, asker) else return [@reply(asker, "366", [wire.as_word(name)], end)]
@@ -11,7 +11,7 @@ fn Chat.names(self, asker: ClientId, name: [u8]) -> List<Post> {
 }
 
 fn Chat.list(self, asker: ClientId, wanted: [List<u8>]) -> List<Post> {
-  claim every post in result { post.to == [asker] }
+  claim every post in result { is_reply(post, asker) }
 
   entries = wanted.filter_map(name => {
     room = try @rooms.find(name, asker)
@@ -22,7 +22,7 @@ fn Chat.list(self, asker: ClientId, wanted: [List<u8>]) -> List<Post> {
 }
 
 fn Chat.who(self, asker: ClientId, name: [u8]) -> List<Post> {
-  claim every post in result { post.to == [asker] }
+  claim every post in result { is_reply(post, asker) }
 
   entries: List<Post> = if @rooms.find(name, asker) is some(room) {
     room.members.map(id => @who_entry(asker, id, room.name, chair_mark(room, id)))
@@ -47,7 +47,7 @@ fn Chat.who_entry(self, asker: ClientId, id: ClientId, room: [u8], mark: Str) ->
 }
 
 fn Chat.whois(self, asker: ClientId, nick: [u8]) -> List<Post> {
-  claim every post in result { post.to == [asker] }
+  claim every post in result { is_reply(post, asker) }
 
   end = @reply(asker, "318", [wire.as_word(nick)], "End of WHOIS list")
   id = @people.find(nick) else return [@refuse(asker, Refusal(:no_such_nick, [nick])), end]
@@ -105,7 +105,7 @@ fn Chat.reply_with_list(
   words: [[u8]],
   items: [List<u8>],
 ) -> List<Post> {
-  claim every post in result { post.to == [to] }
+  claim every post in result { is_reply(post, to) }
 
   width = wire.max_line_size - @reply(to, code, words, "").line.bytes.size
   var texts = List<List<u8>>()

@@ -21,7 +21,17 @@ pub fn Person.details(self) -> read Profile {
 }
 
 // The "nick!user@host" that begins each line that this person causes.
-pub fn Person.source(self) -> List<u8> { concat([@name(), "!", @details().user, "@{@host}"]) }
+pub fn Person.source(self) -> List<u8> {
+  claim @signs_as(result)
+
+  concat([@name(), "!", @details().user, "@{@host}"])
+}
+
+spec fn Person.signs_as(self, source: [u8]) -> Bool {
+  opaque
+
+  @profile is some(profile) and source == (@nick else "*") + "!" + profile.user + "@" + @host.bytes
+}
 
 pub type People {
   by_id: Table<ClientId, Person> = Table(),
@@ -63,6 +73,14 @@ pub spec fn People.has_registered(self, id: ClientId) -> Bool {
 // they've registered.
 pub spec fn People.answers_to(self, id: ClientId, name: [u8]) -> Bool {
   @goes_by(id, name) and @has_registered(id)
+}
+
+pub spec fn People.signs_as(self, id: ClientId, source: [u8]) -> Bool {
+  @by_id.get(id) is some(person) and person.signs_as(source)
+}
+
+pub spec fn People.is_same_but_for(self, before: People, id: ClientId) -> Bool {
+  every other: ClientId { other == id or @by_id.get(other) == before.by_id.get(other) }
 }
 
 pub proof fn no_two_share_a_nickname(people: People, a: ClientId, b: ClientId, name: [u8]) {

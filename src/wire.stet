@@ -57,6 +57,7 @@ pub type Line { pub readonly bytes: List<u8>, pub readonly parts: ProofOnly<Part
 // Makes ":source verb words :text". A line that would be too long loses the end of its text.
 pub fn Line.new(source: [u8], verb: Str, words: [[u8]], text: [u8]? = none) -> Line {
   claim result.parts == Parts { source, verb, words, text }
+  claim if source.size <= 500 { result.bytes.starts_with(":" + source + " ") }
 
   var bytes = concat([":", source, " {verb}"])
   for word in words { bytes.append(concat([" ", word])) }
