@@ -12,6 +12,7 @@ spec fn did_as_asked(before: Chat, after: Rooms, sender: ClientId, command: Comm
     and uninvited_as_asked(before, after, sender, command)
     and seated_as_asked(before, after, sender, command)
     and chaired_as_asked(before, after, sender, command)
+    and published_as_asked(before.rooms, after, command)
 }
 
 // Until it empties, a room stays closed or open unless one of its chairs asks for the other. A new
@@ -84,6 +85,20 @@ spec fn chaired_as_asked(before: Chat, after: Rooms, sender: ClientId, command: 
             not (before.rooms.is_chair(key, chair) and after.is_member(key, chair))
           }
       }
+    }
+  }
+}
+
+// Text only becomes a public topic by a TOPIC in a room that's open at the time. So opening a room
+// never shows what was set while it was closed.
+spec fn published_as_asked(before: Rooms, after: Rooms, command: Command) -> Bool {
+  every key: Folded {
+    if after.public_topic(key) != before.public_topic(key)
+        and not after.public_topic(key).is_empty() {
+      not before.is_closed(key)
+        and command is :set_topic(room, topic)
+        and fold(room) == key
+        and topic == after.public_topic(key)
     }
   }
 }

@@ -153,6 +153,15 @@ pub spec fn Rooms.is_guest(self, key: Folded, id: ClientId) -> Bool {
   @by_name.get(key) is some(room) and room.invited.has(id)
 }
 
+// The topic that anyone can read, or will be able to once the room is open.
+pub spec fn Rooms.public_topic(self, key: Folded) -> List<u8> {
+  if @by_name.get(key) is some(room) and not (room.is_closed and room.is_topic_secret) {
+    room.topic
+  } else {
+    []
+  }
+}
+
 pub spec fn Rooms.share_a_room(self, a: ClientId, b: ClientId) -> Bool {
   any key: Folded { @is_member(key, a) and @is_member(key, b) }
 }
@@ -192,6 +201,7 @@ pub spec fn only_withdrew(before: Rooms, after: Rooms, actor: ClientId) -> Bool 
   every key: Folded {
     (before.exists(key) or not after.exists(key))
       and after.is_closed(key) == (before.is_closed(key) and after.exists(key))
+      and (after.public_topic(key) == before.public_topic(key) or not after.exists(key))
       and (before.is_member(key, actor) or not after.is_member(key, actor))
       and (before.is_guest(key, actor) or not after.is_guest(key, actor))
       and after.is_chair(key, actor)
@@ -247,6 +257,12 @@ pub fn Rooms.apply(edit self, name: [u8], actor: ClientId, action: Action) -> Ou
   } else if @exists(fold(name)) {
     @is_closed(fold(name)) == (old self).is_closed(fold(name))
   }
+
+  claim @public_topic(fold(name)) == (old self).public_topic(fold(name))
+    or @public_topic(fold(name)).is_empty()
+    or (action is :set_topic(topic)
+      and not (old self).is_closed(fold(name))
+      and @public_topic(fold(name)) == topic)
 
   // Only those who are in the room, or were until now, are told.
   claim if succeeds { fold(result.room_name) == fold(name) }
