@@ -49,6 +49,12 @@ pub fn Venue.play(edit self, script: [Str]) {
   @unread.clear()
 }
 
+// The text of the reply with this code, or "" if there was none.
+pub fn reply_text(lines: [Text], code: Str) -> Text {
+  line = lines.first_where(each => each.starts_with(code)) else return ""
+  line.cut_text(" :").1 else ""
+}
+
 // Leaves out the parts of a line that are always the same.
 fn shorthand(line: [u8]) -> Text {
   line.utf8_lossy().trim_prefix(":judge.room ").replace("!u@host", "")

@@ -1,7 +1,7 @@
 // Plays random sessions on the chat and on a plain model of SPEC.md and NOTES.md. After each step,
 // they must agree on who heard anything, and on what everyone can see of each room.
 import random
-import ./helpers { Venue }
+import ./helpers { Venue, reply_text }
 
 // The model knows a name by its row here, so it shares no case rule with the code.
 const nick_spellings: List<List<Text>> = [
@@ -140,12 +140,6 @@ fn Model.lines_for(self, step: Step) -> List<Text> {
   }
 }
 
-// The text of the reply with this code, or "" if there was none.
-fn reply_text(lines: [Text], code: Str) -> Text {
-  line = lines.first_where(each => each.starts_with(code)) else return ""
-  line.cut_text(" :").1 else ""
-}
-
 fn expect_same_view(edit venue: Venue, model: Model, judge: Int) {
   for at, room in model.rooms {
     can_see = room.members.has(judge) or not room.is_closed
@@ -184,31 +178,4 @@ test "the chat agrees with a plain model" {
       expect_same_view(edit venue, model, judge)
     }
   }
-}
-
-const verbs: List<Text> = "PASS NICK USER PING QUIT MOTD JOIN PART PRIVMSG NOTICE INVITE KICK TOPIC MODE NAMES LIST WHO WHOIS".words()
-  .map(verb => copy verb)
-
-const odd_words: List<Text> =
-  "#r[ #R\{ #r[,#R\{ #x #x,#r[ # ann ANN eve EVE eve,ann mal 0 * : :: , -i +o -o+o b".words()
-    .map(word => copy word)
-
-// Two outsiders send the same nonsense to two servers, whose closed rooms differ in topic, members
-// and talk. If they can't tell the servers apart, they've learned none of those.
-test "nothing that outsiders send gets them into a closed room, or tells them what's in it" {
-  set_time_limit(120s)
-  var rng = random.new(each(0..40))
-  var first = Venue(["ann", "bob", "eve"]), second = Venue(["ann", "bob", "eve"])
-  first.play(["ann: JOIN #r[,#x", "bob: JOIN #r[", "ann: MODE #r[ +i", "ann: TOPIC #r[ :aff"])
-  second.play(["ann: JOIN #x", "bob: JOIN #r[", "bob: MODE #r[ +it"])
-  for _ in 0..500 {
-    words = List.filled_by(rng.below(5), _ => copy odd_words[rng.below(odd_words.size)])
-    line = "{verbs[rng.below(verbs.size)]} {words.join(" ")}"
-    outsider = ["eve", "mal"][rng.below(2)]
-    _ = first.send("bob", "PRIVMSG #r[ :secret")
-    expect first.send(outsider, line) == second.send(outsider, line)
-  }
-
-  expect reply_text(first.send("bob", "NAMES #r["), "353") == "@ann bob"
-  expect reply_text(first.send("bob", "TOPIC #r["), "332") == "aff"
 }
