@@ -1,12 +1,14 @@
 // Carries out each command, and says who is to be told what. Nothing here waits or sends.
-part chat_actions, chat_audience, chat_queries, chat_rules
+part chat_actions, chat_audience, chat_queries, chat_rules, chat_secrecy
 
 import shared_state { Visitor }
 import ./command { Command, Mode, max_topic_size }
 import ./names { Folded, fold }
 import ./people { ClientId, People, Profile }
 import ./refusal { Refusal }
-import ./rooms { Action, Outcome, Room, Rooms, nobody_intruded, only_chairs_ruled, only_withdrew }
+import ./rooms {
+  Action, Outcome, Room, Rooms, look_alike, nobody_intruded, only_chairs_ruled, only_withdrew,
+}
 import ./wire { Line, server_name }
 
 const version = "judge-room-1"

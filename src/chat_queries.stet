@@ -13,11 +13,11 @@ fn Chat.names(self, asker: ClientId, name: [u8]) -> List<Post> {
 fn Chat.list(self, asker: ClientId, wanted: [List<u8>]) -> List<Post> {
   claim every post in result { is_reply(post, asker) }
 
-  entries = wanted.filter_map(name => {
-    room = try @rooms.find(name, asker)
-    @reply(asker, "322", [room.name, "{room.members.size}"], room.topic)
-  })
+  @list_found(asker, @rooms.find_each(wanted, asker))
+}
 
+fn Chat.list_found(self, asker: ClientId, found: [read Room]) -> List<Post> {
+  entries = found.map(room => @reply(asker, "322", [room.name, "{room.members.size}"], room.topic))
   entries + [@reply(asker, "323", [], "End of LIST")]
 }
 
@@ -25,7 +25,7 @@ fn Chat.who(self, asker: ClientId, name: [u8]) -> List<Post> {
   claim every post in result { is_reply(post, asker) }
 
   entries: List<Post> = if @rooms.find(name, asker) is some(room) {
-    room.members.map(id => @who_entry(asker, id, room.name, chair_mark(room, id)))
+    @who_entries(asker, room)
   } else if @people.find(name) is some(id) {
     [@who_entry(asker, id, "*", "")]
   } else {
@@ -33,6 +33,10 @@ fn Chat.who(self, asker: ClientId, name: [u8]) -> List<Post> {
   }
 
   entries + [@reply(asker, "315", [wire.as_word(name)], "End of WHO list")]
+}
+
+fn Chat.who_entries(self, asker: ClientId, room: Room) -> List<Post> {
+  room.members.map(id => @who_entry(asker, id, room.name, chair_mark(room, id)))
 }
 
 fn Chat.who_entry(self, asker: ClientId, id: ClientId, room: [u8], mark: Str) -> Post {
@@ -54,11 +58,8 @@ fn Chat.whois(self, asker: ClientId, nick: [u8]) -> List<Post> {
   person = @people.at(id)
   profile = person.details()
   user = @reply(asker, "311", [person.name(), profile.user, person.host, "*"], profile.real_name)
-  visible_rooms = @rooms.joined_by(id).filter_map(name => {
-    room = try @rooms.find(name, asker)
-    concat([chair_mark(room, id), room.name])
-  })
-
+  visible_rooms = @rooms.find_each(@rooms.seen_in(id, asker), asker)
+    .map(room => concat([chair_mark(room, id), room.name]))
   [user] + @reply_with_list(asker, "319", [person.name()], visible_rooms) + [end]
 }
 

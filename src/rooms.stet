@@ -162,6 +162,10 @@ pub spec fn Rooms.public_topic(self, key: Folded) -> List<u8> {
   }
 }
 
+pub spec fn Rooms.shuts_out(self, key: Folded, id: ClientId) -> Bool {
+  @is_closed(key) and not @is_member(key, id)
+}
+
 pub spec fn Rooms.share_a_room(self, a: ClientId, b: ClientId) -> Bool {
   any key: Folded { @is_member(key, a) and @is_member(key, b) }
 }
@@ -228,6 +232,45 @@ spec fn stayed_behind(
 pub proof fn withdrawals_add_up(first: Rooms, second: Rooms, third: Rooms, actor: ClientId) {
   require only_withdrew(first, second, actor), only_withdrew(second, third, actor)
   claim only_withdrew(first, third, actor)
+}
+
+// These differ only inside closed rooms that `id` isn't in. There, anything may differ but whether
+// `id` is invited.
+pub spec fn look_alike(a: Rooms, b: Rooms, id: ClientId) -> Bool {
+  every key: Folded {
+    identical(a.by_name.get(key), b.by_name.get(key))
+      or (a.shuts_out(key, id)
+        and b.shuts_out(key, id)
+        and a.is_guest(key, id) == b.is_guest(key, id))
+  }
+}
+
+pub proof fn same_rooms_are_found(a: Rooms, b: Rooms, asker: ClientId) {
+  require look_alike(a, b, asker)
+  claim every name: List<u8> {
+    identical(a.find(name, asker), b.find(name, asker)) and a.has(name) == b.has(name)
+  }
+}
+
+pub proof fn same_rooms_are_listed(a: Rooms, b: Rooms, asker: ClientId) {
+  require look_alike(a, b, asker)
+  claim a.visible_to(asker) == b.visible_to(asker)
+
+  same_members_sorted(a.visible_to(asker), b.visible_to(asker), (x, y) => x < y)
+}
+
+pub proof fn same_rooms_are_shown(a: Rooms, b: Rooms, id: ClientId, asker: ClientId) {
+  require look_alike(a, b, asker)
+  claim a.seen_in(id, asker) == b.seen_in(id, asker)
+
+  same_members_sorted(a.seen_in(id, asker), b.seen_in(id, asker), (x, y) => x < y)
+}
+
+pub proof fn same_rooms_are_each_found(a: Rooms, b: Rooms, wanted: [List<u8>], asker: ClientId) {
+  require look_alike(a, b, asker)
+  claim identical(a.find_each(wanted, asker), b.find_each(wanted, asker))
+
+  same_rooms_are_found(a, b, asker)
 }
 
 pub fn Rooms.new() -> Rooms { Rooms {} }
@@ -315,9 +358,23 @@ pub fn Rooms.find(self, name: [u8], asker: ClientId) -> read Room? {
   if room.is_visible_to(asker) { room } else { none }
 }
 
+pub fn Rooms.find_each(self, wanted: [List<u8>], asker: ClientId) -> List<read Room> {
+  wanted.map(name => @find(name, asker)).filter_map(room => room)
+}
+
 pub fn Rooms.has(self, name: [u8]) -> Bool { @by_name.has(fold(name)) }
 
 pub fn Rooms.visible_to(self, asker: ClientId) -> List<List<u8>> {
+  claim every name in result {
+    fold(name).bytes == name and @exists(fold(name)) and not @shuts_out(fold(name), asker)
+  }
+
+  claim every key: Folded {
+    if @exists(key) and not @shuts_out(key, asker) { result.has(key.bytes) }
+  }
+
+  claim result.strictly_sorted((a, b) => a < b)
+
   @names_where(room => room.is_visible_to(asker))
 }
 
@@ -329,6 +386,21 @@ pub fn Rooms.joined_by(self, id: ClientId) -> List<List<u8>> {
   }
 
   @names_where(room => room.members.has(id))
+}
+
+// The rooms that `asker` can see someone in.
+pub fn Rooms.seen_in(self, id: ClientId, asker: ClientId) -> List<List<u8>> {
+  claim every name in result {
+    fold(name).bytes == name and @is_member(fold(name), id) and not @shuts_out(fold(name), asker)
+  }
+
+  claim every key: Folded {
+    if @is_member(key, id) and not @shuts_out(key, asker) { result.has(key.bytes) }
+  }
+
+  claim result.strictly_sorted((a, b) => a < b)
+
+  @names_where(room => room.members.has(id) and room.is_visible_to(asker))
 }
 
 pub fn Rooms.invited_to(self, id: ClientId) -> List<List<u8>> {

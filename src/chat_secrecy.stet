@@ -1,0 +1,84 @@
+// Proves that what's inside a closed room makes no difference to what an outsider is told.
+part of chat
+
+spec fn looks_the_same(a: Chat, b: Chat, asker: ClientId) -> Bool {
+  identical(a.people, b.people) and look_alike(a.rooms, b.rooms, asker)
+}
+
+// Nothing calls this. Two servers that look the same to someone give them the same answers.
+pub fn questions_give_nothing_away(
+  edit a: Chat,
+  edit b: Chat,
+  asker: ClientId,
+  command: Command,
+) -> ProofOnly<Bool> fails nothing {
+  proved require looks_the_same(a, b, asker) and is_question(command)
+  claim result
+
+  proof rooms.same_rooms_are_found(a.rooms, b.rooms, asker)
+  match command {
+    :names(name) => {
+      proof names_agrees(a, b, asker, name)
+    }
+    :who(name) => {
+      proof who_agrees(a, b, asker, name)
+    }
+    :whois(name) => {
+      proof whois_agrees(a, b, asker, name)
+    }
+    :list(some(wanted)) => {
+      proof list_agrees(a, b, asker, wanted)
+    }
+    :list(none) => {
+      proof rooms.same_rooms_are_listed(a.rooms, b.rooms, asker)
+      proof list_agrees(a, b, asker, a.rooms.visible_to(asker))
+    }
+    else => {}
+  }
+
+  first = a.handle(asker, command)
+  second = b.handle(asker, command)
+  proof_only(identical(first, second))
+}
+
+spec fn is_question(command: Command) -> Bool {
+  command is :names(_)
+    | :list(_)
+    | :who(_)
+    | :whois(_)
+    | :topic(_)
+    | :room_modes(_)
+    | :bans(_)
+    | :user_modes(_, _)
+}
+
+pub proof fn names_agrees(a: Chat, b: Chat, asker: ClientId, name: [u8]) {
+  require looks_the_same(a, b, asker)
+  claim if a.names(asker, name) returns x and b.names(asker, name) returns y { identical(x, y) }
+
+  rooms.same_rooms_are_found(a.rooms, b.rooms, asker)
+}
+
+pub proof fn who_agrees(a: Chat, b: Chat, asker: ClientId, name: [u8]) {
+  require looks_the_same(a, b, asker)
+  claim if a.who(asker, name) returns x and b.who(asker, name) returns y { identical(x, y) }
+
+  rooms.same_rooms_are_found(a.rooms, b.rooms, asker)
+}
+
+pub proof fn whois_agrees(a: Chat, b: Chat, asker: ClientId, name: [u8]) {
+  require looks_the_same(a, b, asker)
+  claim if a.whois(asker, name) returns x and b.whois(asker, name) returns y { identical(x, y) }
+
+  if a.people.find(name) is some(id) {
+    rooms.same_rooms_are_shown(a.rooms, b.rooms, id, asker)
+    rooms.same_rooms_are_each_found(a.rooms, b.rooms, a.rooms.seen_in(id, asker), asker)
+  }
+}
+
+pub proof fn list_agrees(a: Chat, b: Chat, asker: ClientId, name: [List<u8>]) {
+  require looks_the_same(a, b, asker)
+  claim if a.list(asker, name) returns x and b.list(asker, name) returns y { identical(x, y) }
+
+  rooms.same_rooms_are_each_found(a.rooms, b.rooms, name, asker)
+}
