@@ -82,3 +82,43 @@ pub proof fn list_agrees(a: Chat, b: Chat, asker: ClientId, name: [List<u8>]) {
 
   rooms.same_rooms_are_each_found(a.rooms, b.rooms, name, asker)
 }
+
+// Nor does the refusal of an outsider's command depend on what's in the room.
+pub fn refusals_give_nothing_away(
+  edit a: Chat,
+  edit b: Chat,
+  sender: ClientId,
+  command: Command,
+) -> ProofOnly<Bool> fails nothing {
+  proved require looks_the_same(a, b, sender) and is_intrusion(a.rooms, sender, command)
+  claim result
+
+  proof rooms.same_rooms_are_found(a.rooms, b.rooms, sender)
+  proof rooms.same_rooms_are_joined(a.rooms, b.rooms, sender)
+  first = a.handle(sender, command)
+  second = b.handle(sender, command)
+  prove if command is :join(_) { identical(first, second) }
+  prove if command is :part(_, _) { identical(first, second) }
+  prove if command is :privmsg(_, _) { identical(first, second) }
+  prove if command is :notice(_, _) { identical(first, second) }
+  prove if command is :set_topic(_, _) { identical(first, second) }
+  prove if command is :invite(_, _) { identical(first, second) }
+  prove if command is :kick(_, _, _) { identical(first, second) }
+  prove if command is :set_mode(_, _, _) { identical(first, second) }
+  proof_only(identical(first, second))
+}
+
+// Whether this tries to act in a closed room from outside. A guest's JOIN doesn't count.
+spec fn is_intrusion(state: Rooms, sender: ClientId, command: Command) -> Bool {
+  match command {
+    :join(room) => state.shuts_out(fold(room), sender) and not state.is_guest(fold(room), sender)
+    :privmsg(room, _)
+      | :notice(room, _)
+      | :part(room, _)
+      | :invite(_, room)
+      | :kick(room, _, _)
+      | :set_topic(room, _)
+      | :set_mode(room, _, _) => state.shuts_out(fold(room), sender)
+    else => false
+  }
+}

@@ -273,6 +273,13 @@ pub proof fn same_rooms_are_each_found(a: Rooms, b: Rooms, wanted: [List<u8>], a
   same_rooms_are_found(a, b, asker)
 }
 
+pub proof fn same_rooms_are_joined(a: Rooms, b: Rooms, id: ClientId) {
+  require look_alike(a, b, id)
+  claim a.joined_by(id) == b.joined_by(id)
+
+  same_members_sorted(a.joined_by(id), b.joined_by(id), (x, y) => x < y)
+}
+
 pub fn Rooms.new() -> Rooms { Rooms {} }
 
 pub fn Rooms.visit_tables(edit self, edit visitor: Visitor) { @by_name.visit(edit visitor) }
@@ -293,6 +300,17 @@ pub fn Rooms.apply(edit self, name: [u8], actor: ClientId, action: Action) -> Ou
   }
 
   claim if action is :decline { not @is_guest(fold(name), actor) }
+
+  // The reason that an outsider is given says nothing of who or what is inside.
+  claim if (old self).shuts_out(fold(name), actor) {
+    match action {
+      :join if (old self).joined_by(actor).size >= max_rooms_each => fails :too_many_rooms
+      :join => (old self).is_guest(fold(name), actor) or fails :invite_only
+      :decline => succeeds
+      :speak => fails :cannot_send
+      else => fails :not_in_room
+    }
+  }
 
   // Only `:set_closed` opens or closes a room, and a chair's always does.
   claim if action is :set_closed(wanted) and (old self).is_chair(fold(name), actor) {
