@@ -22,7 +22,7 @@ spec fn is_reply(post: Post, asker: ClientId) -> Bool {
 }
 
 // Who may hear of a command, apart from its sender.
-spec fn is_audience(before: Chat, sender: ClientId, command: Command, id: ClientId) -> Bool {
+pub spec fn is_audience(before: Chat, sender: ClientId, command: Command, id: ClientId) -> Bool {
   match command {
     :privmsg(target, _) | :notice(target, _) => if names.is_room_name(target) {
       before.rooms.is_member(fold(target), id)

@@ -3,7 +3,7 @@
 // moment, and everyone sees events in the same order.
 import shared_state { Queue, SharedState, Table, Tx, Visitor }
 import tasks
-import ./chat { Chat }
+import ./chat { Chat, Post, is_audience }
 import ./command { Command }
 import ./people { ClientId }
 import ./wire { Line }
@@ -68,17 +68,18 @@ pub fn Hub.handle(edit self, edit tx: Tx, sender: ClientId, command: Command) {
 
 // Returns the clients whose outboxes this made overflow.
 fn Hub.run(edit self, edit tx: Tx, sender: ClientId, command: Command) -> List<ClientId> {
+  claim every id: ClientId {
+    id == sender or is_audience(old @chat, sender, command, id) or @has_same_outbox(old self, id)
+  }
+
   var overflowed = List<ClientId>()
   if @outboxes.at(sender).status is :ending { return overflowed }
   for post in @chat.handle(sender, command) {
-    line = Frozen.of(post.line.with_ending())
-    for id in post.to {
-      edit outbox = @outboxes.at_to_edit(id)
-      if outbox.status is not :open { continue }
-      outbox.offer(line)
-      if outbox.status is :overflowed { overflowed.push(id) }
-      tx.wake_all(output_for(id))
+    invariant every id: ClientId {
+      id == sender or is_audience(old @chat, sender, command, id) or @has_same_outbox(old self, id)
     }
+
+    @deliver(edit tx, post, edit overflowed)
   }
 
   if command is :quit(reason) {
@@ -89,6 +90,25 @@ fn Hub.run(edit self, edit tx: Tx, sender: ClientId, command: Command) -> List<C
   }
 
   overflowed
+}
+
+fn Hub.deliver(edit self, edit tx: Tx, post: Post, edit overflowed: List<ClientId>) {
+  claim every id: ClientId { post.to.has(id) or @has_same_outbox(old self, id) }
+
+  line = Frozen.of(post.line.with_ending())
+  for id in post.to {
+    invariant every other: ClientId { post.to.has(other) or @has_same_outbox(old self, other) }
+
+    edit outbox = @outboxes.at_to_edit(id)
+    if outbox.status is not :open { continue }
+    outbox.offer(line)
+    if outbox.status is :overflowed { overflowed.push(id) }
+    tx.wake_all(output_for(id))
+  }
+}
+
+spec fn Hub.has_same_outbox(self, before: Hub, id: ClientId) -> Bool {
+  identical(@outboxes.get(id), before.outboxes.get(id))
 }
 
 pub fn Hub.has_output(self, id: ClientId) -> Bool { not @outboxes.at(id).lines.is_empty() }

@@ -118,6 +118,49 @@ test "someone who joins just as a room closes is seen to come in, or hears nothi
   })
 }
 
+test "when a guest and the heir to their nickname race for a room, only the guest gets in"
+    with scenarios {
+  with_server(() => {
+    for nick in ["ann", "bob", "eve"] { register(nick) }
+    _ = send("ann", "JOIN #a\r\nMODE #a +i\r\nINVITE bob #a\r\n")
+    _ = receive("bob")
+    turns = [
+      ("ann", "PRIVMSG #a :secret\r\n"),
+      ("bob", "NICK rob\r\nJOIN #a\r\n"),
+      ("eve", "NICK BOB\r\nJOIN #a\r\n"),
+    ]
+    replies = simulate(only: [], () => tasks.map(turns, ((nick, text)) => send(nick, text)))
+    (bob, eve) = (replies[1] + receive("bob"), replies[2] + receive("eve"))
+    expect bob.contains(":judge.room 353 rob = #a :@ann rob\r\n")
+    refusal = "#a :Cannot join channel (+i)\r\n"
+    expect eve
+      == if eve.contains(" 433 ") {
+        ":judge.room 433 eve BOB :Nickname is already in use\r\n:judge.room 473 eve {refusal}"
+      } else {
+        ":eve!u@127.0.0.1 NICK :BOB\r\n:judge.room 473 BOB {refusal}"
+      }
+  })
+}
+
+test "someone who's kicked while a room is talking hears nothing after the KICK" with scenarios {
+  with_server(() => {
+    for nick in ["ann", "bob", "eve"] {
+      register(nick)
+      _ = send(nick, "JOIN #a\r\n")
+    }
+
+    _ = send("ann", "MODE #a +i\r\n")
+    for nick in ["bob", "eve"] { _ = receive(nick) }
+    turns = [("ann", "KICK #a eve\r\n"), ("bob", "PRIVMSG #a :one\r\nPRIVMSG #a :two\r\n")]
+    replies = simulate(only: [], () => tasks.map(turns, ((nick, text)) => send(nick, text)))
+    kick = ":ann!u@127.0.0.1 KICK #a eve :ann\r\n"
+    (before, after) = (replies[0] + receive("ann")).cut_text(kick)
+    expect before + (after else "")
+      == ":bob!u@127.0.0.1 PRIVMSG #a :one\r\n:bob!u@127.0.0.1 PRIVMSG #a :two\r\n"
+    expect receive("eve") == before + kick
+  })
+}
+
 // Sends text, and reads until what has arrived ends with `last`.
 fn send_until(connection: Str, text: Str, last: Str) -> Text {
   write_bytes_until(connection, text, 50s, reply => reply.bytes().ends_with(last))
