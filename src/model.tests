@@ -1,5 +1,5 @@
 // Plays random sessions on the chat and on a plain model of SPEC.md and NOTES.md. After each step,
-// they must agree on who heard anything, and on what everyone can see of each room.
+// they must agree on each line that the others heard, and on what everyone can see of each room.
 import random
 import ./helpers { Venue, reply_text }
 
@@ -18,32 +18,43 @@ const judges = 4
 type Move =
   | join
   | part
+  | part_all
   | say
+  | whisper
   | topic
   | invite
   | kick
   | close
   | open
+  | lock
+  | unlock
   | appoint
   | demote
   | nick
   | reconnect
 
-// `nick` is a row of nick_spellings, which somebody may or may not hold.
-data Step { judge: Int, move: Move, room: Int, nick: Int, spelling: Int, text: Text }
+// `nick` is a row of nick_spellings, which somebody may or may not hold. `verb` is how
+// they say or whisper.
+data Step { judge: Int, move: Move, room: Int, nick: Int, spelling: Int, verb: Text, text: Text }
+
+// It doesn't matter whether `to` includes the one who took the step.
+data Told { to: List<Int>, line: Text }
 
 data ModelRoom {
+  name: Text = "",
   members: List<Int> = [],
   chairs: List<Int> = [],
   guests: List<Int> = [],
   is_closed: Bool = false,
   topic: Text = "",
   is_topic_secret: Bool = false,
+  is_topic_locked: Bool = false,
 }
 
 data Model { nicks: List<Int>, rooms: List<ModelRoom> }
 
-fn ModelRoom.drop(edit self, judge: Int) {
+// `nicks` has each judge's nickname.
+fn ModelRoom.drop(edit self, judge: Int, nicks: [Text]) -> List<Told> {
   @members.retain(each => each != judge)
   @chairs.retain(each => each != judge)
   @guests.retain(each => each != judge)
@@ -51,70 +62,110 @@ fn ModelRoom.drop(edit self, judge: Int) {
     self = ModelRoom {}
   } else if @chairs.is_empty() {
     @chairs = [@members[0]]
+    return [Told { to: @members, line: "MODE {@name} +o {nicks[@members[0]]}" }]
   }
+
+  []
 }
 
-// Returns who is told of the step. It doesn't matter whether that includes the one who took it.
-fn Model.play(edit self, step: Step) -> List<Int> {
+fn Model.play(edit self, step: Step) -> List<Told> {
+  judge = step.judge
+  nicks = List.filled_by(judges, each => @nick_of(each))
   holder = @nicks.find(step.nick)
-  neighbors = @rooms.filter(room => room.members.has(step.judge)).flat_map(room => room.members)
+  neighbors =
+    Set.of(@rooms.filter(room => room.members.has(judge)).flat_map(room => room.members)).keys()
+  var told = List<Told>()
   match step.move {
-    :nick if holder is not none => []
-    :nick => {
-      @nicks[step.judge] = step.nick
-      neighbors
+    :nick => if holder is none {
+      @nicks[judge] = step.nick
+      told.push(Told { to: neighbors, line: ":{nicks[judge]} NICK :{@nick_of(judge)}" })
+    }
+    :whisper => if holder is some(to) {
+      told.push(Told { to: [to], line: ":{nicks[judge]} {step.verb} {nicks[to]} :{step.text}" })
     }
     :reconnect => {
-      for edit room in @rooms { room.drop(step.judge) }
-      neighbors
+      told.push(Told { to: neighbors, line: ":{nicks[judge]} QUIT :Quit" })
+      for edit room in @rooms { told.append(room.drop(judge, nicks)) }
     }
-    else => @rooms[step.room].play(step, holder)
+    :part_all => for edit room in @rooms {
+      if not room.members.has(judge) { continue }
+      told.push(Told { to: room.members, line: ":{nicks[judge]} PART {room.name}" })
+      told.append(room.drop(judge, nicks))
+    }
+    else => told = @rooms[step.room].play(step, holder, nicks)
   }
+
+  told
 }
 
-fn ModelRoom.play(edit self, step: Step, holder: Int?) -> List<Int> {
+fn ModelRoom.play(edit self, step: Step, holder: Int?, nicks: [Text]) -> List<Told> {
   judge = step.judge
   present = copy @members
   is_chair = @chairs.has(judge)
+  name = if present.is_empty() { copy room_spellings[step.room][step.spelling] } else { copy @name }
   if step.move is :join {
     if present.has(judge) or (@is_closed and not @guests.has(judge)) { return [] }
-    if present.is_empty() { @chairs = [judge] }
+    if present.is_empty() { self = ModelRoom { name, chairs: [judge] } }
     @guests.retain(each => each != judge)
     @members.push(judge)
-    return present
+    return [Told { to: present, line: ":{nicks[judge]} JOIN {name}" }]
   }
 
-  if step.move is :invite and present.is_empty() and holder is some(guest) { return [guest] }
+  if step.move is :invite and holder is some(guest) {
+    may_invite = present.has(judge) and not present.has(guest) and (is_chair or not @is_closed)
+    if not may_invite and not present.is_empty() { return [] }
+    if is_chair { @guests.push(guest) }
+    return [Told { to: [guest], line: ":{nicks[judge]} INVITE {nicks[guest]} {name}" }]
+  }
+
   if not present.has(judge) { return [] }
-  match (step.move, holder) {
-    (:part, _) => @drop(judge)
-    (:say, _) => {}
-    (:topic, _) => {
+  var afterward = List<Told>()
+  said: Text = match (step.move, holder) {
+    (:part, _) => {
+      afterward = @drop(judge, nicks)
+      "PART {name} :{step.text}"
+    }
+    (:say, _) => "{step.verb} {name} :{step.text}"
+    (:topic, _) if is_chair or not @is_topic_locked => {
       @topic = step.text
       @is_topic_secret = @is_closed
+      "TOPIC {name} :{step.text}"
     }
-    (:invite, some(guest)) if not present.has(guest) and (is_chair or not @is_closed) => {
-      if is_chair { @guests.push(guest) }
-      return [guest]
+    (:close, _) if is_chair => {
+      @is_closed = true
+      "MODE {name} +i"
     }
-    (:close, _) if is_chair => @is_closed = true
     (:open, _) if is_chair => {
       if @is_closed { @guests = [] }
-      if @is_topic_secret { @topic = "" }
-      @is_closed = false
+      if @is_topic_secret {
+        @topic = ""
+        afterward = [Told { to: present, line: ":{nicks[judge]} TOPIC {name} :" }]
+      }
+
+      (@is_closed, @is_topic_secret) = (false, false)
+      "MODE {name} -i"
+    }
+    (:lock | :unlock, _) if is_chair => {
+      @is_topic_locked = step.move is :lock
+      "MODE {name} {if @is_topic_locked { "+t" } else { "-t" }}"
     }
     (:kick, some(target)) if is_chair => {
-      @drop(target)
+      afterward = @drop(target, nicks)
       if not present.has(target) { return [] }
+      "KICK {name} {nicks[target]} :{step.text}"
     }
-    (:appoint, some(target)) if is_chair and present.has(target) => @chairs.push_unique(target)
+    (:appoint, some(target)) if is_chair and present.has(target) => {
+      @chairs.push_unique(target)
+      "MODE {name} +o {nicks[target]}"
+    }
     (:demote, some(target)) if is_chair and present.has(target) and @chairs != [target] => {
       @chairs.retain(each => each != target)
+      "MODE {name} -o {nicks[target]}"
     }
     else => return []
   }
 
-  present
+  [Told { to: present, line: ":{nicks[judge]} {said}" }] + afterward
 }
 
 fn Model.nick_of(self, judge: Int) -> Text { nick_spellings[@nicks[judge]][0] }
@@ -125,12 +176,16 @@ fn Model.lines_for(self, step: Step) -> List<Text> {
   match step.move {
     :join => ["JOIN {room}"]
     :part => ["PART {room} :{step.text}"]
-    :say => ["PRIVMSG {room} :{step.text}"]
+    :part_all => ["JOIN 0"]
+    :say => ["{step.verb} {room} :{step.text}"]
+    :whisper => ["{step.verb} {nick} :{step.text}"]
     :topic => ["TOPIC {room} :{step.text}"]
     :invite => ["INVITE {nick} {room}"]
     :kick => ["KICK {room} {nick} :{step.text}"]
     :close => ["MODE {room} +i"]
     :open => ["MODE {room} -i"]
+    :lock => ["MODE {room} +t"]
+    :unlock => ["MODE {room} -t"]
     :appoint => ["MODE {room} +o {nick}"]
     :demote => ["MODE {room} -o {nick}"]
     // Everyone keeps to a nickname's first spelling, so that replies are easy to predict.
@@ -140,14 +195,44 @@ fn Model.lines_for(self, step: Step) -> List<Text> {
   }
 }
 
+fn ModelRoom.is_seen_by(self, judge: Int) -> Bool {
+  @members.has(judge) or not (@is_closed or @members.is_empty())
+}
+
+fn ModelRoom.mark(self, judge: Int) -> Text {
+  if @chairs.has(judge) { "@" } else { "" }
+}
+
 fn expect_same_view(edit venue: Venue, model: Model, judge: Int) {
+  me = model.nick_of(judge)
   for at, room in model.rooms {
-    can_see = room.members.has(judge) or not room.is_closed
-    nicks = room.members.map(id => (if room.chairs.has(id) { "@" } else { "" }) + model.nick_of(id))
-    names = reply_text(venue.send("{judge}", "NAMES {room_spellings[at][1]}"), "353")
-    topic = reply_text(venue.send("{judge}", "TOPIC {room_spellings[at][1]}"), "332")
+    can_see = room.is_seen_by(judge)
+    spelling = room_spellings[at][1]
+    nicks = room.members.map(id => room.mark(id) + model.nick_of(id))
+    names = reply_text(venue.send("{judge}", "NAMES {spelling}"), "353")
+    topic = reply_text(venue.send("{judge}", "TOPIC {spelling}"), "332")
     expect names == if can_see { nicks.join(" ") } else { "" }
     expect topic == if can_see { room.topic } else { "" }
+    expect venue.send("{judge}", "WHO {spelling}").size == if can_see { nicks.size + 1 } else { 1 }
+    flags = [
+      "+",
+      if room.is_closed { "i" } else { "" },
+      "n",
+      if room.is_topic_locked { "t" } else { "" },
+    ].join("")
+    expect venue.send("{judge}", "MODE {spelling}").has("324 {me} {room.name} {flags}") == can_see
+  }
+
+  seen = model.rooms.filter(room => room.is_seen_by(judge))
+  expect venue.send("{judge}", "LIST")
+    == seen.map(room => "322 {me} {room.name} {room.members.size} :{room.topic}")
+      + ["323 {me} :End of LIST"]
+  for other in 0..judges {
+    expect reply_text(venue.send("{judge}", "WHOIS {model.nick_of(other)}"), "319")
+      == seen
+        .filter(room => room.members.has(other))
+        .map(room => room.mark(other) + room.name)
+        .join(" ")
   }
 }
 
@@ -160,21 +245,26 @@ test "the chat agrees with a plain model" {
   }
 
   // With more of these, rooms fill up and close.
-  moves: List<Move> = [:join, :join, :join, :join, :invite, :invite, :close] + Move.all
-  for turn in 0..300 {
+  moves: List<Move> = List.filled(6, Move.join) + [:invite, :invite, :invite, :close] + Move.all
+  for turn in 0..400 {
     step = Step {
       judge: rng.below(judges),
       move: moves[rng.below(moves.size)],
       room: rng.below(room_spellings.size),
       nick: rng.below(nick_spellings.size),
       spelling: rng.below(2),
+      verb: ["PRIVMSG", "NOTICE"][rng.below(2)],
       text: "text {turn}",
     }
 
     for line in model.lines_for(step) { _ = venue.send("{step.judge}", line) }
     told = model.play(step)
     for judge in 0..judges {
-      if judge != step.judge { expect venue.heard("{judge}").is_empty() != told.has(judge) }
+      if judge != step.judge {
+        expect venue.heard("{judge}")
+          == told.filter(each => each.to.has(judge)).map(each => each.line)
+      }
+
       expect_same_view(edit venue, model, judge)
     }
   }
