@@ -181,6 +181,35 @@ test "a flood is slowed down without losing a line, and others are served meanwh
   })
 }
 
+test "a query counts toward a flood, and so does each target in a list" with scenarios {
+  with_server(() => {
+    register("eve")
+    since = checkpoint()
+    flood = each("LIST\r\n".repeat(400), "NAMES {"#a,".repeat(99)}#a\r\n".repeat(4))
+    expect send_until("eve", "{flood}PING done\r\n", " :done\r\n").lines().size == 401
+    expect 9900 <= checkpoint().at - since.at <= 11_000
+  })
+}
+
+test "a client that reads nothing for a minute is dropped, though its outbox has room"
+    with scenarios {
+  set_time_limit(120s)
+  with_server(() => {
+    talkers = List.filled_by(8, i => "t{i}")
+    for nick in ["slow", "bob"] + talkers { register(nick) }
+    for nick in ["slow", "bob"] { _ = send(nick, "JOIN #a\r\n") }
+    for nick in talkers {
+      _ = send(nick, "PRIVMSG slow :{"x".repeat(450)}\r\n".repeat(170))
+    }
+
+    wait(45s)
+    expect receive("bob") == ""
+    wait(15s)
+    expect receive("bob")
+      == ":slow!u@127.0.0.1 QUIT :Connection closed\r\n:judge.room MODE #a +o bob\r\n"
+  })
+}
+
 test "a client that stops reading is dropped, and a reader beside it gets every line"
     with scenarios {
   set_time_limit(120s)
