@@ -25,6 +25,43 @@ test "a client that hasn't registered is told what's wrong" {
   expect venue.send("a", "NICK :a b") == ["432 * * :Erroneous nickname"]
 }
 
+test "a client that hasn't registered can neither act nor look" {
+  var venue = Venue(["ann"])
+  venue.play(["ann: JOIN #a", "half: {each("NICK half", "USER u 0 * :Half")}"])
+  line = each(
+    "JOIN #a",
+    "JOIN 0",
+    "PART #a",
+    "PRIVMSG ann :hi",
+    "INVITE ann #b",
+    "KICK #a ann",
+    "TOPIC #a",
+    "TOPIC #a :x",
+    "MODE #a",
+    "MODE #a +i",
+    "MODE #a b",
+    "MODE ann",
+    "NAMES #a",
+    "LIST",
+    "WHO #a",
+    "WHOIS ann",
+  )
+  expect venue.send("half", line).map(reply => copy reply[..3]) == ["451"]
+    and venue.heard("ann") == []
+}
+
+test "a user name keeps no byte that could pass for another part of a line" {
+  byte = u8(each(0..=255))
+  if byte is 0 | '\r' | '\n' | ' ' { return }  // These end the line or the word.
+  var venue = Venue(["bob"])
+  venue.play(["eve: NICK eve"])
+  _ = venue.send("eve", concat(["USER x", [byte], " 0 * :Eve"]))
+  _ = venue.send("eve", "PRIVMSG bob :hi")
+  allowed = "abcdefghijklmnopqrstuvwxyzABCDEFGHIJKLMNOPQRSTUVWXYZ0123456789-."
+  kept = if allowed.bytes.has(byte) { Char(byte) } else { '_' }
+  expect venue.heard("bob") == [":eve!x{kept}@host PRIVMSG bob :hi"]
+}
+
 test "a nickname is taken in every case, until its holder drops it" {
   var venue = Venue([`Ann[\]`, "bob"])
   expect venue.send("bob", "NICK aNN\{|}") == ["433 bob aNN\{|} :Nickname is already in use"]
@@ -129,6 +166,15 @@ test "a private message or notice reaches nobody else, whatever rooms they share
   expect venue.send("ann", "{verb} BOB :hi") == []
   expect venue.heard("bob") == [":ann {verb} bob :hi"]
   expect venue.heard("cy") == [] and venue.heard("di") == []
+}
+
+test "a message or notice to a list reaches each target, and shows them no other" {
+  var venue = Venue(["ann", "bob", "cy"])
+  venue.play(["ann: JOIN #a", "cy: JOIN #a"])
+  verb = each("PRIVMSG", "NOTICE")
+  expect venue.send("ann", "{verb} #a,bob :hi") == []
+  expect venue.heard("bob") == [":ann {verb} bob :hi"]
+  expect venue.heard("cy") == [":ann {verb} #a :hi"]
 }
 
 test "a private message or notice goes to whoever has the nickname now" {
