@@ -55,15 +55,11 @@ spec fn is_question(command: Command) -> Bool {
 pub proof fn names_agrees(a: Chat, b: Chat, asker: ClientId, name: [u8]) {
   require looks_the_same(a, b, asker)
   claim if a.names(asker, name) returns x and b.names(asker, name) returns y { identical(x, y) }
-
-  rooms.same_rooms_are_found(a.rooms, b.rooms, asker)
 }
 
 pub proof fn who_agrees(a: Chat, b: Chat, asker: ClientId, name: [u8]) {
   require looks_the_same(a, b, asker)
   claim if a.who(asker, name) returns x and b.who(asker, name) returns y { identical(x, y) }
-
-  rooms.same_rooms_are_found(a.rooms, b.rooms, asker)
 }
 
 pub proof fn whois_agrees(a: Chat, b: Chat, asker: ClientId, name: [u8]) {

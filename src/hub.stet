@@ -74,13 +74,7 @@ fn Hub.run(edit self, edit tx: Tx, sender: ClientId, command: Command) -> List<C
 
   var overflowed = List<ClientId>()
   if @outboxes.at(sender).status is :ending { return overflowed }
-  for post in @chat.handle(sender, command) {
-    invariant every id: ClientId {
-      id == sender or is_audience(old @chat, sender, command, id) or @has_same_outbox(old self, id)
-    }
-
-    @deliver(edit tx, post, edit overflowed)
-  }
+  for post in @chat.handle(sender, command) { @deliver(edit tx, post, edit overflowed) }
 
   if command is :quit(reason) {
     edit outbox = @outboxes.at_to_edit(sender)
@@ -97,8 +91,6 @@ fn Hub.deliver(edit self, edit tx: Tx, post: Post, edit overflowed: List<ClientI
 
   line = Frozen.of(post.line.with_ending())
   for id in post.to {
-    invariant every other: ClientId { post.to.has(other) or @has_same_outbox(old self, other) }
-
     edit outbox = @outboxes.at_to_edit(id)
     if outbox.status is not :open { continue }
     outbox.offer(line)

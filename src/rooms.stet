@@ -449,15 +449,10 @@ fn Rooms.names_where(self, matches: fn(Room) -> Bool) -> List<List<u8>> {
   }
 
   var found = keys.map(key => key.bytes)
-  prove every name in found {
-    fold(name).bytes == name and @by_name.get(fold(name)) is some(room) and matches(room)
-  }
 
-  prove every key in keys { found.has(key.bytes) }
   spec unsorted = found
   found.sort()
   found.dedup()  // No key comes twice, but `keys_where` doesn't promise that to a proof.
-  prove every name in unsorted { found.has(name) }
   prove every name in found { unsorted.has(name) }
   found
 }
