@@ -1,11 +1,12 @@
-// Proves that what's inside a closed room makes no difference to what an outsider is told.
+// Proves that what's inside a closed room makes no difference to what an outsider is told. Nothing
+// calls these functions, and their claims are just `result`, so read their bodies.
 part of chat
 
 spec fn looks_the_same(a: Chat, b: Chat, asker: ClientId) -> Bool {
   identical(a.people, b.people) and look_alike(a.rooms, b.rooms, asker)
 }
 
-// Nothing calls this. Two servers that look the same to someone give them the same answers.
+// Two servers that look the same to someone give them the same answers.
 pub fn questions_give_nothing_away(
   edit a: Chat,
   edit b: Chat,
@@ -52,33 +53,6 @@ spec fn is_question(command: Command) -> Bool {
     | :user_modes(_, _)
 }
 
-pub proof fn names_agrees(a: Chat, b: Chat, asker: ClientId, name: [u8]) {
-  require looks_the_same(a, b, asker)
-  claim if a.names(asker, name) returns x and b.names(asker, name) returns y { identical(x, y) }
-}
-
-pub proof fn who_agrees(a: Chat, b: Chat, asker: ClientId, name: [u8]) {
-  require looks_the_same(a, b, asker)
-  claim if a.who(asker, name) returns x and b.who(asker, name) returns y { identical(x, y) }
-}
-
-pub proof fn whois_agrees(a: Chat, b: Chat, asker: ClientId, name: [u8]) {
-  require looks_the_same(a, b, asker)
-  claim if a.whois(asker, name) returns x and b.whois(asker, name) returns y { identical(x, y) }
-
-  if a.people.find(name) is some(id) {
-    rooms.same_rooms_are_shown(a.rooms, b.rooms, id, asker)
-    rooms.same_rooms_are_each_found(a.rooms, b.rooms, a.rooms.seen_in(id, asker), asker)
-  }
-}
-
-pub proof fn list_agrees(a: Chat, b: Chat, asker: ClientId, name: [List<u8>]) {
-  require looks_the_same(a, b, asker)
-  claim if a.list(asker, name) returns x and b.list(asker, name) returns y { identical(x, y) }
-
-  rooms.same_rooms_are_each_found(a.rooms, b.rooms, name, asker)
-}
-
 // Nor does the refusal of an outsider's command depend on what's in the room.
 pub fn refusals_give_nothing_away(
   edit a: Chat,
@@ -93,6 +67,8 @@ pub fn refusals_give_nothing_away(
   proof rooms.same_rooms_are_joined(a.rooms, b.rooms, sender)
   first = a.handle(sender, command)
   second = b.handle(sender, command)
+
+  // The search is too long unless it takes one command at a time.
   prove if command is :join(_) { identical(first, second) }
   prove if command is :part(_, _) { identical(first, second) }
   prove if command is :privmsg(_, _) { identical(first, second) }
@@ -117,4 +93,31 @@ spec fn is_intrusion(state: Rooms, sender: ClientId, command: Command) -> Bool {
       | :set_mode(room, _, _) => state.shuts_out(fold(room), sender)
     else => false
   }
+}
+
+proof fn names_agrees(a: Chat, b: Chat, asker: ClientId, name: [u8]) {
+  require looks_the_same(a, b, asker)
+  claim if a.names(asker, name) returns x and b.names(asker, name) returns y { identical(x, y) }
+}
+
+proof fn who_agrees(a: Chat, b: Chat, asker: ClientId, name: [u8]) {
+  require looks_the_same(a, b, asker)
+  claim if a.who(asker, name) returns x and b.who(asker, name) returns y { identical(x, y) }
+}
+
+proof fn whois_agrees(a: Chat, b: Chat, asker: ClientId, name: [u8]) {
+  require looks_the_same(a, b, asker)
+  claim if a.whois(asker, name) returns x and b.whois(asker, name) returns y { identical(x, y) }
+
+  if a.people.find(name) is some(id) {
+    rooms.same_rooms_are_shown(a.rooms, b.rooms, id, asker)
+    rooms.same_rooms_are_each_found(a.rooms, b.rooms, a.rooms.seen_in(id, asker), asker)
+  }
+}
+
+proof fn list_agrees(a: Chat, b: Chat, asker: ClientId, wanted: [List<u8>]) {
+  require looks_the_same(a, b, asker)
+  claim if a.list(asker, wanted) returns x and b.list(asker, wanted) returns y { identical(x, y) }
+
+  rooms.same_rooms_are_each_found(a.rooms, b.rooms, wanted, asker)
 }

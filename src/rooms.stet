@@ -1,5 +1,7 @@
 // The rooms, and who may do what in them. `Rooms.apply` is the only way to act in a room. People
 // are known here only by their ids, so a nickname never gives anyone a right.
+part rooms_lemmas
+
 import shared_state { Table, Visitor }
 import ./names { Folded, fold }
 import ./people { ClientId }
@@ -229,11 +231,6 @@ spec fn stayed_behind(
         and every chair: ClientId { before.is_chair(key, chair) == (chair == actor) }))
 }
 
-pub proof fn withdrawals_add_up(first: Rooms, second: Rooms, third: Rooms, actor: ClientId) {
-  require only_withdrew(first, second, actor), only_withdrew(second, third, actor)
-  claim only_withdrew(first, third, actor)
-}
-
 // These differ only inside closed rooms that `id` isn't in. There, anything may differ but whether
 // `id` is invited.
 pub spec fn look_alike(a: Rooms, b: Rooms, id: ClientId) -> Bool {
@@ -243,41 +240,6 @@ pub spec fn look_alike(a: Rooms, b: Rooms, id: ClientId) -> Bool {
         and b.shuts_out(key, id)
         and a.is_guest(key, id) == b.is_guest(key, id))
   }
-}
-
-pub proof fn same_rooms_are_found(a: Rooms, b: Rooms, asker: ClientId) {
-  require look_alike(a, b, asker)
-  claim every name: List<u8> {
-    identical(a.find(name, asker), b.find(name, asker)) and a.has(name) == b.has(name)
-  }
-}
-
-pub proof fn same_rooms_are_listed(a: Rooms, b: Rooms, asker: ClientId) {
-  require look_alike(a, b, asker)
-  claim a.visible_to(asker) == b.visible_to(asker)
-
-  same_members_sorted(a.visible_to(asker), b.visible_to(asker), (x, y) => x < y)
-}
-
-pub proof fn same_rooms_are_shown(a: Rooms, b: Rooms, id: ClientId, asker: ClientId) {
-  require look_alike(a, b, asker)
-  claim a.seen_in(id, asker) == b.seen_in(id, asker)
-
-  same_members_sorted(a.seen_in(id, asker), b.seen_in(id, asker), (x, y) => x < y)
-}
-
-pub proof fn same_rooms_are_each_found(a: Rooms, b: Rooms, wanted: [List<u8>], asker: ClientId) {
-  require look_alike(a, b, asker)
-  claim identical(a.find_each(wanted, asker), b.find_each(wanted, asker))
-
-  same_rooms_are_found(a, b, asker)
-}
-
-pub proof fn same_rooms_are_joined(a: Rooms, b: Rooms, id: ClientId) {
-  require look_alike(a, b, id)
-  claim a.joined_by(id) == b.joined_by(id)
-
-  same_members_sorted(a.joined_by(id), b.joined_by(id), (x, y) => x < y)
 }
 
 pub fn Rooms.new() -> Rooms { Rooms {} }
@@ -319,14 +281,16 @@ pub fn Rooms.apply(edit self, name: [u8], actor: ClientId, action: Action) -> Ou
     @is_closed(fold(name)) == (old self).is_closed(fold(name))
   }
 
+  // Only a topic that's set in an open room becomes public.
   claim @public_topic(fold(name)) == (old self).public_topic(fold(name))
     or @public_topic(fold(name)).is_empty()
     or (action is :set_topic(topic)
       and not (old self).is_closed(fold(name))
       and @public_topic(fold(name)) == topic)
 
-  // Only those who are in the room, or were until now, are told.
   claim if succeeds { fold(result.room_name) == fold(name) }
+
+  // Only those who are in the room, or were until now, are told.
   claim if succeeds {
     every id in result.witnesses {
       (old self).is_member(fold(name), id) or @is_member(fold(name), id)
@@ -376,6 +340,7 @@ pub fn Rooms.find(self, name: [u8], asker: ClientId) -> read Room? {
   if room.is_visible_to(asker) { room } else { none }
 }
 
+// Leaves out the rooms that `find` would.
 pub fn Rooms.find_each(self, wanted: [List<u8>], asker: ClientId) -> List<read Room> {
   wanted.map(name => @find(name, asker)).filter_map(room => room)
 }
@@ -449,7 +414,6 @@ fn Rooms.names_where(self, matches: fn(Room) -> Bool) -> List<List<u8>> {
   }
 
   var found = keys.map(key => key.bytes)
-
   spec unsorted = found
   found.sort()
   found.dedup()  // No key comes twice, but `keys_where` doesn't promise that to a proof.
