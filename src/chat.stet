@@ -24,7 +24,13 @@ pub fn Chat.visit_tables(edit self, edit visitor: Visitor) {
   @rooms.visit_tables(edit visitor)
 }
 
-pub fn Chat.connect(edit self, host: Str) -> ClientId { @people.add(host) }
+pub fn Chat.connect(edit self, host: Str) -> ClientId {
+  // A newcomer isn't taken for anyone who came before, and changes nothing for them.
+  claim not (old @people).has_issued(result) and @people.is_same_but_for(old @people, result)
+  claim identical(@rooms, old @rooms)
+
+  @people.add(host)
+}
 
 pub fn Chat.is_registered(self, id: ClientId) -> Bool { @people.at(id).is_registered() }
 

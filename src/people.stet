@@ -59,7 +59,7 @@ pub type People {
   }
 
 // Whether anyone has ever had this id, even if they've since left.
-spec fn People.has_issued(self, id: ClientId) -> Bool { Int(id) < @next_id }
+pub spec fn People.has_issued(self, id: ClientId) -> Bool { Int(id) < @next_id }
 
 pub spec fn People.goes_by(self, id: ClientId, name: [u8]) -> Bool {
   @by_id.get(id) is some(person) and person.nick is some(nick) and differ_only_by_case(nick, name)
