@@ -365,6 +365,24 @@ test "of the invitations from before a room closed, only a chair's count" {
   expect not venue.gets_in("eve") and venue.gets_in("cy")
 }
 
+test "whoever chaired a room earlier can't leave a friend a way into a later deliberation" {
+  var venue = Venue(["ann", "eve", "mal"])
+  venue.play(["eve: JOIN #r[1]", "ann: JOIN #r[1]"])
+  venue.play(["eve: MODE #r[1] {each("-i", "+i")}", "eve: INVITE mal #r[1]"])
+  venue.play(["eve: MODE #r[1] +o ann"])
+  venue.play([
+    each(
+      "eve: PART #r[1]",
+      "eve: JOIN 0",
+      "eve: QUIT",
+      "ann: KICK #r[1] eve",
+      "ann: MODE #r[1] -o eve",
+    ),
+    "ann: MODE #r[1] +i",
+  ])
+  expect not venue.gets_in("mal")
+}
+
 test "opening a room ends its unused invitations" {
   var venue = deliberation()
   venue.play(["ann: INVITE cy #r[1]", "ann: MODE #r[1] -i", "ann: MODE #r[1] +i"])
