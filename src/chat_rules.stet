@@ -28,12 +28,14 @@ spec fn closed_as_asked(before: Rooms, after: Rooms, sender: ClientId, command: 
   }
 }
 
-// Only a chair's INVITE makes a guest, in the room that it names, of the nickname's holder.
+// Only a chair's INVITE makes a guest, in the room that it names, of the nickname's holder. The
+// invitation is in that chair's name, and never passes to another's.
 spec fn invited_as_asked(before: Chat, after: Rooms, sender: ClientId, command: Command) -> Bool {
   every key: Folded {
     every id: ClientId {
-      if after.is_guest(key, id) and not before.rooms.is_guest(key, id) {
-        before.rooms.is_chair(key, sender)
+      if after.is_guest(key, id) and after.inviter(key, id) != before.rooms.inviter(key, id) {
+        after.inviter(key, id) == sender
+          and before.rooms.is_chair(key, sender)
           and command is :invite(nick, room)
           and fold(room) == key
           and before.people.goes_by(id, nick)

@@ -40,11 +40,13 @@ data Step { judge: Int, move: Move, room: Int, nick: Int, spelling: Int, verb: T
 // It doesn't matter whether `to` includes the one who took the step.
 data Told { to: List<Int>, line: Text }
 
+data Invitation { guest: Int, chair: Int }
+
 data ModelRoom {
   name: Text = "",
   members: List<Int> = [],
   chairs: List<Int> = [],
-  guests: List<Int> = [],
+  invitations: List<Invitation> = [],
   is_closed: Bool = false,
   topic: Text = "",
   is_topic_secret: Bool = false,
@@ -57,7 +59,7 @@ data Model { nicks: List<Int>, rooms: List<ModelRoom> }
 fn ModelRoom.drop(edit self, judge: Int, nicks: [Text]) -> List<Told> {
   @members.retain(each => each != judge)
   @chairs.retain(each => each != judge)
-  @guests.retain(each => each != judge)
+  @invitations.retain(each => each.guest != judge and each.chair != judge)
   if @members.is_empty() {
     self = ModelRoom {}
   } else if @chairs.is_empty() {
@@ -104,9 +106,10 @@ fn ModelRoom.play(edit self, step: Step, holder: Int?, nicks: [Text]) -> List<To
   is_chair = @chairs.has(judge)
   name = if present.is_empty() { copy room_spellings[step.room][step.spelling] } else { copy @name }
   if step.move is :join {
-    if present.has(judge) or (@is_closed and not @guests.has(judge)) { return [] }
+    is_guest = @invitations.any(each => each.guest == judge)
+    if present.has(judge) or (@is_closed and not is_guest) { return [] }
     if present.is_empty() { self = ModelRoom { name, chairs: [judge] } }
-    @guests.retain(each => each != judge)
+    @invitations.retain(each => each.guest != judge)
     @members.push(judge)
     return [Told { to: present, line: ":{nicks[judge]} JOIN {name}" }]
   }
@@ -114,7 +117,11 @@ fn ModelRoom.play(edit self, step: Step, holder: Int?, nicks: [Text]) -> List<To
   if step.move is :invite and holder is some(guest) {
     may_invite = present.has(judge) and not present.has(guest) and (is_chair or not @is_closed)
     if not may_invite and not present.is_empty() { return [] }
-    if is_chair { @guests.push(guest) }
+    if is_chair {
+      @invitations.retain(each => each.guest != guest)
+      @invitations.push(Invitation { guest, chair: judge })
+    }
+
     return [Told { to: [guest], line: ":{nicks[judge]} INVITE {nicks[guest]} {name}" }]
   }
 
@@ -136,7 +143,7 @@ fn ModelRoom.play(edit self, step: Step, holder: Int?, nicks: [Text]) -> List<To
       "MODE {name} +i"
     }
     (:open, _) if is_chair => {
-      if @is_closed { @guests = [] }
+      if @is_closed { @invitations = [] }
       if @is_topic_secret {
         @topic = ""
         afterward = [Told { to: present, line: ":{nicks[judge]} TOPIC {name} :" }]
@@ -160,6 +167,7 @@ fn ModelRoom.play(edit self, step: Step, holder: Int?, nicks: [Text]) -> List<To
     }
     (:demote, some(target)) if is_chair and present.has(target) and @chairs != [target] => {
       @chairs.retain(each => each != target)
+      @invitations.retain(each => each.chair != target)
       "MODE {name} -o {nicks[target]}"
     }
     else => return []

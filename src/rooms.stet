@@ -14,8 +14,8 @@ pub type Room {
   pub readonly name: List<u8>,          // as its first member spelled it
   pub readonly members: Set<ClientId>,  // in the order that they joined
   pub readonly chairs: Set<ClientId>,
-  pub readonly invited: Set<ClientId> = Set(),
-  pub readonly is_closed: Bool = false,  // invite-only
+  pub readonly invited: Map<ClientId, ClientId> = Map(),  // each guest, and who last invited them
+  pub readonly is_closed: Bool = false,                   // invite-only
   pub readonly topic: List<u8> = [],
   pub readonly is_topic_secret: Bool = false,  // It was set while the room was closed.
   pub readonly is_topic_locked: Bool = false,  // to all but chairs
@@ -25,7 +25,10 @@ pub type Room {
   claim @members.is_empty() or not @chairs.is_empty()
 
   // No member has a spare invitation, which would undo a kick.
-  claim every id in @invited { not @members.has(id) }
+  claim every guest, _ in @invited { not @members.has(guest) }
+
+  // Whoever can come in was invited by someone who chairs the room now.
+  claim every _, inviter in @invited { @chairs.has(inviter) }
 
   // A topic that was set in private is gone once the room is open.
   claim @is_closed or not @is_topic_secret
@@ -94,7 +97,7 @@ fn Room.apply(edit self, actor: ClientId, action: Action) -> Outcome fails Probl
     :leave => outcome.successor = @remove(actor)
     :speak => {}
     // Any member may suggest an open room, but that mustn't let the guest in once it has closed.
-    :invite(target) => if @chairs.has(actor) { @invited.add(target) }
+    :invite(target) => if @chairs.has(actor) { @invited[target] = actor }
     :decline => @invited.swap_remove(actor)
     :uninvite(target) => @invited.swap_remove(target)
     :kick(target) => outcome.successor = @remove(target)
@@ -155,6 +158,14 @@ pub spec fn Rooms.is_guest(self, key: Folded, id: ClientId) -> Bool {
   @by_name.get(key) is some(room) and room.invited.has(id)
 }
 
+pub spec fn Rooms.inviter(self, key: Folded, guest: ClientId) -> ClientId? {
+  if @by_name.get(key) is some(room) { room.invited.get(guest) } else { none }
+}
+
+spec fn Rooms.is_a_chairs_guest(self, key: Folded, id: ClientId) -> Bool {
+  @inviter(key, id) is some(inviter) and @is_chair(key, inviter)
+}
+
 // The topic that anyone can read, or will be able to once the room is open.
 pub spec fn Rooms.public_topic(self, key: Folded) -> List<u8> {
   if @by_name.get(key) is some(room) and not (room.is_closed and room.is_topic_secret) {
@@ -172,12 +183,12 @@ pub spec fn Rooms.share_a_room(self, a: ClientId, b: ClientId) -> Bool {
   any key: Folded { @is_member(key, a) and @is_member(key, b) }
 }
 
-// People only come into a room by themselves, and into a closed one only as its guests.
+// People only come into a room by themselves, and into a closed one only as a chair's guests.
 pub spec fn nobody_intruded(before: Rooms, after: Rooms, actor: ClientId) -> Bool {
   every key: Folded {
     every id: ClientId {
       if after.is_member(key, id) and not before.is_member(key, id) {
-        id == actor and (before.is_guest(key, id) or not before.is_closed(key))
+        id == actor and (before.is_a_chairs_guest(key, id) or not before.is_closed(key))
       }
     }
   }
@@ -199,7 +210,7 @@ pub spec fn only_chairs_ruled(before: Rooms, after: Rooms, actor: ClientId) -> B
 spec fn has_same_standing(before: Rooms, after: Rooms, key: Folded, id: ClientId) -> Bool {
   after.is_member(key, id) == before.is_member(key, id)
     and after.is_chair(key, id) == before.is_chair(key, id)
-    and after.is_guest(key, id) == before.is_guest(key, id)
+    and after.inviter(key, id) == before.inviter(key, id)
 }
 
 // All that has happened is that `actor` has left some rooms, or given up some invitations.
