@@ -5,6 +5,9 @@
   everyone who is there, as on any IRC server, so the chair should read the names and kick strays.
 - **Should a closed room outlive its last member?** We say no, as RFC 2811 does. Whoever joins that
   name next chairs a new, open room, with none of the old one's topic or invitations.
+- **Should an invitation outlast the chair who gave it?** We say no, since whoever joined a room
+  first could then leave a friend a way in that the real chair can't see. The cost is that if a
+  chair drops out before the whole panel has come in, the next chair has to invite the rest again.
 - **Who may be a judge or a chair?** The spec has no accounts, so anyone who can connect may take a
   free nickname, or chair a room by joining it first. PASS is accepted and ignored.
 - **May a nickname contain a tilde?** The RFC's case rule names it, but its grammar for nicknames
@@ -15,7 +18,7 @@
 ## Rules that must always hold
 1. Names that differ only by case are the same name everywhere, and `{}|^` are the lowercase of
    `[]\~`. So no two people ever have the same nickname.
-2. Nobody gets into a closed room unless one of its chairs invited them.
+2. Nobody gets into a closed room unless someone who chairs it now invited them.
 3. Nobody outside a closed room hears what's said there, or sees its topic or who is in it.
 4. My invitation is mine. It follows me to a new nickname, and whoever takes my old one gets nothing.
 5. Only a chair can close or open a room, kick someone or appoint a chair, and a room always has one.
@@ -31,8 +34,9 @@ Chairs
 - There are no bans, keys, voices, user modes or server operators.
 
 Invitations
-- An invitation lasts until it's used, the guest disconnects, a chair kicks the guest, or the room
-  is opened again or empties. It doesn't end with time, or when the chair who gave it leaves.
+- An invitation lasts until it's used, the guest disconnects, a chair kicks the guest, the room is
+  opened again, or whoever gave it stops chairing the room. It doesn't end with time, and nobody is
+  told when it lapses. If two chairs invite the same guest, the later invitation replaces the other.
 - A chair's invitation to an open room still counts once it closes. Another member's, or one to a
   room that doesn't exist, is passed on but lets nobody in.
 - Reply 341 has the nickname before the room, as clients expect, although RFC 2812 prints it after.

@@ -383,6 +383,15 @@ test "whoever chaired a room earlier can't leave a friend a way into a later del
   expect not venue.gets_in("mal")
 }
 
+test "a chair who goes takes only their own invitations, and the next chair can invite again" {
+  var venue = deliberation()
+  venue.play(["ann: MODE #r[1] +o bob", "ann: INVITE cy #r[1]", "ann: INVITE eve #r[1]"])
+  venue.play(["bob: INVITE cy #r[1]", "ann: QUIT"])
+  expect venue.gets_in("cy") and not venue.gets_in("eve")
+  venue.play(["bob: INVITE eve #r[1]", "bob: NICK robert"])
+  expect venue.gets_in("eve")
+}
+
 test "opening a room ends its unused invitations" {
   var venue = deliberation()
   venue.play(["ann: INVITE cy #r[1]", "ann: MODE #r[1] -i", "ann: MODE #r[1] +i"])

@@ -44,7 +44,8 @@ spec fn invited_as_asked(before: Chat, after: Rooms, sender: ClientId, command: 
   }
 }
 
-// An invitation lasts until its guest comes in, quits or is kicked, or the room opens or empties.
+// An invitation lasts until its guest comes in, quits or is kicked, the room opens, or whoever gave
+// it stops chairing the room.
 spec fn uninvited_as_asked(before: Chat, after: Rooms, sender: ClientId, command: Command) -> Bool {
   every key: Folded {
     every id: ClientId {
@@ -53,7 +54,7 @@ spec fn uninvited_as_asked(before: Chat, after: Rooms, sender: ClientId, command
           or (id == sender and command is :quit(_))
           or is_kick_of(before, sender, command, key, id)
           or (before.rooms.is_closed(key) and not after.is_closed(key))
-          or not after.exists(key)
+          or rooms.lost_their_chair(before.rooms, after, key, id)
       }
     }
   }

@@ -35,6 +35,7 @@ type Standing =
   | guest
   | early_guest  // was invited before it closed
   | uninvited
+  | lapsed_guest  // was invited by a chair who has since left
   | kicked
   | parted
   | parted_all
@@ -50,6 +51,13 @@ fn history(standing: Standing) -> List<Str> {
     :guest => [close, invite]
     :early_guest => [invite, close]
     :uninvited => [close, invite, "ann: KICK #r[ eve"]
+    :lapsed_guest => [
+      "bob: JOIN #r[",
+      close,
+      "ann: MODE #r[ +o bob",
+      "bob: INVITE eve #r[",
+      "bob: PART #r[",
+    ]
     :kicked => [close, invite, join, "ann: KICK #r[ eve"]
     :parted => [join, close, "eve: PART #r["]
     :parted_all => [close, invite, join, "eve: JOIN 0"]
@@ -91,14 +99,16 @@ test "no kind of outsider can tell two closed rooms apart, unless they use an in
   standing = each(Standing.all)
   var first = venue_where_eve_is(standing), second = venue_where_eve_is(standing)
   first.play(["ann: INVITE bob #r[", "bob: JOIN #r[", "ann: INVITE cy #r[", "ann: TOPIC #r[ :aff"])
-  second.play([
-    "ann: KICK #r[ bob", "ann: INVITE cy #r[", "cy: JOIN #r[", "ann: PART #r[", "cy: MODE #r[ +t",
-  ])
+  second.play(["ann: KICK #r[ bob", "ann: INVITE cy #r[", "cy: JOIN #r["])
+
+  // Eve's invitation would end if Ann left.
+  is_guest = standing is :guest | :early_guest
+  second.play([if is_guest { "ann: MODE #r[ +o cy" } else { "ann: PART #r[" }, "cy: MODE #r[ +t"])
   for line in verbs.flat_map(verb => probes(verb)) {
     var one = copy first, other = copy second
     answers = (one.send("eve", line), other.send("eve", line))
     asks_in = ["JOIN #r[", "JOIN #R\{", "JOIN #x,#r["].any(start => line.starts_with(start))
-    if asks_in and standing is :guest | :early_guest {
+    if asks_in and is_guest {
       expect answers.0[0] == ":eve JOIN #r[" and answers.1[0] == ":eve JOIN #r["
     } else {
       expect answers.0 == answers.1

@@ -109,7 +109,10 @@ fn Room.apply(edit self, actor: ClientId, action: Action) -> Outcome fails Probl
     :set_closed(true) => @is_closed = true
     :set_closed(false) => if @is_closed { @open() }
     :set_chair(target, true) => @chairs.add(target)
-    :set_chair(target, false) => @chairs.swap_remove(target)
+    :set_chair(target, false) => {
+      @chairs.swap_remove(target)
+      withdraw_invitations(edit @invited, target)
+    }
   }
 
   outcome
@@ -128,10 +131,16 @@ fn Room.open(edit self) {
 fn Room.remove(edit self, id: ClientId) -> ClientId? {
   @members.retain(member => member != id)
   @chairs.swap_remove(id)
+  withdraw_invitations(edit @invited, id)
   if @members.is_empty() or not @chairs.is_empty() { return none }
   successor = @members.key_at(0)
   @chairs.add(successor)
   successor
+}
+
+// A chair's unused invitations end when they stop being one, since no other chair can see them.
+fn withdraw_invitations(edit invited: Map<ClientId, ClientId>, chair: ClientId) {
+  invited.retain((_, inviter) => inviter != chair)
 }
 
 pub type Rooms { by_name: Table<Folded, Room> = Table() }
@@ -220,7 +229,8 @@ pub spec fn only_withdrew(before: Rooms, after: Rooms, actor: ClientId) -> Bool 
       and after.is_closed(key) == (before.is_closed(key) and after.exists(key))
       and (after.public_topic(key) == before.public_topic(key) or not after.exists(key))
       and (before.is_member(key, actor) or not after.is_member(key, actor))
-      and (before.is_guest(key, actor) or not after.is_guest(key, actor))
+      and (after.inviter(key, actor) == before.inviter(key, actor)
+        or not after.is_guest(key, actor))
       and after.is_chair(key, actor)
         == (before.is_chair(key, actor) and after.is_member(key, actor))
       and every id: ClientId { id == actor or stayed_behind(before, after, key, actor, id) }
@@ -235,11 +245,17 @@ spec fn stayed_behind(
   id: ClientId,
 ) -> Bool {
   after.is_member(key, id) == before.is_member(key, id)
-    and after.is_guest(key, id) == (before.is_guest(key, id) and after.exists(key))
+    and after.inviter(key, id)
+      == if lost_their_chair(before, after, key, id) { none } else { before.inviter(key, id) }
     and (after.is_chair(key, id) == before.is_chair(key, id)
       or (after.is_chair(key, id)
         and not after.is_member(key, actor)
         and every chair: ClientId { before.is_chair(key, chair) == (chair == actor) }))
+}
+
+// Whether the chair who invited `guest` no longer chairs the room.
+pub spec fn lost_their_chair(before: Rooms, after: Rooms, key: Folded, guest: ClientId) -> Bool {
+  before.inviter(key, guest) is some(inviter) and not after.is_chair(key, inviter)
 }
 
 // These differ only inside closed rooms that `id` isn't in. There, anything may differ but whether
@@ -314,8 +330,9 @@ pub fn Rooms.apply(edit self, name: [u8], actor: ClientId, action: Action) -> Ou
   }
 
   claim every id: ClientId {
-    if @is_guest(fold(name), id) and not (old self).is_guest(fold(name), id) {
-      action == :invite(id)
+    if @is_guest(fold(name), id)
+        and @inviter(fold(name), id) != (old self).inviter(fold(name), id) {
+      action == :invite(id) and @inviter(fold(name), id) == actor
     }
   }
 
@@ -325,6 +342,11 @@ pub fn Rooms.apply(edit self, name: [u8], actor: ClientId, action: Action) -> Ou
 
   claim if succeeds and action is :kick(target) {
     not @is_member(fold(name), target) and not @is_guest(fold(name), target)
+  }
+
+  // Kicking a member is as if they had left.
+  claim if succeeds and action is :kick(target) {
+    (old self).is_chair(fold(name), actor) and only_withdrew(old self, self, target)
   }
 
   key = fold(name)
