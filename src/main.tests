@@ -231,6 +231,25 @@ test "a client that stops reading is dropped, and a reader beside it gets every 
   })
 }
 
+// The talkers all send their text at once, while Ann reads whatever arrives. Returns what she
+// heard.
+fn flood_ann(talkers: [Text], text_from: fn(Int) -> Text) -> Text {
+  turns = [("ann", "")] + List.filled_by(talkers.size, i => (talkers[i], text_from(i)))
+  replies = tasks.map(turns, ((nick, text)) => write_bytes(nick, text, 5s))
+  replies[0].bytes().utf8_lossy()
+}
+
+test "one line from each of many outsiders can't get a judge who keeps reading dropped"
+    with scenarios {
+  set_time_limit(120s)
+  with_server(() => {
+    talkers = List.filled_by(150, i => "t{i}")
+    for nick in ["ann"] + talkers { register(nick) }
+    heard = flood_ann(talkers, _ => "PRIVMSG {["ann"; 66].join(",")} :{"x".repeat(230)}\r\n")
+    expect heard.count("Too far behind") == 0 and heard.lines().size == 150 * 66
+  })
+}
+
 test "a client that only answers PING stays, and a silent one is dropped" with scenarios {
   with_server(() => {
     for nick in ["ann", "bob"] {
