@@ -250,6 +250,36 @@ test "one line from each of many outsiders can't get a judge who keeps reading d
   })
 }
 
+// Each talker sends 60 commands, so none is slowed, and together they send Ann about 2.5 MB.
+test "a judge who keeps reading hears all of a burst, however it's packed into lines"
+    with scenarios {
+  set_time_limit(120s)
+  verb = each("PRIVMSG", "NOTICE")
+  is_for_room = each(false, true)
+  targets_per_line = each(1, 60)
+  with_server(() => {
+    talkers = List.filled_by(150, i => "t{i}")
+    targets = List.filled_by(talkers.size, i => if is_for_room { "#{i % 50}" } else { "ann" })
+    for nick in ["ann"] + talkers { register(nick) }
+    if is_for_room {
+      _ = send("ann", "JOIN {targets[..50].join(",")}\r\n")
+      for i, nick in talkers { _ = send(nick, "JOIN {targets[i]}\r\n") }
+      _ = receive("ann")
+    }
+
+    text = "x".repeat(250)
+    heard = flood_ann(talkers, i => {
+      line = "{verb} {List.filled(targets_per_line, targets[i]).join(",")} :{text}\r\n"
+      line.repeat(60 / targets_per_line)
+    })
+
+    expected =
+      List.filled_by(talkers.size, i => ":{talkers[i]}!u@127.0.0.1 {verb} {targets[i]} :{text}")
+    expect heard.count("Too far behind") == 0
+    expect heard.lines().sorted() == expected.flat_map(line => List<Str>.filled(60, line)).sorted()
+  })
+}
+
 test "a client that only answers PING stays, and a silent one is dropped" with scenarios {
   with_server(() => {
     for nick in ["ann", "bob"] {
