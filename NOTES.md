@@ -10,6 +10,9 @@
   chair drops out before the whole panel has come in, the next chair has to invite the rest again.
 - **Who may be a judge or a chair?** The spec has no accounts, so anyone who can connect may take a
   free nickname, or chair a room by joining it first. PASS is accepted and ignored.
+- **Should one machine's connections share a limit?** We say no, since a whole venue may be behind
+  one address. So someone who opens hundreds can fill the server or its rooms, or send a judge more
+  at once than their outbox or their link can take, which drops that judge.
 - **May a nickname contain a tilde?** The RFC's case rule names it, but its grammar for nicknames
   leaves it out. We follow both: `NICK ann~` is refused, and `ann~` as a target finds `ann^`.
 - **Do letters outside ASCII have a case?** The RFC gives them none, so `#É` and `#é` are two rooms.
@@ -50,7 +53,8 @@ What outsiders see
 
 Slow, noisy and silent clients
 - A client that has more than 1 MiB waiting, or reads nothing that it's sent for 60 s, is dropped.
-- After a burst of 200 commands, a client is slowed to 20 a second. Each target in a list counts as one.
+- After a burst of 200 commands, a client is slowed to 20 a second. Each target in a list counts as one,
+  and other clients' commands may come between two of them. PONG and ignored lines don't count.
 - A client that's silent for 90 s is sent a PING, and is dropped after 90 s more.
 
 Sizes

@@ -55,7 +55,10 @@ pub fn handle_connection(edit connection: listener.Connection) {
   }
 }
 
+// Even in a burst, other connections run between any two commands. One line can hold a hundred, and
+// if they ran together, a few such lines would overflow an outbox before its owner could empty it.
 fn wait_for_turn(edit connection: listener.Connection, edit allowance: Bucket) {
+  if tasks.sleep(0s) is not :woke { fail listener.EndReason.draining }
   while allowance.try_take(pace, Clock.monotonic()) is :wait(delay) {
     connection.flush()
     if tasks.sleep(delay) is not :woke { fail listener.EndReason.draining }
