@@ -304,3 +304,20 @@ test "a client that only answers PING stays, and a silent one is dropped" with s
       == ":bob!u@127.0.0.1 PRIVMSG #a :hello?\r\nERROR :Closing link: Ping timeout\r\n"
   })
 }
+
+// Ann isn't reading, so this holds up whatever the server sends her next.
+fn clog_ann() {
+  _ = send("bob", "PRIVMSG ann :{"x".repeat(450)}\r\n".repeat(170))
+}
+
+test "a judge whose PING was held up by a slow link still has time to answer it" with scenarios {
+  with_server(() => {
+    for nick in ["ann", "bob"] { register(nick) }
+    wait(80s)
+    clog_ann()
+    wait(55s)
+    expect receive("ann").lines().has("PING :judge.room")
+    wait(60s)
+    expect send("ann", "PING x\r\n") == ":judge.room PONG judge.room :x\r\n"
+  })
+}
