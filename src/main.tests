@@ -321,3 +321,21 @@ test "a judge whose PING was held up by a slow link still has time to answer it"
     expect send("ann", "PING x\r\n") == ":judge.room PONG judge.room :x\r\n"
   })
 }
+
+test "a silent judge is dropped 90 s after their PING, however late that was" with scenarios {
+  clogged_at = each(40s, 60s, 85s)
+  clogged_for = each(0s, 20s, 55s)
+  with_server(() => {
+    for nick in ["ann", "bob"] { register(nick) }
+    wait(clogged_at)
+    clog_ann()
+    wait(clogged_for)
+    ping = "PING :judge.room\r\n"
+    heard = write_bytes_until("ann", "", 90s, reply => reply.bytes().contains(ping))
+    expect heard.bytes().contains(ping)
+    wait(87s)
+    expect receive("ann") == ""
+    wait(3s)
+    expect receive("ann") == "ERROR :Closing link: Ping timeout\r\n"
+  })
+}
