@@ -55,7 +55,8 @@ Slow, noisy and silent clients
 - A client that has more than 1 MiB waiting, or reads nothing that it's sent for 60 s, is dropped.
 - After a burst of 200 commands, a client is slowed to 20 a second. Each target in a list counts as one,
   and other clients' commands may come between two of them. PONG and ignored lines don't count.
-- A client that's silent for 90 s is sent a PING, and is dropped after 90 s more.
+- A client that's silent for 90 s is sent a PING, and is dropped if it's silent for 90 s after that.
+  Either can come later if it's still receiving earlier lines.
 
 Sizes
 - The server holds 1000 connections, or fewer if memory is short, and 2000 rooms. One person can be in 50.

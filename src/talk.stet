@@ -40,6 +40,7 @@ pub fn handle_connection(edit connection: listener.Connection) {
   host = host_name(connection.address() else fail listener.EndReason.closed)
   seat = Seat { id: shared_state.change(Shared, (state, _) => state.connect(host)) }
   var pending = Deque<Command>(), allowance = Bucket.full(pace, Clock.monotonic())
+  var reader = Reader {}
   loop {
     output = shared_state.change(Shared, (state, _) => state.take_output(seat.id))
     connection.send(output.bytes)
@@ -50,7 +51,7 @@ pub fn handle_connection(edit connection: listener.Connection) {
       wait_for_turn(edit connection, edit allowance)
       shared_state.change(Shared, (state, tx) => state.handle(edit tx, seat.id, next))
     } else {
-      for each in read_commands(edit connection, seat.id) { pending.push_back(each) }
+      for each in reader.read_commands(edit connection, seat.id) { pending.push_back(each) }
     }
   }
 }
@@ -65,8 +66,15 @@ fn wait_for_turn(edit connection: listener.Connection, edit allowance: Bucket) {
   }
 }
 
+// `pinged_at` is when the client was sent a PING, if no line has come since.
+type Reader { pinged_at: MonotonicTime? = none }
+
 // Returns no commands if there's something to send before a whole line has arrived.
-fn read_commands(edit connection: listener.Connection, id: ClientId) -> List<Command> {
+fn Reader.read_commands(
+  edit self,
+  edit connection: listener.Connection,
+  id: ClientId,
+) -> List<Command> {
   received = connection.read_line_or(
     max_line_size,
     hub.output_for(id),
@@ -75,24 +83,38 @@ fn read_commands(edit connection: listener.Connection, id: ClientId) -> List<Com
     match reason {
       :too_long => {
         connection.skip_line()
-        connection.idle_timeout = ping_after
+        @heard_from(edit connection)
         return [:refused(Refusal(:line_too_long))]
       }
-      :idle => return handle_silence(edit connection)
+      :idle => return @handle_silence(edit connection)
       else => fail reason
     }
   }
 
   line = received else return []
-  connection.idle_timeout = ping_after
+  @heard_from(edit connection)
   command.parse(line)
 }
 
-// The timeout counts from the client's last input, so a longer one means that a PING is unanswered.
-fn handle_silence(edit connection: listener.Connection) -> List<Command> {
-  if connection.idle_timeout > ping_after { return [:quit("Ping timeout")] }
-  connection.idle_timeout = ping_after * 2
-  connection.send("PING :{server_name}\r\n")
+fn Reader.heard_from(edit self, edit connection: listener.Connection) {
+  @pinged_at = none
+  connection.idle_timeout = ping_after
+}
+
+// The listener's timeout counts from the client's last input, but a slow link can delay the PING.
+// So the timeout is extended until the client has had all its time to answer.
+fn Reader.handle_silence(edit self, edit connection: listener.Connection) -> List<Command> {
+  if @pinged_at is some(sent) {
+    time_left = ping_after - (Clock.monotonic() - sent)
+    if time_left <= 0s { return [:quit("Ping timeout")] }
+    connection.idle_timeout += time_left
+  } else {
+    connection.send("PING :{server_name}\r\n")
+    connection.flush()
+    @pinged_at = Clock.monotonic()
+    connection.idle_timeout += ping_after
+  }
+
   []
 }
 
