@@ -339,3 +339,12 @@ test "a silent judge is dropped 90 s after their PING, however late that was" wi
     expect receive("ann") == "ERROR :Closing link: Ping timeout\r\n"
   })
 }
+
+test "a judge still hears others while the rest of a long line is on its way" with scenarios {
+  with_server(() => {
+    for nick in ["ann", "bob"] { register(nick) }
+    _ = send("ann", "PRIVMSG bob :{"x".repeat(600)}")
+    _ = send("bob", "PRIVMSG ann :hello?\r\n")
+    expect receive("ann") == ":bob!u@127.0.0.1 PRIVMSG ann :hello?\r\n"
+  })
+}
