@@ -348,3 +348,26 @@ test "a judge still hears others while the rest of a long line is on its way" wi
     expect receive("ann") == ":bob!u@127.0.0.1 PRIVMSG ann :hello?\r\n"
   })
 }
+
+// The line's tail would be a command of its own if the server lost its place.
+test "wherever a line stalls, its sender is served and pinged, and it counts as one line"
+    with scenarios {
+  line = "PING a {"x".repeat(each(492, 493, 503, 1013, 3000))} PING :tail\r\n"
+  start = line[..line.size - each(1, 2, 12, 300)]
+  with_server(() => {
+    for nick in ["ann", "bob"] { register(nick) }
+    expect send("ann", start) == ""
+    _ = send("bob", "PRIVMSG ann :hello?\r\n")
+    expect receive("ann") == ":bob!u@127.0.0.1 PRIVMSG ann :hello?\r\n"
+    wait(90s)
+    expect receive("ann") == "PING :judge.room\r\n"
+    answer = if line.size <= 512 {
+      "PONG judge.room :a"
+    } else {
+      "417 ann :Input line was too long"
+    }
+
+    expect send("ann", "{line[start.size..]}PING y\r\n")
+      == ":judge.room {answer}\r\n:judge.room PONG judge.room :y\r\n"
+  })
+}
