@@ -66,8 +66,10 @@ fn wait_for_turn(edit connection: listener.Connection, edit allowance: Bucket) {
   }
 }
 
-// `pinged_at` is when the client was sent a PING, if no line has come since.
-type Reader { pinged_at: MonotonicTime? = none }
+type Reader {
+  pinged_at: MonotonicTime? = none,  // when the client was sent a PING, if no line has come since
+  is_in_long_line: Bool = false,     // The start of the next line has been thrown away.
+}
 
 // Returns no commands if there's something to send before a whole line has arrived.
 fn Reader.read_commands(
@@ -81,10 +83,11 @@ fn Reader.read_commands(
     () => shared_state.read(Shared, state => state.has_output(id)),
   ) catch reason {
     match reason {
+      // `skip_line` would wait for the line's end, and send nothing meanwhile.
       :too_long => {
-        connection.skip_line()
-        @heard_from(edit connection)
-        return [:refused(Refusal(:line_too_long))]
+        connection.skip(max_line_size)
+        @is_in_long_line = true
+        return []
       }
       :idle => return @handle_silence(edit connection)
       else => fail reason
@@ -92,13 +95,10 @@ fn Reader.read_commands(
   }
 
   line = received else return []
-  @heard_from(edit connection)
-  command.parse(line)
-}
-
-fn Reader.heard_from(edit self, edit connection: listener.Connection) {
   @pinged_at = none
   connection.idle_timeout = ping_after
+  if replace(edit @is_in_long_line, false) { return [:refused(Refusal(:line_too_long))] }
+  command.parse(line)
 }
 
 // The listener's timeout counts from the client's last input, but a slow link can delay the PING.
