@@ -129,10 +129,13 @@ spec fn obeyed(before: Chat, after: Rooms, sender: ClientId, command: Command) -
   match command {
     :set_mode(room, :closed, wanted) if before.rooms.is_chair(fold(room), sender) => {
       after.is_closed(fold(room)) == wanted
+        and (wanted
+          or not before.rooms.is_closed(fold(room))
+          or every id: ClientId { not after.is_guest(fold(room), id) })
     }
     :invite(nick, room) if before.rooms.is_chair(fold(room), sender) => every id: ClientId {
       if before.people.answers_to(id, nick) and names.is_room_name(room) {
-        after.is_guest(fold(room), id) or after.is_member(fold(room), id)
+        after.inviter(fold(room), id) == sender or after.is_member(fold(room), id)
       }
     }
     :kick(room, nick, _) if before.rooms.is_chair(fold(room), sender) => every id: ClientId {

@@ -326,7 +326,7 @@ pub fn Rooms.apply(edit self, name: [u8], actor: ClientId, action: Action) -> Ou
 
   // A chair's invitation is recorded, and its guest is never turned away as uninvited.
   claim if succeeds and action is :invite(guest) and (old self).is_chair(fold(name), actor) {
-    @is_guest(fold(name), guest)
+    @inviter(fold(name), guest) == actor
   }
 
   claim every id: ClientId {
