@@ -3,8 +3,13 @@
 ## Open questions
 - **Is someone who is already in a room an outsider once it closes?** We say no. Closing keeps
   everyone who is there, as on any IRC server, so the chair should read the names and kick strays.
+  But a stray can dodge KICK by changing nickname, and inherits the chair if they've been there
+  longest. The alternative is for `+i` to put out everyone but chairs and those they invited.
 - **Should a closed room outlive its last member?** We say no, as RFC 2811 does. Whoever joins that
-  name next chairs a new, open room, with none of the old one's topic or invitations.
+  name next chairs a new, open room, with none of the old one's topic or invitations. So if a chair
+  drops out while alone, anyone can take the name and invite the panel themselves.
+- **Should a chair be able to list a room's invitations?** There's no command for it. So once a guest
+  changes nickname, a chair who doesn't know the new one can't take the invitation back by KICK.
 - **Should an invitation outlast the chair who gave it?** We say no, since whoever joined a room
   first could then leave a friend a way in that the real chair can't see. The cost is that if a
   chair drops out before the whole panel has come in, the next chair has to invite the rest again.
