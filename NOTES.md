@@ -8,8 +8,8 @@
 - **Should a closed room outlive its last member?** We say no, as RFC 2811 does. Whoever joins that
   name next chairs a new, open room, with none of the old one's topic or invitations. So if a chair
   drops out while alone, anyone can take the name and invite the panel themselves.
-- **Should a chair be able to list a room's invitations?** There's no command for it. So once a guest
-  changes nickname, a chair who doesn't know the new one can't take the invitation back by KICK.
+- **Should a chair be able to list a room's invitations?** There's no command for it. So once a
+  guest changes nickname, a chair who doesn't know the new one can't withdraw theirs by KICK.
 - **Should an invitation outlast the chair who gave it?** We say no, since whoever joined a room
   first could then leave a friend a way in that the real chair can't see. The cost is that if a
   chair drops out before the whole panel has come in, the next chair has to invite the rest again.
@@ -61,7 +61,7 @@ Slow, noisy and silent clients
 - After a burst of 200 commands, a client is slowed to 20 a second. Each target in a list counts as one,
   and other clients' commands may come between two of them. PONG and ignored lines don't count.
 - A client that's silent for 90 s is sent a PING, and is dropped if it's silent for 90 s after that.
-  Either can come later if it's still receiving earlier lines.
+  The PING waits behind earlier lines, so a client that reads over 90 s behind has to speak to stay.
 
 Sizes
 - The server holds 1000 connections, or fewer if memory is short, and 2000 rooms. One person can be in 50.
