@@ -1,27 +1,9 @@
 # Notes
 
 ## Open questions
-- **Is someone who is already in a room an outsider once it closes?** We say no. Closing keeps
-  everyone who is there, as on any IRC server, so the chair should read the names and kick strays.
-  But a stray can dodge KICK by changing nickname, and inherits the chair if they've been there
-  longest. The alternative is for `+i` to put out everyone but chairs and those they invited.
-- **Should a closed room outlive its last member?** We say no, as RFC 2811 does. Whoever joins that
-  name next chairs a new, open room, with none of the old one's topic or invitations. So if a chair
-  drops out while alone, anyone can take the name and invite the panel themselves.
+- **Should a chair be able to put out a stray who keeps changing nickname?** KICK misses them.
 - **Should a chair be able to list a room's invitations?** There's no command for it. So once a
   guest changes nickname, a chair who doesn't know the new one can't withdraw theirs by KICK.
-- **Should an invitation outlast the chair who gave it?** We say no, since whoever joined a room
-  first could then leave a friend a way in that the real chair can't see. The cost is that if a
-  chair drops out before the whole panel has come in, the next chair has to invite the rest again.
-- **Who may be a judge or a chair?** The spec has no accounts, so anyone who can connect may take a
-  free nickname, or chair a room by joining it first. PASS is accepted and ignored.
-- **Should one machine's connections share a limit?** We say no, since a whole venue may be behind
-  one address. So someone who opens hundreds can fill the server or its rooms, or send a judge more
-  at once than their outbox or their link can take, which drops that judge.
-- **May a nickname contain a tilde?** The RFC's case rule names it, but its grammar for nicknames
-  leaves it out. We follow both: `NICK ann~` is refused, and `ann~` as a target finds `ann^`.
-- **Do letters outside ASCII have a case?** The RFC gives them none, so `#É` and `#é` are two rooms.
-  Nicknames are ASCII, so the question doesn't arise for them.
 
 ## Rules that must always hold
 1. Names that differ only by case are the same name everywhere, and `{}|^` are the lowercase of
@@ -34,6 +16,16 @@
 7. A slow or noisy client doesn't hold up anyone else, and I never miss a line while I stay connected.
 
 ## Other rules
+Names and accounts
+- For now, there are no accounts. Anyone who can connect may take a free nickname, and PASS is ignored.
+- A nickname has no tilde: `NICK ann~` is refused, though `ann~` as a target finds `ann^`.
+- Letters outside ASCII have no case, so `#É` and `#é` are two rooms.
+
+Rooms
+- `+i` by itself puts nobody out.
+- For now, a room ends with its last member. Whoever joins that name next chairs a new, open room,
+  with none of the old one's topic or invitations.
+
 Chairs
 - The first to join a room chairs it, and a chair appoints or removes others with `+o` and `-o`.
 - When the last chair leaves, whoever has been there longest takes over. The last chair can't use `-o`.
@@ -42,9 +34,10 @@ Chairs
 - There are no bans, keys, voices, user modes or server operators.
 
 Invitations
-- An invitation lasts until it's used, the guest disconnects, a chair kicks the guest, the room is
-  opened again, or whoever gave it stops chairing the room. It doesn't end with time, and nobody is
-  told when it lapses. If two chairs invite the same guest, the later invitation replaces the other.
+- An invitation lasts until it's used, the guest disconnects, a chair kicks the guest, or the room is
+  opened again. It doesn't end with time, and nobody is told when it lapses.
+- An invitation also ends when its giver stops chairing the room, so the next chair has to invite that
+  guest again. If two chairs invite the same guest, the later invitation replaces the other.
 - A chair's invitation to an open room still counts once it closes. Another member's, or one to a
   room that doesn't exist, is passed on but lets nobody in.
 - Reply 341 has the nickname before the room, as clients expect, although RFC 2812 prints it after.
@@ -61,7 +54,8 @@ Slow, noisy and silent clients
 - After a burst of 200 commands, a client is slowed to 20 a second. Each target in a list counts as one,
   and other clients' commands may come between two of them. PONG and ignored lines don't count.
 - A client that's silent for 90 s is sent a PING, and is dropped if it's silent for 90 s after that.
-  The PING waits behind earlier lines, so a client that reads over 90 s behind has to speak to stay.
+- A listener who is silent and over 90 s behind may be dropped, as the PING waits behind earlier lines.
+- There's no limit for each address, since a whole venue may be behind one.
 
 Sizes
 - The server holds 1000 connections, or fewer if memory is short, and 2000 rooms. One person can be in 50.
