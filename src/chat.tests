@@ -442,6 +442,22 @@ test "a chair who kicks a guest takes back the invitation" {
   expect not venue.gets_in("eve")
 }
 
+test "a chair clears out a stray whose nickname has changed, and then invites the panel" {
+  var venue = Venue(["ann", "bob", "eve"])
+  venue.play(["ann: JOIN #r", "eve: JOIN #r", "bob: JOIN #r", "ann: MODE #r +i", "eve: NICK eve2"])
+  kicks: List<Text> = [":ann KICK #r eve2 :Deliberating", ":ann KICK #r bob :Deliberating"]
+  expect venue.send("ann", "KICK #R * :Deliberating") == kicks
+  expect venue.heard("eve") == kicks[..1] and venue.heard("bob") == kicks
+  expect venue.send("ann", "NAMES #r")[0] == "353 ann = #r :@ann"
+  expect venue.send("eve", "JOIN #r") == ["473 eve2 #r :Cannot join channel (+i)"]
+
+  _ = venue.send("ann", "INVITE bob #r")
+  expect venue.send("bob", "JOIN #r")[..2] == [":ann INVITE bob #r", ":bob JOIN #r"]
+  _ = venue.send("bob", "PRIVMSG #r :secret")
+  expect venue.heard("ann") == [":bob JOIN #r", ":bob PRIVMSG #r :secret"]
+  expect venue.heard("eve") == []
+}
+
 test "a topic is announced, shown to newcomers, and can be cleared" {
   var venue = deliberation()
   expect venue.send("bob", "TOPIC #r[1]") == ["331 bob #r[1] :No topic is set"]
