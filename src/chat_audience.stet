@@ -33,6 +33,7 @@ pub spec fn is_audience(before: Chat, sender: ClientId, command: Command, id: Cl
     :join(room)
         | :part(room, _)
         | :kick(room, _, _)
+        | :clear(room, _)
         | :set_topic(room, _)
         | :set_mode(room, _, _) => {
       before.rooms.is_member(fold(room), id)

@@ -110,7 +110,7 @@ spec fn is_leaving(command: Command, key: Folded) -> Bool {
   command is :part_all | :quit(_) or (command is :part(room, _) and fold(room) == key)
 }
 
-// Whether this is a chair's KICK of that person from that room.
+// Whether this is a chair's KICK of that person from that room. "*" means anyone but its chairs.
 spec fn is_kick_of(
   before: Chat,
   sender: ClientId,
@@ -118,10 +118,11 @@ spec fn is_kick_of(
   key: Folded,
   id: ClientId,
 ) -> Bool {
-  before.rooms.is_chair(key, sender)
-    and command is :kick(room, nick, _)
-    and fold(room) == key
-    and before.people.goes_by(id, nick)
+  before.rooms.is_chair(key, sender) and match command {
+    :kick(room, nick, _) => fold(room) == key and before.people.goes_by(id, nick)
+    :clear(room, _) => fold(room) == key and not before.rooms.is_chair(key, id)
+    else => false
+  }
 }
 
 // A server that refused everything would keep the rules above. These commands take effect.
@@ -142,6 +143,11 @@ spec fn obeyed(before: Chat, after: Rooms, sender: ClientId, command: Command) -
       if before.people.answers_to(id, nick) {
         not after.is_guest(fold(room), id) and not after.is_member(fold(room), id)
       }
+    }
+    // This doesn't look at `before.people`, so it holds whatever anyone is called.
+    :clear(room, _) if before.rooms.is_chair(fold(room), sender) => every id: ClientId {
+      after.is_member(fold(room), id) == before.rooms.is_chair(fold(room), id)
+        and not after.is_guest(fold(room), id)
     }
     :join(room) if before.rooms.is_guest(fold(room), sender) => {
       after.is_member(fold(room), sender) or before.rooms.joined_by(sender).size >= 50

@@ -76,6 +76,7 @@ pub fn refusals_give_nothing_away(
   prove if command is :set_topic(_, _) { identical(first, second) }
   prove if command is :invite(_, _) { identical(first, second) }
   prove if command is :kick(_, _, _) { identical(first, second) }
+  prove if command is :clear(_, _) { identical(first, second) }
   prove if command is :set_mode(_, _, _) { identical(first, second) }
   proof_only(identical(first, second))
 }
@@ -89,6 +90,7 @@ spec fn is_intrusion(state: Rooms, sender: ClientId, command: Command) -> Bool {
       | :part(room, _)
       | :invite(_, room)
       | :kick(room, _, _)
+      | :clear(room, _)
       | :set_topic(room, _)
       | :set_mode(room, _, _) => state.shuts_out(fold(room), sender)
     else => false

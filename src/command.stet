@@ -24,6 +24,7 @@ pub type Command =
   | notice(target: List<u8>, text: List<u8>)
   | invite(nick: List<u8>, room: List<u8>)
   | kick(room: List<u8>, nick: List<u8>, reason: List<u8>?)
+  | clear(room: List<u8>, reason: List<u8>?)  // KICK of "*"
   | topic(room: List<u8>)
   | set_topic(room: List<u8>, topic: List<u8>)
   | set_mode(room: List<u8>, mode: Mode, is_on: Bool)
@@ -109,9 +110,16 @@ fn commands(verb: [u8], params: [List<u8>]) -> List<Command> fails Refusal {
 
 // There's either one room, or one for each nickname.
 fn kick_commands(rooms: [[u8]], nicks: [[u8]], reason: List<u8>?) -> List<Command> fails Refusal {
-  if rooms.size == 1 { return nicks.map(nick => :kick(rooms[0], nick, reason)) }
+  if rooms.size == 1 {
+    return nicks.map(nick => kick_command(rooms[0], nick, reason))
+  }
+
   if rooms.size != nicks.size { fail Refusal(:missing_params, ["KICK"]) }
-  List.filled_by(nicks.size, i => :kick(rooms[i], nicks[i], reason))
+  List.filled_by(nicks.size, i => kick_command(rooms[i], nicks[i], reason))
+}
+
+fn kick_command(room: [u8], nick: [u8], reason: List<u8>?) -> Command {
+  if nick == "*" { :clear(room, reason) } else { :kick(room, nick, reason) }
 }
 
 // Reads words such as "+io-o ann bob" or "+o ann +i". One bad flag refuses them all, since there's

@@ -24,6 +24,7 @@ type Move =
   | topic
   | invite
   | kick
+  | clear
   | close
   | open
   | lock
@@ -125,6 +126,18 @@ fn ModelRoom.play(edit self, step: Step, holder: Int?, nicks: [Text]) -> List<To
     return [Told { to: [guest], line: ":{nicks[judge]} INVITE {nicks[guest]} {name}" }]
   }
 
+  if step.move is :clear and is_chair {
+    var kicks = List<Told>()
+    for stray in present.filter(each => not @chairs.has(each)) {
+      line = ":{nicks[judge]} KICK {name} {nicks[stray]} :{step.text}"
+      kicks.push(Told { to: @members, line })
+      @members.retain(each => each != stray)
+    }
+
+    @invitations = []
+    return kicks
+  }
+
   if not present.has(judge) { return [] }
   var afterward = List<Told>()
   said: Text = match (step.move, holder) {
@@ -190,6 +203,7 @@ fn Model.lines_for(self, step: Step) -> List<Text> {
     :topic => ["TOPIC {room} :{step.text}"]
     :invite => ["INVITE {nick} {room}"]
     :kick => ["KICK {room} {nick} :{step.text}"]
+    :clear => ["KICK {room} * :{step.text}"]
     :close => ["MODE {room} +i"]
     :open => ["MODE {room} -i"]
     :lock => ["MODE {room} +t"]
