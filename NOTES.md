@@ -1,7 +1,8 @@
 # Notes
 
 ## Open questions
-- **Should a chair be able to put out a stray who keeps changing nickname?** KICK misses them.
+- **Should one chair be able to put out another without naming them?** Clearing keeps every chair, as
+  asked. So a stray who already chairs the room can still dodge KICK and `-o` by changing nickname.
 - **Should a chair be able to list a room's invitations?** There's no command for it. So once a
   guest changes nickname, a chair who doesn't know the new one can't withdraw theirs by KICK.
 
@@ -11,9 +12,11 @@
 2. Nobody gets into a closed room unless someone who chairs it now invited them.
 3. Nobody outside a closed room hears what's said there, or sees its topic or who is in it.
 4. My invitation is mine. It follows me to a new nickname, and whoever takes my old one gets nothing.
-5. Only a chair can close or open a room, kick someone or appoint a chair, and a room always has one.
+5. Only a chair can close, open or clear a room, kick someone or appoint a chair, and a room always has one.
 6. Nobody can make a line that I receive look as if it came from someone else.
 7. A slow or noisy client doesn't hold up anyone else, and I never miss a line while I stay connected.
+8. Once I've cleared a room that I chair, only its chairs are in it and nobody has an invitation to
+   it, whatever anyone has done with their nickname.
 
 ## Other rules
 Names and accounts
@@ -33,9 +36,19 @@ Chairs
 - In one MODE line, only the last setting of `i` or `t` counts, and an unknown flag refuses the line.
 - There are no bans, keys, voices, user modes or server operators.
 
+Clearing a room
+- KICK of a nickname means whoever has it now. `*` may stand wherever KICK takes a nickname, and clears
+  the room, open or closed, with nobody's command in between. Its chairs, topic and modes stay.
+- Members go in the order that they joined. Each gets an ordinary KICK line, as do those still in the
+  room. The reason is the chair's nickname if none is given.
+- That chair then gets a NOTICE for each guest, and guests are told nothing. If there's nobody to put
+  out and no guest, the NOTICE is `Nobody to clear from #room`.
+- It's refused with 403 if there's no such room, 442 from outside it, and 482 from a member who
+  isn't a chair.
+
 Invitations
 - An invitation lasts until it's used, the guest disconnects, a chair kicks the guest, or the room is
-  opened again. It doesn't end with time, and nobody is told when it lapses.
+  cleared or opened again. It doesn't end with time, and nobody is told when it lapses.
 - An invitation also ends when its giver stops chairing the room, so the next chair has to invite that
   guest again. If two chairs invite the same guest, the later invitation replaces the other.
 - A chair's invitation to an open room still counts once it closes. Another member's, or one to a

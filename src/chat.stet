@@ -98,7 +98,7 @@ fn Chat.run(edit self, sender: ClientId, command: Command) -> List<Post> fails R
     :privmsg(target, text) => @say(sender, "PRIVMSG", target, text)
     :invite(nick, room) => @invite(sender, nick, room)
     :kick(room, nick, reason) => @kick(sender, room, nick, reason)
-    :clear(room, reason) => @kick(sender, room, "*", reason)
+    :clear(room, reason) => @clear(sender, room, reason)
     :topic(room) => @topic(sender, room)
     :set_topic(room, topic) => @set_topic(sender, room, topic)
     :set_mode(room, mode, is_on) => @set_mode(sender, room, mode, is_on)

@@ -35,6 +35,7 @@ test "a client that hasn't registered can neither act nor look" {
     "PRIVMSG ann :hi",
     "INVITE ann #b",
     "KICK #a ann",
+    "KICK #a *",
     "TOPIC #a",
     "TOPIC #a :x",
     "MODE #a",
@@ -456,6 +457,70 @@ test "a chair clears out a stray whose nickname has changed, and then invites th
   _ = venue.send("bob", "PRIVMSG #r :secret")
   expect venue.heard("ann") == [":bob JOIN #r", ":bob PRIVMSG #r :secret"]
   expect venue.heard("eve") == []
+}
+
+test "clearing a room ends every chair's invitations, and keeps its chairs, modes and topic" {
+  var venue = Venue(["ann", "bob", "cy", "di"])
+  venue.play(["ann: JOIN #r", "bob: JOIN #r", "cy: JOIN #r"])
+  venue.play(["ann: MODE #r +o bob +it", "ann: TOPIC #r :Round 1", "bob: INVITE di #r"])
+  kick = ":ann KICK #r cy :ann"
+  expect venue.send("ann", "KICK #r *") == [kick, "NOTICE ann :di is no longer invited to #r"]
+  expect venue.heard("bob") == [kick] and venue.heard("cy") == [kick]
+  expect venue.send("di", "JOIN #r") == ["473 di #r :Cannot join channel (+i)"]
+  expect venue.send("ann", "NAMES #r")[0] == "353 ann = #r :@ann @bob"
+  expect venue.send("ann", "MODE #r") == ["324 ann #r +int"]
+  expect venue.send("ann", "TOPIC #r") == ["332 ann #r :Round 1"]
+}
+
+test "a chair who clears a room is told of each guest, by their present nickname" {
+  var venue = Venue(["ann", "cy", "di"])
+  venue.play(["ann: JOIN #r", "ann: INVITE cy #r", "ann: INVITE di #r", "cy: NICK zz9"])
+  expect venue.send("ann", "KICK #R *").sorted()
+    == ["NOTICE ann :di is no longer invited to #r", "NOTICE ann :zz9 is no longer invited to #r"]
+  expect venue.heard("cy") == [] and venue.heard("di") == []
+}
+
+test "only a chair clears a room" {
+  var venue = Venue(["ann", "bob", "di", "eve"])
+  venue.play(["ann: JOIN #r", "bob: JOIN #r", "ann: INVITE di #r"])
+  venue.play(["ann: MODE #r {each("+i", "-i")}"])
+  expect venue.send("bob", "KICK #r *") == ["482 bob #r :You're not channel operator"]
+  for outsider in ["di", "eve"] {
+    expect venue.send(outsider, "KICK #r *") == ["442 {outsider} #r :You're not on that channel"]
+  }
+
+  expect venue.send("eve", "KICK #nowhere *") == ["403 eve #nowhere :No such channel"]
+  expect venue.heard("ann") == []
+  venue.play(["ann: MODE #r +i"])
+  expect venue.send("di", "JOIN #r")[1] == "353 di = #r :@ann bob di"
+}
+
+test "a chair is told when there's nobody to clear" {
+  var venue = Venue(["ann", "bob"])
+  venue.play(["ann: JOIN #r"])
+  if each(false, true) { venue.play(["bob: JOIN #r", "ann: MODE #r +o bob"]) }
+  expect venue.send("ann", "KICK #{each("r", "R")} *") == ["NOTICE ann :Nobody to clear from #r"]
+  expect venue.heard("bob") == []
+}
+
+test "an open room can be cleared and joined again, and other rooms aren't touched" {
+  var venue = Venue(["ann", "eve"])
+  venue.play(["ann: JOIN #r,#s", "ann: MODE #s +i", "ann: INVITE eve #s", "eve: JOIN #r"])
+  expect venue.send("ann", "KICK #r *") == [":ann KICK #r eve :ann"]
+  expect venue.send("eve", "JOIN #r")[..2] == [":ann KICK #r eve :ann", ":eve JOIN #r"]
+  expect venue.send("eve", "JOIN #s")[0] == ":eve JOIN #s"
+}
+
+test "a star may stand wherever KICK takes a nickname" {
+  var venue = Venue(["ann", "bob", "cy"])
+  venue.play(["ann: JOIN #a,#b", "bob: JOIN #a,#b", "cy: JOIN #a,#b"])
+  (targets, kicked) = each(
+    ("#a cy,*", "#a cy,#a bob"),
+    ("#a,#b *,cy", "#a bob,#a cy,#b cy"),
+    ("#b,#a *,*", "#b bob,#b cy,#a bob,#a cy"),
+  )
+  expect venue.send("ann", "KICK {targets} :out")
+    == kicked.split(',').map(each => ":ann KICK {each} :out")
 }
 
 test "a topic is announced, shown to newcomers, and can be cleared" {

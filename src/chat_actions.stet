@@ -149,13 +149,57 @@ fn Chat.kick(edit self, sender: ClientId, room: [u8], nick: [u8], reason: [u8]?)
   name = @people.at(target).name()
   if @rooms.find(room, sender) is some(found) and found.invited.has(target) {
     room_name = @act(sender, room, :uninvite(target)).room_name
-    return [@reply(sender, "NOTICE", [], concat([name, " is no longer invited to ", room_name]))]
+    return [@confirm_uninvited(sender, target, room_name)]
   }
 
   outcome = @act(sender, room, :kick(target))
   own_name = @people.at(sender).name()
   kick = @announce(sender, outcome, "KICK", [name], reason else own_name)
   [kick] + @announce_successor(outcome, target)
+}
+
+// This names nobody, so a change of nickname can't dodge it.
+fn Chat.clear(edit self, sender: ClientId, room: [u8], reason: [u8]?) -> List<Post> fails Refusal {
+  claim kept_the_rules(old @rooms, @rooms, sender)
+  claim did_as_asked(old self, @rooms, sender, :clear(room, reason))
+  claim obeyed(old self, @rooms, sender, :clear(room, reason))
+  claim if succeeds { told_rightly(result, old self, sender, :clear(room, reason)) }
+
+  outcome = @act(sender, room, :clear)
+  if outcome.cleared_members.is_empty() and outcome.cleared_guests.is_empty() {
+    return [@reply(sender, "NOTICE", [], concat(["Nobody to clear from ", outcome.room_name]))]
+  }
+
+  own_name = @people.at(sender).name()
+  @announce_cleared(sender, outcome, reason else own_name)
+    + outcome.cleared_guests.map(guest => @confirm_uninvited(sender, guest, outcome.room_name))
+}
+
+// The members go one after another, so none hears of those who go after them.
+fn Chat.announce_cleared(self, chair: ClientId, outcome: Outcome, reason: [u8]) -> List<Post> {
+  claim every post in result {
+    is_signed(post, @people, chair) and every id in post.to { outcome.witnesses.has(id) }
+  }
+
+  var posts = List<Post>(), remaining = outcome
+  for member in outcome.cleared_members {
+    invariant every id in remaining.witnesses { outcome.witnesses.has(id) }
+    invariant every post in posts {
+      is_signed(post, @people, chair) and every id in post.to { outcome.witnesses.has(id) }
+    }
+
+    posts.push(@announce(chair, remaining, "KICK", [@people.at(member).name()], reason))
+    remaining.witnesses.retain(id => id != member)
+  }
+
+  posts
+}
+
+fn Chat.confirm_uninvited(self, chair: ClientId, guest: ClientId, room: [u8]) -> Post {
+  claim is_reply(result, chair)
+
+  text = concat([@people.at(guest).name(), " is no longer invited to ", room])
+  @reply(chair, "NOTICE", [], text)
 }
 
 fn Chat.set_topic(edit self, sender: ClientId, room: [u8], topic: [u8]) -> List<Post>

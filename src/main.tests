@@ -161,6 +161,30 @@ test "someone who's kicked while a room is talking hears nothing after the KICK"
   })
 }
 
+test "nobody's command comes in between the KICKs that clear a room" with scenarios {
+  with_server(() => {
+    for nick in ["ann", "eve", "bob"] {
+      register(nick)
+      _ = send(nick, "JOIN #a\r\n")
+    }
+
+    _ = send("ann", "MODE #a +i\r\n")
+    for nick in ["eve", "bob"] { _ = receive(nick) }
+    turns = [
+      ("ann", "KICK #a *\r\nPRIVMSG #a :secret\r\n"),
+      ("eve", "NICK eve2\r\nNICK eve3\r\nJOIN #a\r\n"),
+      ("bob", "PRIVMSG #a :one\r\nPRIVMSG #a :two\r\n"),
+    ]
+    replies = simulate(only: [], () => tasks.map(turns, ((nick, text)) => send(nick, text)))
+    ann = replies[0] + receive("ann")
+    eve_now = ["eve", "eve2", "eve3"][ann.count(" NICK ")]
+    kicks = [eve_now, "bob"].map(nick => ":ann!u@127.0.0.1 KICK #a {nick} :ann\r\n")
+    expect ann.ends_with(kicks.join(""))
+    expect not (replies[1] + receive("eve") + replies[2] + receive("bob")).contains("secret")
+    expect send("ann", "NAMES #a\r\n").starts_with(":judge.room 353 ann = #a :@ann\r\n")
+  })
+}
+
 // Sends text, and reads until what has arrived ends with `last`.
 fn send_until(connection: Str, text: Str, last: Str) -> Text {
   write_bytes_until(connection, text, 50s, reply => reply.bytes().ends_with(last))

@@ -37,6 +37,8 @@ type Standing =
   | uninvited
   | lapsed_guest  // was invited by a chair who has since left
   | kicked
+  | cleared
+  | cleared_guest
   | parted
   | parted_all
   | reconnected
@@ -59,6 +61,8 @@ fn history(standing: Standing) -> List<Str> {
       "bob: PART #r[",
     ]
     :kicked => [close, invite, join, "ann: KICK #r[ eve"]
+    :cleared => [join, close, "ann: KICK #r[ *"]
+    :cleared_guest => [close, invite, "ann: KICK #r[ *"]
     :parted => [join, close, "eve: PART #r["]
     :parted_all => [close, invite, join, "eve: JOIN 0"]
     :reconnected => [join, close, "eve: QUIT", "eve: NICK eve", "eve: USER u 0 * :Judge eve"]

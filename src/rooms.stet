@@ -41,6 +41,7 @@ pub type Action =
   | decline  // gives up the actor's own invitation
   | uninvite(ClientId)
   | kick(ClientId)
+  | clear  // puts out all but the chairs, and ends every invitation
   | set_topic(List<u8>)
   | set_topic_locked(Bool)
   | set_closed(Bool)
@@ -56,7 +57,13 @@ pub fn Action.target(self) -> ClientId? {
 
 // `witnesses` are those who may be told of an action. `successor` is whoever became chair because
 // the last one left.
-pub data Outcome { room_name: List<u8>, witnesses: List<ClientId>, successor: ClientId? = none }
+pub data Outcome {
+  room_name: List<u8>,
+  witnesses: List<ClientId>,
+  successor: ClientId? = none,
+  cleared_members: List<ClientId> = [],  // in the order that they joined
+  cleared_guests: List<ClientId> = [],
+}
 
 fn Room.new(name: [u8], founder: ClientId) -> Room {
   Room { name, members: Set.of([founder]), chairs: Set.of([founder]) }
@@ -77,7 +84,8 @@ fn Room.objection(self, actor: ClientId, action: Action) -> Problem? {
     :invite(_) if not @is_closed => none
     :set_topic(_) if not @is_topic_locked => none
     _ if not @chairs.has(actor) => :not_chair
-    :invite(_) | :uninvite(_) | :set_topic(_) | :set_topic_locked(_) | :set_closed(_) => none
+    :invite(_) | :uninvite(_) | :clear | :set_topic(_) | :set_topic_locked(_) | :set_closed(_) =>
+      none
     :kick(target) | :set_chair(target, _) if not @members.has(target) => :not_a_member
     :set_chair(target, false) if @chairs.all(chair => chair == target) => :last_chair
     :kick(_) | :set_chair(_, _) => none
@@ -101,6 +109,12 @@ fn Room.apply(edit self, actor: ClientId, action: Action) -> Outcome fails Probl
     :decline => @invited.swap_remove(actor)
     :uninvite(target) => @invited.swap_remove(target)
     :kick(target) => outcome.successor = @remove(target)
+    :clear => {
+      outcome.cleared_members = outcome.witnesses.filter(id => not @chairs.has(id))
+      outcome.cleared_guests = @invited.keys()
+      @members.retain(id => @chairs.has(id))
+      @invited.clear()
+    }
     :set_topic(topic) => {
       @topic = topic
       @is_topic_secret = @is_closed

@@ -23,7 +23,8 @@ pub const options: listener.Options = listener.Options {
   max_connections: 1000,
   idle_timeout: ping_after,
   shutdown_timeout: 4s,
-  limits: tasks.Limits { cpu: :per_slice(10s), memory: 16 << 20 },
+  // Clearing a room of 1000 queues half a million lines in one change, which takes 32 to 48 MB.
+  limits: tasks.Limits { cpu: :per_slice(10s), memory: 128 << 20 },
   files_per_connection: 0,
   memory_per_connection: 2 << 20,  // a full outbox, and the one before it that's being sent
 }

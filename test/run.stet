@@ -78,6 +78,27 @@ fn deliberate(edit judges: List<Judge>) {
   )
 }
 
+// Everyone else joins the first judge's room, and is put out with the longest reason.
+fn clear_a_full_room(edit judges: List<Judge>) {
+  _ = judges[0].ask("JOIN #r")
+  for edit judge in judges[1..] { _ = judge.ask("JOIN #r") }
+  _ = judges[0].ask("MODE #r +i")
+  judges[0].send("KICK #r * :{"x".repeat(499)}")
+
+  tasks.each(edit judges, (number, judge) => {
+    last = if number == 0 { max_clients - 1 } else { number }
+    for kicked in 1..=last {
+      skipped = judge.read_until(" KICK #r {nick(kicked)} :x")
+      insist(kicked == 1 or skipped.is_empty(), "the KICKs come together, in order")
+    }
+
+    insist(judge.ask("PONG x").is_empty(), "nobody hears of those who go after them")
+  })
+
+  insist(judges[0].ask("NAMES #r")[0].ends_with(" #r :@{nick(0)}"), "the chair is alone")
+  _ = judges[0].ask("PART #r")
+}
+
 // With #all, this makes 2000 rooms, whose names and topics are as long as they can be.
 fn list_every_room(edit judges: List<Judge>) {
   for number in 1..2000 {
@@ -110,6 +131,7 @@ fn main() {
   if Exec.stream(server, :output)?.next() is none { panic("the server didn't start") }
 
   var judges = fill_the_server(port)
+  timed("clearing a room", () => clear_a_full_room(edit judges))
   timed("a full room", () => deliberate(edit judges))
   timed("every room", () => list_every_room(edit judges))
   timed("a slow reader", () => drop_a_slow_reader(edit judges))
