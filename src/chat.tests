@@ -523,6 +523,18 @@ test "a star may stand wherever KICK takes a nickname" {
     == kicked.split(',').map(each => ":ann KICK {each} :out")
 }
 
+test "a chair finds a guest's new nickname in the list, and takes back the invitation" {
+  var venue = Venue(["ann", "mal", "eve"])
+  venue.play(["ann: JOIN #r", "ann: MODE #r +i", "ann: INVITE mal #r"])
+  venue.play(["mal: NICK zz9", "eve: NICK mal"])
+  end = "347 ann #r :End of channel invite list"
+  expect venue.send("ann", "MODE #R I") == ["346 ann #r zz9", end]
+  _ = venue.send("ann", "KICK #r zz9")
+  expect venue.send("ann", "MODE #r +I") == [end]
+  expect venue.send("mal", "JOIN #r") == ["473 zz9 #r :Cannot join channel (+i)"]
+  expect venue.send("eve", "JOIN #r") == ["473 mal #r :Cannot join channel (+i)"]
+}
+
 test "a topic is announced, shown to newcomers, and can be cleared" {
   var venue = deliberation()
   expect venue.send("bob", "TOPIC #r[1]") == ["331 bob #r[1] :No topic is set"]
