@@ -47,11 +47,16 @@ pub fn Chat.handle(edit self, sender: ClientId, command: Command) -> List<Post> 
     reached_its_audience(result, old self, sender, target)
   }
 
+  claim if (old @people).has_registered(sender) and command is :guests(room) {
+    listed_the_guests(result, old self, sender, room)
+  }
+
   // Nobody can rename anyone else, or take them off the server.
   claim @people.is_same_but_for(old @people, sender)
 
-  // Dropping or taking a nickname moves no invitation, membership or chair.
-  claim if command is :nick(_) { identical(@rooms, old @rooms) }
+  // Dropping or taking a nickname moves no invitation, membership or chair. Nor does listing
+  // guests.
+  claim if command is :nick(_) | :guests(_) { identical(@rooms, old @rooms) }
 
   @run(sender, command) catch refusal { [@refuse(sender, refusal)] }
 }
@@ -75,8 +80,16 @@ fn Chat.run(edit self, sender: ClientId, command: Command) -> List<Post> fails R
     }
   }
 
+  claim if (old @people).has_registered(sender) and command is :guests(room) {
+    if succeeds {
+      listed_the_guests(result, old self, sender, room)
+    } else {
+      not (old @rooms).is_chair(fold(room), sender)
+    }
+  }
+
   claim @people.is_same_but_for(old @people, sender)
-  claim if command is :nick(_) { identical(@rooms, old @rooms) }
+  claim if command is :nick(_) | :guests(_) { identical(@rooms, old @rooms) }
 
   is_registered = @is_registered(sender)
   match command {
@@ -106,6 +119,7 @@ fn Chat.run(edit self, sender: ClientId, command: Command) -> List<Post> fails R
     :user_modes(nick, flags) => @user_modes(sender, nick, flags)
     // Many clients ask for this as they join.
     :bans(room) => [@reply(sender, "368", [room], "End of channel ban list")]
+    :guests(_) => fail Refusal(:unknown_mode, ["I"])
     :names(room) => @names(sender, room)
     :list(wanted) => @list(sender, wanted else @rooms.visible_to(sender))
     :who(room_or_nick) => @who(sender, room_or_nick)

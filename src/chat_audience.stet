@@ -58,6 +58,34 @@ spec fn is_listening(before: Chat, sender: ClientId, target: [u8], id: ClientId)
     and before.rooms.is_member(fold(target), id)
 }
 
+// A chair is shown everyone who holds an invitation, and nobody else. Anyone else is shown no
+// guest.
+spec fn listed_the_guests(posts: [Post], before: Chat, asker: ClientId, room: [u8]) -> Bool {
+  key = fold(room)
+  if not before.rooms.is_chair(key, asker) {
+    return every post in posts { post.line.parts.verb != "346" }
+  }
+
+  misses_nobody = every id: ClientId {
+    if before.rooms.is_guest(key, id) {
+      any post in posts { shows_guest(post, before.people, id) }
+    }
+  }
+
+  misses_nobody and every post in posts {
+    if post.line.parts.verb == "346" {
+      any id: ClientId {
+        before.rooms.is_guest(key, id) and shows_guest(post, before.people, id)
+      }
+    }
+  }
+}
+
+spec fn shows_guest(post: Post, people: People, id: ClientId) -> Bool {
+  parts = post.line.parts
+  parts.verb == "346" and parts.words.size == 3 and people.is_called(id, parts.words[2])
+}
+
 // JOIN 0 and QUIT act in several rooms at once. Each of their lines names one room, and goes only
 // to those who were in that one. The exception is the QUIT line itself, which names none.
 spec fn kept_rooms_apart(posts: [Post], before: Rooms, sender: ClientId, command: Command) -> Bool {

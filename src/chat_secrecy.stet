@@ -50,6 +50,7 @@ spec fn is_question(command: Command) -> Bool {
     | :topic(_)
     | :room_modes(_)
     | :bans(_)
+    | :guests(_)
     | :user_modes(_, _)
 }
 

@@ -31,6 +31,7 @@ pub type Command =
   | room_modes(room: List<u8>)
   | user_modes(nick: List<u8>, flags: List<u8>)
   | bans(room: List<u8>)
+  | guests(room: List<u8>)
   | names(room: List<u8>)
   | list(rooms: List<List<u8>>?)  // With none, it's all of them.
   | who(room_or_nick: List<u8>)
@@ -147,6 +148,7 @@ fn mode_commands(room: [u8], words: [List<u8>]) -> List<Command> fails Refusal {
         }
         'n' if is_on => {}  // Every room refuses messages from outside.
         'b' if next == words.size => found.push(:bans(room))
+        'I' if is_on and next == words.size => found.push(:guests(room))
         else => fail Refusal(:unknown_mode, [[flag]])
       }
     }

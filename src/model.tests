@@ -225,6 +225,16 @@ fn ModelRoom.mark(self, judge: Int) -> Text {
   if @chairs.has(judge) { "@" } else { "" }
 }
 
+// The answer to "MODE room I", sorted, since guests may come in any order.
+fn Model.guest_list(self, room: ModelRoom, spelling: Str, judge: Int) -> List<Text> {
+  me = @nick_of(judge)
+  if room.members.is_empty() { return ["403 {me} {spelling} :No such channel"] }
+  if not room.members.has(judge) { return ["442 {me} {spelling} :You're not on that channel"] }
+  if not room.chairs.has(judge) { return ["482 {me} {spelling} :You're not channel operator"] }
+  room.invitations.map(each => "346 {me} {room.name} {@nick_of(each.guest)}").sorted()
+    + ["347 {me} {room.name} :End of channel invite list"]
+}
+
 fn expect_same_view(edit venue: Venue, model: Model, judge: Int) {
   me = model.nick_of(judge)
   for at, room in model.rooms {
@@ -243,6 +253,8 @@ fn expect_same_view(edit venue: Venue, model: Model, judge: Int) {
       if room.is_topic_locked { "t" } else { "" },
     ].join("")
     expect venue.send("{judge}", "MODE {spelling}").has("324 {me} {room.name} {flags}") == can_see
+    expect venue.send("{judge}", "MODE {spelling} I").sorted()
+      == model.guest_list(room, spelling, judge)
   }
 
   seen = model.rooms.filter(room => room.is_seen_by(judge))

@@ -6,7 +6,7 @@ const verbs: List<Text> = "PASS NICK USER PING QUIT MOTD JOIN PART PRIVMSG NOTIC
   .map(verb => copy verb)
 
 const odd_words: List<Text> =
-  "#r[ #R\{ #r[,#R\{ #x #x,#r[ # ann ANN eve EVE eve,ann mal 0 * : :: , -i +o -o+o b".words()
+  "#r[ #R\{ #r[,#R\{ #x #x,#r[ # ann ANN eve EVE eve,ann mal 0 * : :: , -i +o -o+o b I".words()
     .map(word => copy word)
 
 // Two outsiders send the same nonsense to two servers, whose closed rooms differ in topic, members
@@ -88,7 +88,7 @@ fn venue_where_eve_is(standing: Standing) -> Venue {
 
 // A verb with up to two words, and the longer lines that need more.
 fn probes(verb: Str) -> List<Text> {
-  words = ["#r[", "#R\{", "#x", "#x,#r[", "ann", "BOB", "cy", "eve", "0", "*", "-i", "b"]
+  words = ["#r[", "#R\{", "#x", "#x,#r[", "ann", "BOB", "cy", "eve", "0", "*", "-i", "b", "I"]
   pairs = words.flat_map(first => words.map(second => "{first} {second}"))
   longer = ["#r[ +o ann", "#r[ -o bob", "#r[ +o cy", "#r[ +o eve", "#r[ -t", "#r[ ann :why"]
   ([""] + words.map(word => copy word) + pairs + longer.map(rest => copy rest)).map(

@@ -65,6 +65,11 @@ pub spec fn People.goes_by(self, id: ClientId, name: [u8]) -> Bool {
   @by_id.get(id) is some(person) and person.nick is some(nick) and differ_only_by_case(nick, name)
 }
 
+// Unlike `goes_by`, this asks for the very spelling that others are shown.
+pub spec fn People.is_called(self, id: ClientId, name: [u8]) -> Bool {
+  @by_id.get(id) is some(person) and (person.nick else "*") == name
+}
+
 pub spec fn People.has_registered(self, id: ClientId) -> Bool {
   @by_id.get(id) is some(person) and person.nick is not none and person.profile is not none
 }
