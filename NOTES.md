@@ -3,8 +3,9 @@
 ## Open questions
 - **Should one chair be able to put out another without naming them?** Clearing keeps every chair, as
   asked. So a stray who already chairs the room can still dodge KICK and `-o` by changing nickname.
-- **Should a chair be able to list a room's invitations?** There's no command for it. So once a
-  guest changes nickname, a chair who doesn't know the new one can't withdraw theirs by KICK.
+- **Should a chair be able to take back one invitation without naming its guest?** A guest who keeps
+  changing nickname can dodge a KICK of the name in the list. Clearing the room always works, but the
+  chair then has to invite the panel again.
 
 ## Rules that must always hold
 1. Names that differ only by case are the same name everywhere, and `{}|^` are the lowercase of
@@ -17,6 +18,9 @@
 7. A slow or noisy client doesn't hold up anyone else, and I never miss a line while I stay connected.
 8. Once I've cleared a room that I chair, only its chairs are in it and nobody has an invitation to
    it, whatever anyone has done with their nickname.
+9. Only a room's chairs can list its guests, and the list is exactly those who hold an invitation.
+10. Trying to clear a closed room or list its guests tells an outsider nothing about who is in it or
+    invited to it.
 
 ## Other rules
 Names and accounts
@@ -53,6 +57,9 @@ Invitations
   guest again. If two chairs invite the same guest, the later invitation replaces the other.
 - A chair's invitation to an open room still counts once it closes. Another member's, or one to a
   room that doesn't exist, is passed on but lets nobody in.
+- `MODE #room I` or `+I` gets a 346 line for each guest, whichever chair invited them, with their
+  present nickname and in any order, and then 347. It changes nothing, and nobody else is told. It's
+  refused as clearing is, and a guest counts as outside. `-I`, or `I` with an argument, gets 472.
 - Reply 341 has the nickname before the room, as clients expect, although RFC 2812 prints it after.
 
 What outsiders see

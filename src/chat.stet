@@ -119,7 +119,7 @@ fn Chat.run(edit self, sender: ClientId, command: Command) -> List<Post> fails R
     :user_modes(nick, flags) => @user_modes(sender, nick, flags)
     // Many clients ask for this as they join.
     :bans(room) => [@reply(sender, "368", [room], "End of channel ban list")]
-    :guests(_) => fail Refusal(:unknown_mode, ["I"])
+    :guests(room) => @guests(sender, room)
     :names(room) => @names(sender, room)
     :list(wanted) => @list(sender, wanted else @rooms.visible_to(sender))
     :who(room_or_nick) => @who(sender, room_or_nick)

@@ -41,6 +41,7 @@ test "a client that hasn't registered can neither act nor look" {
     "MODE #a",
     "MODE #a +i",
     "MODE #a b",
+    "MODE #a I",
     "MODE ann",
     "NAMES #a",
     "LIST",
@@ -463,6 +464,7 @@ test "clearing a room ends every chair's invitations, and keeps its chairs, mode
   var venue = Venue(["ann", "bob", "cy", "di"])
   venue.play(["ann: JOIN #r", "bob: JOIN #r", "cy: JOIN #r"])
   venue.play(["ann: MODE #r +o bob +it", "ann: TOPIC #r :Round 1", "bob: INVITE di #r"])
+  expect venue.send("ann", "MODE #r I")[0] == "346 ann #r di"
   kick = ":ann KICK #r cy :ann"
   expect venue.send("ann", "KICK #r *") == [kick, "NOTICE ann :di is no longer invited to #r"]
   expect venue.heard("bob") == [kick] and venue.heard("cy") == [kick]
@@ -480,16 +482,18 @@ test "a chair who clears a room is told of each guest, by their present nickname
   expect venue.heard("cy") == [] and venue.heard("di") == []
 }
 
-test "only a chair clears a room" {
+test "only a chair clears a room or lists its guests" {
   var venue = Venue(["ann", "bob", "di", "eve"])
   venue.play(["ann: JOIN #r", "bob: JOIN #r", "ann: INVITE di #r"])
   venue.play(["ann: MODE #r {each("+i", "-i")}"])
-  expect venue.send("bob", "KICK #r *") == ["482 bob #r :You're not channel operator"]
+  (verb, rest) = each(("KICK", "*"), ("MODE", "I"))
+  expect venue.send("bob", "{verb} #r {rest}") == ["482 bob #r :You're not channel operator"]
   for outsider in ["di", "eve"] {
-    expect venue.send(outsider, "KICK #r *") == ["442 {outsider} #r :You're not on that channel"]
+    expect venue.send(outsider, "{verb} #r {rest}")
+      == ["442 {outsider} #r :You're not on that channel"]
   }
 
-  expect venue.send("eve", "KICK #nowhere *") == ["403 eve #nowhere :No such channel"]
+  expect venue.send("eve", "{verb} #nowhere {rest}") == ["403 eve #nowhere :No such channel"]
   expect venue.heard("ann") == []
   venue.play(["ann: MODE #r +i"])
   expect venue.send("di", "JOIN #r")[1] == "353 di = #r :@ann bob di"
@@ -507,6 +511,7 @@ test "an open room can be cleared and joined again, and other rooms aren't touch
   var venue = Venue(["ann", "eve"])
   venue.play(["ann: JOIN #r,#s", "ann: MODE #s +i", "ann: INVITE eve #s", "eve: JOIN #r"])
   expect venue.send("ann", "KICK #r *") == [":ann KICK #r eve :ann"]
+  expect venue.send("ann", "MODE #s I")[0] == "346 ann #s eve"
   expect venue.send("eve", "JOIN #r")[..2] == [":ann KICK #r eve :ann", ":eve JOIN #r"]
   expect venue.send("eve", "JOIN #s")[0] == ":eve JOIN #s"
 }
@@ -533,6 +538,17 @@ test "a chair finds a guest's new nickname in the list, and takes back the invit
   expect venue.send("ann", "MODE #r +I") == [end]
   expect venue.send("mal", "JOIN #r") == ["473 zz9 #r :Cannot join channel (+i)"]
   expect venue.send("eve", "JOIN #r") == ["473 mal #r :Cannot join channel (+i)"]
+}
+
+test "only a last I with no minus asks for the list, and nobody else is told" {
+  var venue = deliberation()
+  venue.play(["ann: INVITE cy #r[1]"])
+  expect venue.send("ann", "MODE #r[1] {each("-I", "-iI", "+I eve", "I eve!*@*")}")
+    == ["472 ann I :is unknown mode char to me"]
+  expect venue.send("ann", "MODE #r[1] I").size == 2
+  expect venue.heard("bob") == [] and venue.heard("cy") == []
+  expect venue.send("ann", "MODE #r[1] +tI")
+    == [":ann MODE #r[1] +t", "346 ann #r[1] cy", "347 ann #r[1] :End of channel invite list"]
 }
 
 test "a topic is announced, shown to newcomers, and can be cleared" {

@@ -68,7 +68,9 @@ spec fn listed_the_guests(posts: [Post], before: Chat, asker: ClientId, room: [u
 
   misses_nobody = every id: ClientId {
     if before.rooms.is_guest(key, id) {
-      any post in posts { shows_guest(post, before.people, id) }
+      any post in posts {
+        is_reply(post, asker) and shows_guest(post, before.people, id)
+      }
     }
   }
 

@@ -82,6 +82,18 @@ fn Chat.room_modes(self, asker: ClientId, name: [u8]) -> List<Post> fails Refusa
   [@reply(asker, "324", [room.name, flags])]
 }
 
+fn Chat.guests(self, asker: ClientId, name: [u8]) -> List<Post> fails Refusal {
+  claim succeeds == @rooms.is_chair(fold(name), asker)
+  claim if succeeds { listed_the_guests(result, self, asker, name) }
+  claim if succeeds {
+    every post in result { is_reply(post, asker) }
+  }
+
+  room = @rooms.find_as_chair(name, asker) catch problem { fail Refusal(problem, [name]) }
+  entries = room.invited.keys().map(id => @reply(asker, "346", [room.name, @people.at(id).name()]))
+  entries + [@reply(asker, "347", [room.name], "End of channel invite list")]
+}
+
 // There are no user modes but +o, which the RFC says that nobody can give themselves.
 fn Chat.user_modes(self, asker: ClientId, nick: [u8], flags: [u8]) -> List<Post> fails Refusal {
   if @find_person(nick) != asker { fail Refusal(:not_your_mode) }

@@ -379,12 +379,20 @@ fn Rooms.found(edit self, name: [u8], founder: ClientId) -> Outcome fails Proble
   Outcome { room_name: name, witnesses: [founder] }
 }
 
-// The only way to look at a room. To an outsider, a closed one looks as if it weren't there.
+// The only way for anyone but a chair to look at a room. To an outsider, a closed one looks as if
+// it weren't there.
 pub fn Rooms.find(self, name: [u8], asker: ClientId) -> read Room? {
   claim if @is_closed(fold(name)) { (result is not none) == @is_member(fold(name), asker) }
 
   room = try @by_name.get(fold(name))
   if room.is_visible_to(asker) { room } else { none }
+}
+
+// Refuses just those who couldn't clear the room, and for the same reasons.
+pub fn Rooms.find_as_chair(self, name: [u8], asker: ClientId) -> read Room fails Problem {
+  room = @by_name.get(fold(name)) else fail Problem.no_such_room
+  if room.objection(asker, :clear) is some(problem) { fail problem }
+  room
 }
 
 // Leaves out the rooms that `find` would.

@@ -99,6 +99,27 @@ fn clear_a_full_room(edit judges: List<Judge>) {
   _ = judges[0].ask("PART #r")
 }
 
+// A few chairs share out the invitations, since one alone would be slowed as a flood.
+fn clear_a_long_guest_list(edit judges: List<Judge>) {
+  chairs = 8
+  for edit judge in judges[..chairs] { _ = judge.ask("JOIN #s") }
+  for number in 1..chairs { _ = judges[0].ask("MODE #s +o {nick(number)}") }
+  for guest in chairs..max_clients { _ = judges[guest % chairs].ask("INVITE {nick(guest)} #s") }
+
+  guests = max_clients - chairs
+  insist(
+    judges[0].ask("MODE #s I").count(line => line.contains(" 346 ")) == guests,
+    "all are listed",
+  )
+  insist(judges[0].ask("KICK #s *").size == guests, "the chair is told of each guest")
+  insist(judges[0].ask("MODE #s I").size == 1, "no guest is left")
+  for edit guest in judges[chairs..] {
+    insist(guest.ask("PONG x").size == 1, "a guest hears only of the invitation")
+  }
+
+  for edit judge in judges[..chairs] { _ = judge.ask("PART #s") }
+}
+
 // With #all, this makes 2000 rooms, whose names and topics are as long as they can be.
 fn list_every_room(edit judges: List<Judge>) {
   for number in 1..2000 {
@@ -132,6 +153,7 @@ fn main() {
 
   var judges = fill_the_server(port)
   timed("clearing a room", () => clear_a_full_room(edit judges))
+  timed("a long guest list", () => clear_a_long_guest_list(edit judges))
   timed("a full room", () => deliberate(edit judges))
   timed("every room", () => list_every_room(edit judges))
   timed("a slow reader", () => drop_a_slow_reader(edit judges))
