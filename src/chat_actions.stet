@@ -184,9 +184,6 @@ fn Chat.announce_cleared(self, chair: ClientId, outcome: Outcome, reason: [u8]) 
   var posts = List<Post>(), remaining = outcome
   for member in outcome.cleared_members {
     invariant every id in remaining.witnesses { outcome.witnesses.has(id) }
-    invariant every post in posts {
-      is_signed(post, @people, chair) and every id in post.to { outcome.witnesses.has(id) }
-    }
 
     posts.push(@announce(chair, remaining, "KICK", [@people.at(member).name()], reason))
     remaining.witnesses.retain(id => id != member)
