@@ -13,7 +13,8 @@
 2. Nobody gets into a closed room unless someone who chairs it now invited them.
 3. Nobody outside a closed room hears what's said there, or sees its topic or who is in it.
 4. My invitation is mine. It follows me to a new nickname, and whoever takes my old one gets nothing.
-5. Only a chair can close, open or clear a room, kick someone or appoint a chair, and a room always has one.
+5. Only a chair can close, open or clear a room, kick someone or appoint a chair, and a room always
+   has one.
 6. Nobody can make a line that I receive look as if it came from someone else.
 7. A slow or noisy client doesn't hold up anyone else, and I never miss a line while I stay connected.
 8. Once I've cleared a room that I chair, only its chairs are in it and nobody has an invitation to

@@ -152,7 +152,7 @@ fn Room.remove(edit self, id: ClientId) -> ClientId? {
   successor
 }
 
-// A chair's unused invitations end when they stop being one, since no other chair can see them.
+// A chair's unused invitations end when they stop being one, so they can't leave a friend a way in.
 fn withdraw_invitations(edit invited: Map<ClientId, ClientId>, chair: ClientId) {
   invited.retain((_, inviter) => inviter != chair)
 }
