@@ -1,49 +1,92 @@
 # Notes
 
 ## Open questions
-- **Should one chair be able to put out another without naming them?** Clearing keeps every chair, as
-  asked. So a stray who already chairs the room can still dodge KICK and `-o` by changing nickname.
-- **Should a chair be able to take back one invitation without naming its guest?** A guest who keeps
-  changing nickname can dodge a KICK of the name in the list. Clearing the room always works, but the
-  chair then has to invite the panel again.
+- **Should a full server make room for a judge?** It holds 1000 connections, and turns the next away
+  before it can send a password. So strangers can keep a judge from signing in, and with 1000 judges
+  connected, one whose link has died waits up to three minutes for it to be dropped.
+- **Should a judge be able to sit in more than 50 rooms?** The draw may seat them in any number, but
+  panel rooms count toward the 50 that one person can be in. They have to leave one to join another.
 
 ## Rules that must always hold
 1. Names that differ only by case are the same name everywhere, and `{}|^` are the lowercase of
    `[]\~`. So no two people ever have the same nickname.
-2. Nobody gets into a closed room unless someone who chairs it now invited them.
+2. Nobody gets into a closed room unless they're on its panel, or someone who chairs it now invited
+   them.
 3. Nobody outside a closed room hears what's said there, or sees its topic or who is in it.
 4. My invitation is mine. It follows me to a new nickname, and whoever takes my old one gets nothing.
-5. Only a chair can close, open or clear a room, kick someone or appoint a chair, and a room always
-   has one.
+5. Only a chair can close, open or clear a room, kick someone or appoint a chair, and an ordinary room
+   always has one. A panel room's only chair is the drawn one, and a new draw can empty a room.
 6. Nobody can make a line that I receive look as if it came from someone else.
 7. A slow or noisy client doesn't hold up anyone else, and I never miss a line while I stay connected.
-8. Once I've cleared a room that I chair, only its chairs are in it and nobody has an invitation to
-   it, whatever anyone has done with their nickname.
+8. Once I've cleared a room that I chair, only its chairs and panelists are in it and nobody has an
+   invitation to it, whatever anyone has done with their nickname.
 9. Only a room's chairs can list its guests, and the list is exactly those who hold an invitation.
 10. Trying to clear a closed room or list its guests tells an outsider nothing about who is in it or
     invited to it.
+11. Nobody is in a panel room unless the present draw seats them there, or its chair invited them
+    since that panel was drawn.
+12. Nobody gets my drawn nickname or seats without my password, and the server never shows a password.
+13. Whatever other clients have done, once I've signed in again I can rejoin my room, and chair it if
+    I'm drawn to.
 
 ## Other rules
 Names and accounts
-- For now, there are no accounts. Anyone who can connect may take a free nickname, and PASS is ignored.
+- Anyone who can connect may take a free nickname that isn't a judge's, and their PASS is ignored.
 - A nickname has no tilde: `NICK ann~` is refused, though `ann~` as a target finds `ann^`.
 - Letters outside ASCII have no case, so `#É` and `#é` are two rooms.
 
+The draw's file
+- It has at most 1000 `judge` lines and 1000 `panel` lines, in any order. Spaces or tabs part words, and
+  blank lines and CRLF are fine. There are no comments, and `judge` and `panel` are in lowercase.
+- Any other line is a mistake, as is an invalid name or password, a repeated judge or room, or a panelist
+  who's unknown or repeated on one line. A panelist may be spelled in any case, so `ann~` finds `ann^`.
+- One mistake is reported, by its line number and with none of its words. A repeat is reported at the
+  later line, and an unknown panelist only if nothing else is wrong.
+- An empty file is a good draw, with no judges or panels.
+
+Signing in
+- A judge is signed in from the moment of NICK, even before USER. The last PASS before it counts.
+- With a wrong password or none, that NICK gets 464 and the connection closes. Guesses aren't limited.
+- The judge's earlier connection is closed, as a QUIT with the reason `Signed in elsewhere`.
+- After the welcome, they get the NOTICE `You are drawn in #room` for each of their rooms, in any order.
+- A judge who changes nickname is still that judge, and can change back. Anyone else who has registered
+  or signed in gets 433 for a judge's nickname, even an absent judge's.
+
+Panel rooms
+- They exist and are closed even when empty, keeping their topic and `+t`.
+- Panelists can join uninvited, any number of times, and are outsiders until then. The chair's
+  invitation to one is passed on, and records nothing.
+- The drawn chair chairs it whenever present. Those already there get `MODE #room +o` after the JOIN.
+- The chair invites and kicks others as in any room. A guest who has come in stays when the chair goes.
+- `-i`, `+o`, `-o` and kicking a panelist get 482 from any member, even if nobody has that nickname now.
+
+The next round
+- SIGHUP rereads the file. A bad one is reported and changes nothing. A good one takes effect at once, in
+  the order below, and then `draw reloaded` is printed. With no `--draw`, SIGHUP ends the server.
+- First, whoever is signed in as a judge who's gone or has a new password is disconnected, as a QUIT
+  with the reason `Draw changed`. So is whoever holds a new judge's nickname, registered or not.
+- Next, each room whose panel is new, changed or gone is emptied, even an ordinary room of that name.
+  Each member gets just their own KICK, from the server. Its topic, `+t` and invitations end.
+- Last, judges get the NOTICE for each new or changed panel of theirs, or after the welcome if that's
+  still to come.
+- Respelling names or reordering the other panelists is no change, so the room keeps its old spelling.
+
 Rooms
 - `+i` by itself puts nobody out.
-- For now, a room ends with its last member. Whoever joins that name next chairs a new, open room,
+- An ordinary room ends with its last member. Whoever joins that name next chairs a new, open room,
   with none of the old one's topic or invitations.
 
 Chairs
-- The first to join a room chairs it, and a chair appoints or removes others with `+o` and `-o`.
-- When the last chair leaves, whoever has been there longest takes over. The last chair can't use `-o`.
+- The first to join an ordinary room chairs it, and a chair appoints or removes others with `+o` and `-o`.
+- When its last chair leaves, whoever has been there longest takes over. The last chair can't use `-o`.
+- One chair can't put out another without naming them.
 - Any member may set the topic, unless a chair has set `+t`. Only members can speak in a room.
 - In one MODE line, only the last setting of `i` or `t` counts, and an unknown flag refuses the line.
 - There are no bans, keys, voices, user modes or server operators.
 
 Clearing a room
 - KICK of a nickname means whoever has it now. `*` may stand wherever KICK takes a nickname, and clears
-  the room, open or closed, with nobody's command in between. Its chairs, topic and modes stay.
+  the room, open or closed, with nobody's command in between. Its chairs, panel, topic and modes stay.
 - Members go in the order that they joined. Each gets an ordinary KICK line, as do those still in the
   room. The reason is the chair's nickname if none is given.
 - That chair then gets a NOTICE for each guest, and guests are told nothing. If there's nobody to put
@@ -56,6 +99,7 @@ Invitations
   cleared or opened again. It doesn't end with time, and nobody is told when it lapses.
 - An invitation also ends when its giver stops chairing the room, so the next chair has to invite that
   guest again. If two chairs invite the same guest, the later invitation replaces the other.
+- A chair can't take back one invitation without naming its guest, but can clear the room.
 - A chair's invitation to an open room still counts once it closes. Another member's, or one to a
   room that doesn't exist, is passed on but lets nobody in.
 - `MODE #room I` or `+I` gets a 346 line for each guest, whichever chair invited them, with their
@@ -79,7 +123,8 @@ Slow, noisy and silent clients
 - There's no limit for each address, since a whole venue may be behind one.
 
 Sizes
-- The server holds 1000 connections, or fewer if memory is short, and 2000 rooms. One person can be in 50.
+- The server holds 1000 connections, or fewer if memory is short, and 2000 rooms besides the panel
+  rooms. One person can be in 50, of either kind.
 - A nickname may have 30 characters, where the RFC has 9. It's reserved from the moment of NICK.
 - A room's name begins with `#` or `&`, and may have 50 bytes.
 - A topic is cut to 300 bytes, and a user name to 10, with `_` for all but letters, digits, `-` and `.`.
