@@ -336,9 +336,9 @@ test "an invitation follows a change of nickname, and the old nickname gains not
 test "an invitation ends with its connection" {
   var venue = deliberation()
   venue.play(["ann: INVITE cy #r[1]"])
-  cy = venue.chat.people.find("cy") else panic("cy has registered")
+  cy = venue.hub.chat.people.find("cy") else panic("cy has registered")
   venue.play(["cy: QUIT", "cy: NICK cy", "cy: USER u 0 * :Judge cy"])
-  expect not venue.gets_in("cy") and venue.chat.rooms.invited_to(cy) == []
+  expect not venue.gets_in("cy") and venue.hub.chat.rooms.invited_to(cy) == []
 }
 
 test "taking a chair's old nickname doesn't make a chair" {

@@ -1,13 +1,14 @@
-// Drives a Chat by lines of text, with no network. Each client has a label, which stays the same
+// Drives a Hub by lines of text, with no network. Each client has a label, which stays the same
 // when its nickname changes.
-import ./chat { Chat }
+import shared_state { Tx }
 import ./command
+import ./hub { Hub }
 import ./people { ClientId }
 
 pub type Venue {
-  chat: Chat = Chat(Moment.epoch()),
-  ids: Map<Text, ClientId> = Map(),
-  unread: Map<ClientId, List<Text>> = Map(),
+  hub: Hub = Hub(Moment.epoch()),
+  ids: Map<Text, ClientId> = Map(),  // for those who are connected
+  unread: Map<Text, List<Text>> = Map(),
 }
 
 // Registers each of these, with its label as its nickname.
@@ -22,22 +23,24 @@ pub fn Venue.new(labels: [Str]) -> Venue {
 
 // Sends a line, connecting first if need be, and returns all that the sender hasn't read yet.
 pub fn Venue.send(edit self, label: Str, line: [u8]) -> List<Text> {
-  if not @ids.has(label) { @ids[label] = @chat.connect("host") }
-  id = @ids[label]
-  for each in command.parse(line) {
-    for post in @chat.handle(id, each) {
-      for to in post.to {
-        @unread.get_or_insert(to, []).push(shorthand(post.line.bytes))
-      }
-    }
-
-    if each is :quit(_) { @ids.swap_remove(label) }
-  }
-
-  @unread.swap_remove(id) else []
+  if not @ids.has(label) { @ids[label] = @hub.connect("host") }
+  var tx = Tx.for_test()
+  for each in command.parse(line) { @hub.handle(edit tx, @ids[label], each) }
+  @collect_output()
+  @heard(label)
 }
 
-pub fn Venue.heard(edit self, label: Str) -> List<Text> { @unread.swap_remove(@ids[label]) else [] }
+fn Venue.collect_output(edit self) {
+  for label, id in copy @ids {
+    if not @hub.has_output(id) { continue }
+    output = @hub.take_output(id)
+    lines = output.bytes.utf8_lossy().lines().map(line => shorthand(line))
+    @unread.get_or_insert(label, []).append(lines)
+    if output.is_last { @ids.swap_remove(label) }
+  }
+}
+
+pub fn Venue.heard(edit self, label: Str) -> List<Text> { @unread.swap_remove(label) else [] }
 
 // Sends lines such as "ann: JOIN #a", and forgets what everyone was told.
 pub fn Venue.play(edit self, script: [Str]) {
@@ -56,6 +59,4 @@ pub fn reply_text(lines: [Text], code: Str) -> Text {
 }
 
 // Leaves out the parts of a line that are always the same.
-fn shorthand(line: [u8]) -> Text {
-  line.utf8_lossy().trim_prefix(":judge.room ").replace("!u@host", "")
-}
+fn shorthand(line: Str) -> Text { line.trim_prefix(":judge.room ").replace("!u@host", "") }

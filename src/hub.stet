@@ -28,11 +28,11 @@ fn Outbox.offer(edit self, line: Frozen<List<u8>>) {
   }
 }
 
-pub type Hub { chat: Chat, outboxes: Table<ClientId, Outbox> = Table() }
+pub type Hub { pub readonly chat: Chat, outboxes: Table<ClientId, Outbox> = Table() }
 
-pub fn new(started: Moment) -> SharedState<Hub> {
-  shared_state.new(Hub { chat: Chat(started) }, Hub.visit_tables)
-}
+pub fn Hub.new(started: Moment) -> Hub { Hub { chat: Chat(started) } }
+
+pub fn new(started: Moment) -> SharedState<Hub> { shared_state.new(Hub(started), Hub.visit_tables) }
 
 fn Hub.visit_tables(edit self, edit visitor: Visitor) {
   @chat.visit_tables(edit visitor)

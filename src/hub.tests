@@ -12,7 +12,7 @@ fn Hub.seat(edit self, nick: Str) -> ClientId {
 }
 
 test "clients that overflow together each get an unbroken run of lines, and then the reason" {
-  var hub = Hub { chat: Chat(Moment.epoch()) }
+  var hub = Hub(Moment.epoch())
   slow = ["s1", "s2", "s3"].map(nick => hub.seat(nick))
   ann = hub.seat("ann")
   for id in slow + [ann] { _ = hub.take_output(id) }
@@ -37,7 +37,7 @@ fn Hub.read_lines(edit self, id: ClientId) -> List<Text> {
 }
 
 test "a client that overflows on the news of another's overflow is dropped too" {
-  var hub = Hub { chat: Chat(Moment.epoch()) }
+  var hub = Hub(Moment.epoch())
   (s1, s2, ann) = (hub.seat("s1"), hub.seat("s2"), hub.seat("ann"))
   for id in [s1, s2, ann] { _ = hub.take_output(id) }
 
@@ -51,7 +51,7 @@ test "a client that overflows on the news of another's overflow is dropped too" 
 }
 
 test "when one command tells different people different things, each outbox gets just its own" {
-  var hub = Hub { chat: Chat(Moment.epoch()) }
+  var hub = Hub(Moment.epoch())
   (bob, eve, ann) = (hub.seat("bob"), hub.seat("eve"), hub.seat("ann"))
   for id in [bob, ann] { hub.send(id, "JOIN #closed") }
   hub.send(bob, "MODE #closed +i")
@@ -63,7 +63,7 @@ test "when one command tells different people different things, each outbox gets
 }
 
 test "a disconnection is announced once, and leaves no outbox behind" {
-  var hub = Hub { chat: Chat(Moment.epoch()) }, tx = Tx.for_test()
+  var hub = Hub(Moment.epoch()), tx = Tx.for_test()
   (bob, ann) = (hub.seat("bob"), hub.seat("ann"))
   _ = hub.take_output(bob)
   for _ in 0..2 { hub.disconnect(edit tx, ann, "gone") }
