@@ -3,6 +3,7 @@ part chat_actions, chat_audience, chat_queries, chat_rules, chat_secrecy
 
 import shared_state { Visitor }
 import ./command { Command, Mode, max_topic_size }
+import ./draw { Draw }
 import ./names { Folded, fold }
 import ./people { ClientId, People, Profile }
 import ./refusal { Refusal }
@@ -15,9 +16,11 @@ const version = "judge-room-1"
 
 pub data Post { to: List<ClientId>, line: Line }
 
-pub type Chat { people: People = People(), rooms: Rooms = Rooms(), started: Moment }
+pub type Chat { people: People, rooms: Rooms = Rooms(), started: Moment }
 
-pub fn Chat.new(started: Moment) -> Chat { Chat { started } }
+pub fn Chat.new(started: Moment, draw: Draw) -> Chat {
+  Chat { people: People(draw.passwords), started }
+}
 
 pub fn Chat.visit_tables(edit self, edit visitor: Visitor) {
   @people.visit_tables(edit visitor)
@@ -33,6 +36,23 @@ pub fn Chat.connect(edit self, host: Str) -> ClientId {
 }
 
 pub fn Chat.is_registered(self, id: ClientId) -> Bool { @people.at(id).is_registered() }
+
+// A command, and whose it counts as.
+pub data Step { sender: ClientId, command: Command }
+
+// What to pass to `handle`, in order, for a client's command. An attempt to sign in can close a
+// connection, which counts as that connection's QUIT.
+pub fn Chat.steps(self, sender: ClientId, command: Command) -> List<Step> {
+  own = Step { sender, command }
+  :nick(nick) = command else return [own]
+  if not @people.is_signing_in(sender, nick) { return [own] }
+  if not @people.knows_password(sender, fold(nick)) {
+    return [own, Step { sender, command: :quit("Password incorrect") }]
+  }
+
+  earlier = @people.signed_in_as(fold(nick))
+  earlier.map(id => Step { sender: id, command: :quit("Signed in elsewhere") }) + [own]
+}
 
 // After `:quit`, the sender is gone and mustn't be passed again.
 pub fn Chat.handle(edit self, sender: ClientId, command: Command) -> List<Post> {
@@ -94,8 +114,11 @@ fn Chat.run(edit self, sender: ClientId, command: Command) -> List<Post> fails R
   is_registered = @is_registered(sender)
   match command {
     :refused(refusal) => fail refusal
-    :password | :user(_) if is_registered => fail Refusal(:already_registered)
-    :password => []  // The server has none, but a client may be set up to send one.
+    :password(_) | :user(_) if is_registered => fail Refusal(:already_registered)
+    :password(password) => {
+      @people.set_password(sender, password)
+      []
+    }
     :nick(nick) => @set_nick(sender, nick)
     :user(profile) => @set_profile(sender, profile)
     :ping(token) => [Post { to: [sender], line: Line(server_name, "PONG", [server_name], token) }]
@@ -133,6 +156,10 @@ fn Chat.set_nick(edit self, sender: ClientId, nick: [u8]) -> List<Post> fails Re
   if not names.is_nick(nick) { fail Refusal(:bad_nick, [nick]) }
   before = copy @people.at(sender)
   if before.name() == nick { return [] }
+  if @people.is_signing_in(sender, nick) and not @people.sign_in(sender, fold(nick)) {
+    fail Refusal(:wrong_password)
+  }
+
   if not @people.rename(sender, nick) { fail Refusal(:nick_in_use, [nick]) }
   if not before.is_registered() { return @welcome_if_registered(sender) }
   [Post { to: @rooms.neighbors(sender) + [sender], line: Line(before.source(), "NICK", [], nick) }]

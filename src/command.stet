@@ -1,5 +1,6 @@
 // Works out what a client's line asks for.
 import ./names
+import ./password { Password }
 import ./people { Profile }
 import ./refusal { Refusal }
 import ./wire
@@ -11,7 +12,7 @@ pub const max_topic_size = 300  // This fits in every line that quotes a topic.
 pub type Mode = closed | topic_locked | chair(nick: List<u8>)
 
 pub type Command =
-  | password
+  | password(Password)
   | nick(List<u8>)
   | user(Profile)
   | ping(token: List<u8>)
@@ -48,8 +49,8 @@ pub fn parse(line: [u8]) -> List<Command> {
 fn commands(verb: [u8], params: [List<u8>]) -> List<Command> fails Refusal {
   match verb.utf8_lossy() {
     "PASS" => {
-      [_, ..] = params else fail Refusal(:missing_params, [verb])
-      [:password]
+      [password, ..] = params else fail Refusal(:missing_params, [verb])
+      [:password(Password(password))]
     }
     "NICK" => [:nick(given(params, 0) else fail Refusal(:no_nick_given))]
     "USER" => {

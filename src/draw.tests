@@ -1,14 +1,7 @@
-const sample = """
-  panel #r[1] ann bob CY\{
-  panel #s di
-  judge ann apple-123
-  judge bob berry-456
-  judge cy[ cherry-789
-  judge di damson-000
-  """
+import ./helpers { sample_draw }
 
 test "a draw has its judges and panels, in any order and any case" {
-  draw = parse(sample)
+  draw = parse(sample_draw)
   expect draw.passwords.keys() == ["ann", "bob", "CY[", "di"].map(nick => fold(nick))
   expect draw.passwords[fold("cy\{")].matches(Password("cherry-789"))
   expect draw.panels.values().map(panel => panel.value) == [
@@ -19,7 +12,7 @@ test "a draw has its judges and panels, in any order and any case" {
 
 test "tabs, runs of spaces, blank lines and CRLF make no difference" {
   (from, to) = each((" ", "\t"), (" ", " \t "), ("\n", "\r\n"), ("\n", " \r\n\r\n \t\n\n\t"))
-  expect parse("{sample}\n".replace(from, to)) == parse(sample)
+  expect parse("{sample_draw}\n".replace(from, to)) == parse(sample_draw)
 }
 
 expect parse("") == Draw()
@@ -48,8 +41,8 @@ test "a mistake is reported by its line number" {
     ("panel #t ann bob fay", :unknown_panelist),
     ("panel #t ann\rbob", :unknown_panelist),
   )
-  expect parse("{sample}\n{line}") fails Mistake { line_number: 7, fault }
-  expect parse("\r\n{sample}\n\n{line}\njudge gus grape-123\n") fails Mistake {
+  expect parse("{sample_draw}\n{line}") fails Mistake { line_number: 7, fault }
+  expect parse("\r\n{sample_draw}\n\n{line}\njudge gus grape-123\n") fails Mistake {
     line_number: 9,
     fault,
   }

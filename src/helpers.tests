@@ -2,6 +2,7 @@
 // when its nickname changes.
 import shared_state { Tx }
 import ./command
+import ./draw
 import ./hub { Hub }
 import ./people { ClientId }
 
@@ -19,6 +20,42 @@ pub fn Venue.new(labels: [Str]) -> Venue {
   }
 
   venue
+}
+
+pub const sample_draw = """
+  panel #r[1] ann bob CY\{
+  panel #s di
+  judge ann apple-123
+  judge bob berry-456
+  judge cy[ cherry-789
+  judge di damson-000
+  """
+
+// Nobody has connected yet.
+pub fn Venue.with_draw(file: Str) -> Venue { Venue { hub: Hub(Moment.epoch(), draw.parse(file)) } }
+
+// Ann, Bob, Cy and Di have signed in under the sample draw, and Eve and Tim have registered.
+pub fn tournament() -> Venue {
+  var venue = Venue.with_draw(sample_draw)
+  for (label, nick, password) in [
+    ("ann", "ann", "apple-123"),
+    ("bob", "bob", "berry-456"),
+    ("cy", "cy[", "cherry-789"),
+    ("di", "di", "damson-000"),
+    ("eve", "eve", none),
+    ("tim", "tim", none),
+  ] {
+    expect venue.register(label, nick, password)[0].starts_with("001 ")
+  }
+
+  venue
+}
+
+// Returns all that they're told. They send no USER if the connection has closed by then.
+pub fn Venue.register(edit self, label: Str, nick: Str, password: Str? = none) -> List<Text> {
+  if password is some(given) { expect @send(label, "PASS {given}") == [] }
+  lines = @send(label, "NICK {nick}")
+  if @ids.has(label) { lines + @send(label, "USER u 0 * :Judge") } else { lines }
 }
 
 // Sends a line, connecting first if need be, and returns all that the sender hasn't read yet.

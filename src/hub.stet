@@ -5,6 +5,7 @@ import shared_state { Queue, SharedState, Table, Tx, Visitor }
 import tasks
 import ./chat { Chat, Post, is_audience }
 import ./command { Command }
+import ./draw { Draw }
 import ./people { ClientId }
 import ./wire { Line }
 
@@ -30,9 +31,11 @@ fn Outbox.offer(edit self, line: Frozen<List<u8>>) {
 
 pub type Hub { pub readonly chat: Chat, outboxes: Table<ClientId, Outbox> = Table() }
 
-pub fn Hub.new(started: Moment) -> Hub { Hub { chat: Chat(started) } }
+pub fn Hub.new(started: Moment, draw: Draw = Draw()) -> Hub { Hub { chat: Chat(started, draw) } }
 
-pub fn new(started: Moment) -> SharedState<Hub> { shared_state.new(Hub(started), Hub.visit_tables) }
+pub fn new(started: Moment, draw: Draw) -> SharedState<Hub> {
+  shared_state.new(Hub(started, draw), Hub.visit_tables)
+}
 
 fn Hub.visit_tables(edit self, edit visitor: Visitor) {
   @chat.visit_tables(edit visitor)
@@ -57,10 +60,19 @@ pub fn Hub.disconnect(edit self, edit tx: Tx, id: ClientId, reason: Str) {
   @outboxes.remove(id)
 }
 
+pub fn Hub.handle(edit self, edit tx: Tx, sender: ClientId, command: Command) {
+  if @outboxes.at(sender).status is :ending { return }
+  var overflowed = List<ClientId>()
+  for step in @chat.steps(sender, command) {
+    overflowed.append(@run(edit tx, step.sender, step.command))
+  }
+
+  @drop_overflowed(edit tx, overflowed)
+}
+
 // Anyone whose outbox overflows is made to quit, so nobody stays on with a gap in what they've
 // heard.
-pub fn Hub.handle(edit self, edit tx: Tx, sender: ClientId, command: Command) {
-  var overflowed = @run(edit tx, sender, command)
+fn Hub.drop_overflowed(edit self, edit tx: Tx, take overflowed: List<ClientId>) {
   while overflowed.pop() is some(id) {
     overflowed.append(@run(edit tx, id, :quit("Too far behind")))
   }

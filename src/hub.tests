@@ -1,4 +1,5 @@
 import ./command
+import ./draw
 
 fn Hub.send(edit self, id: ClientId, line: Str) {
   var tx = Tx.for_test()
@@ -68,4 +69,14 @@ test "a disconnection is announced once, and leaves no outbox behind" {
   _ = hub.take_output(bob)
   for _ in 0..2 { hub.disconnect(edit tx, ann, "gone") }
   expect hub.read_lines(bob) == [":ann!u@host QUIT :gone"] and hub.outboxes.keys() == [bob]
+}
+
+test "a connection that has been closed can't sign in and put a judge off" {
+  var hub = Hub(Moment.epoch(), draw.parse("judge ann apple-123"))
+  (earlier, later) = (hub.connect("host"), hub.connect("host"))
+  for id in [earlier, later, earlier] {
+    for line in ["PASS apple-123", "NICK ann"] { hub.send(id, line) }
+  }
+
+  expect hub.take_output(earlier).is_last and not hub.has_output(later)
 }

@@ -1,6 +1,7 @@
 // These tests run the real main on a simulated network and clock.
 import tasks
 import server/scenarios { checkpoint, close, send_sigterm, wait, write_bytes, write_bytes_until }
+import ./helpers { sample_draw }
 
 fn with_server(scenario: fn()) {
   scenarios.run(main, settings: ["--listen", "127.0.0.1:8090"], scenario)
@@ -393,5 +394,73 @@ test "wherever a line stalls, its sender is served and pinged, and it counts as 
 
     expect send("ann", "{line[start.size..]}PING y\r\n")
       == ":judge.room {answer}\r\n:judge.room PONG judge.room :y\r\n"
+  })
+}
+
+const draw_options: List<Str> = ["--listen", "127.0.0.1:8090", "--draw", "draw.txt"]
+
+fn with_draw(scenario: fn()) {
+  scenarios.run(main, settings: draw_options, files: [("draw.txt", sample_draw)], scenario)
+}
+
+fn sign_in(connection: Str, nick: Str, password: Str) -> Text {
+  send(connection, "PASS {password}\r\nNICK {nick}\r\nUSER u 0 * :Judge\r\n")
+}
+
+// Each of these is a mistake as the sample draw's seventh line.
+const bad_lines: List<Str> = [
+  "judge CY\{ other-pass",
+  "judge fay tiny-pw",
+  "judge fay fig-12345 extra",
+  "jugde fay fig-12345",
+  "panel #R\{1} di",
+  "panel #t",
+  "panel t ann",
+  "panel #t ann ANN",
+  "panel #t apple-123",
+]
+
+fn shows_a_password(text: Str) -> Bool {
+  ["apple", "berry", "cherry", "damson", "other-pass", "tiny-pw", "fig-"].any(
+    password => text.contains(password)
+  )
+}
+
+test "a mistake in the draw stops the start, and shows its line number but no password"
+    with scenarios {
+  file = "{sample_draw}\n{bad_lines[each(0..bad_lines.size)]}\n"
+  scenarios.run(main, autostart: false, files: [("draw.txt", file)], () => {
+    run = scenarios.run_command(draw_options.join(" "))
+    expect run.exit_code == 1 and run.stdout == ""
+    expect run.stderr.contains("line 7 ") and not shows_a_password(run.stderr)
+  })
+}
+
+test "a draw that can't be read stops the start" with scenarios {
+  scenarios.run(main, autostart: false, () => {
+    run = scenarios.run_command(draw_options.join(" "))
+    expect run.exit_code == 1 and run.stderr.contains("draw.txt")
+  })
+}
+
+test "nothing that follows a wrong password is done, not even a second guess" with scenarios {
+  with_draw(() => {
+    _ = sign_in("ann", "ann", "apple-123")
+    reply = write_bytes("eve", "PASS guess\r\nNICK ann\r\nPASS apple-123\r\nNICK ann\r\n", 1s)
+    expect reply.is_closed() and receive("ann") == ""
+    expect reply.bytes()
+      == ":judge.room 464 * :Password incorrect\r\nERROR :Closing link: Password incorrect\r\n"
+  })
+}
+
+test "of several who sign in as one judge at once, just one stays" with scenarios {
+  with_draw(() => {
+    replies = simulate(only: [], () => tasks.map_index(3, i => sign_in("{i}", "ann", "apple-123")))
+    closed = List
+      .filled_by(3, i => replies[i] + receive("{i}"))
+      .map(heard => heard.ends_with("ERROR :Closing link: Signed in elsewhere\r\n"))
+    expect closed.sorted() == [false, true, true]
+    winner = closed.find(false) else panic("one stays")
+    expect send("{winner}", "PRIVMSG ann :hi\r\n") == ":ann!u@127.0.0.1 PRIVMSG ann :hi\r\n"
   })
 }

@@ -1,6 +1,7 @@
-// Who is connected, and who has which nickname.
+// Who is connected, who has which nickname, and who has signed in as a judge.
 import shared_state { Table, Visitor }
 import ./names { Folded, differ_only_by_case, fold }
+import ./password { Password }
 
 // Stands for one connection, and is never used again. Everything that a person is allowed is
 // recorded under this, and never under a nickname.
@@ -9,7 +10,12 @@ pub type ClientId = distinct Int
 // What USER gave.
 pub data Profile { user: List<u8>, real_name: List<u8> }
 
-pub data Person { host: Text, nick: List<u8>? = none, profile: Profile? = none }
+pub data Person {
+  host: Text,
+  nick: List<u8>? = none,
+  profile: Profile? = none,
+  password: Password? = none,  // what PASS gave
+}
 
 pub fn Person.is_registered(self) -> Bool { @nick is not none and @profile is not none }
 
@@ -33,12 +39,27 @@ spec fn Person.signs_as(self, source: [u8]) -> Bool {
   @profile is some(profile) and source == (@nick else "*") + "!" + profile.user + "@" + @host.bytes
 }
 
+// Which judge each connection has signed in as, whatever it's called now.
+pub type SignedIn = Table<ClientId, Folded>
+
 pub type People {
   by_id: Table<ClientId, Person> = Table(),
   by_nick: Table<Folded, ClientId> = Table(),
   next_id: Int = 1,
+  pub readonly passwords: Frozen<Map<Folded, Password>>,  // for each judge of the present draw
+  pub readonly signed_in: SignedIn = Table(),
 }
-  // The two tables agree.
+  // Whoever is signed in as a judge gave that judge's present password.
+  claim every id: ClientId {
+    if @signed_in.get(id) is some(judge) { @gave_password_of(id, judge) }
+  }
+
+  // Whoever has a judge's nickname is signed in as that judge.
+  claim every judge: Folded {
+    if @passwords.has(judge) and @by_nick.get(judge) is some(id) { @signed_in.get(id) == judge }
+  }
+
+  // The tables by id and by nickname agree.
   claim every id: ClientId {
     if @by_id.get(id) is some(person) and person.nick is some(nick) {
       @by_nick.get(fold(nick)) == id
@@ -60,6 +81,12 @@ pub type People {
 
 // Whether anyone has ever had this id, even if they've since left.
 pub spec fn People.has_issued(self, id: ClientId) -> Bool { Int(id) < @next_id }
+
+pub spec fn People.gave_password_of(self, id: ClientId, judge: Folded) -> Bool {
+  @by_id.get(id) is some(person)
+    and person.password is some(given)
+    and @passwords.get(judge) == given
+}
 
 pub spec fn People.goes_by(self, id: ClientId, name: [u8]) -> Bool {
   @by_id.get(id) is some(person) and person.nick is some(nick) and differ_only_by_case(nick, name)
@@ -85,7 +112,11 @@ pub spec fn People.signs_as(self, id: ClientId, source: [u8]) -> Bool {
 }
 
 pub spec fn People.is_same_but_for(self, before: People, id: ClientId) -> Bool {
-  every other: ClientId { other == id or @by_id.get(other) == before.by_id.get(other) }
+  identical(@passwords, before.passwords) and every other: ClientId {
+    other == id
+      or (@by_id.get(other) == before.by_id.get(other)
+        and @signed_in.get(other) == before.signed_in.get(other))
+  }
 }
 
 pub proof fn no_two_share_a_nickname(people: People, a: ClientId, b: ClientId, name: [u8]) {
@@ -93,11 +124,14 @@ pub proof fn no_two_share_a_nickname(people: People, a: ClientId, b: ClientId, n
   claim a == b
 }
 
-pub fn People.new() -> People { People {} }
+pub fn People.new(passwords: Map<Folded, Password>) -> People {
+  People { passwords: Frozen.of(passwords) }
+}
 
 pub fn People.visit_tables(edit self, edit visitor: Visitor) {
   @by_id.visit(edit visitor)
   @by_nick.visit(edit visitor)
+  @signed_in.visit(edit visitor)
 }
 
 pub fn People.at(self, id: ClientId) -> read Person { @by_id.at(id) }
@@ -124,12 +158,15 @@ pub fn People.add(edit self, host: Str) -> ClientId {
 
 pub fn People.remove(edit self, id: ClientId) {
   if @by_id.at(id).nick is some(nick) { @by_nick.remove(fold(nick)) }
+  @signed_in.remove(id)
   @by_id.remove(id)
 }
 
-// Returns false if someone else has that nickname.
+// Returns false if someone else has that nickname, or it's another judge's.
 pub fn People.rename(edit self, id: ClientId, nick: [u8]) -> Bool {
-  claim result == every other: ClientId { other == id or not (old self).goes_by(other, nick) }
+  claim result
+    == ((not @passwords.has(fold(nick)) or @signed_in.get(id) == fold(nick))
+      and every other: ClientId { other == id or not (old self).goes_by(other, nick) })
   claim if result {
     @by_id.get(id) is some(person) and person.nick == nick
   } else {
@@ -139,6 +176,7 @@ pub fn People.rename(edit self, id: ClientId, nick: [u8]) -> Bool {
   claim every other: ClientId { other == id or @by_id.get(other) == (old @by_id).get(other) }
 
   key = fold(nick)
+  if @passwords.has(key) and @signed_in.get(id) != key { return false }
   if @by_nick.get(key) is some(holder) and holder != id { return false }
   person = copy @by_id.at(id)
   if person.nick is some(old_nick) { @by_nick.remove(fold(old_nick)) }
@@ -149,4 +187,36 @@ pub fn People.rename(edit self, id: ClientId, nick: [u8]) -> Bool {
 
 pub fn People.set_profile(edit self, id: ClientId, take profile: Profile) {
   @by_id.put(id, Person { ..@by_id.at(id), profile })
+}
+
+// Someone who has signed in keeps the password that they did it with.
+pub fn People.set_password(edit self, id: ClientId, take password: Password) {
+  if not @signed_in.has(id) { @by_id.put(id, Person { ..@by_id.at(id), password }) }
+}
+
+// Whether asking for this nickname is an attempt to sign in.
+pub fn People.is_signing_in(self, id: ClientId, nick: [u8]) -> Bool {
+  not @by_id.at(id).is_registered()
+    and not @signed_in.has(id)
+    and names.is_nick(nick)
+    and @passwords.has(fold(nick))
+}
+
+pub fn People.knows_password(self, id: ClientId, judge: Folded) -> Bool {
+  @by_id.at(id).password is some(given)
+    and @passwords.get(judge) is some(wanted)
+    and wanted.matches(given)
+}
+
+// Returns false if they gave a wrong password, or none.
+pub fn People.sign_in(edit self, id: ClientId, judge: Folded) -> Bool {
+  proved require not @signed_in.has(id)
+
+  if not @knows_password(id, judge) { return false }
+  @signed_in.put(id, judge)
+  true
+}
+
+pub fn People.signed_in_as(self, judge: Folded) -> List<ClientId> {
+  @signed_in.keys_where((_, each) => each == judge)
 }

@@ -22,6 +22,7 @@ pub table Problem    | code: Str | text: Str {
   not_registered     | "451"     | "You have not registered"
   missing_params     | "461"     | "Not enough parameters"
   already_registered | "462"     | "Unauthorized command (already registered)"
+  wrong_password     | "464"     | "Password incorrect"
   unknown_mode       | "472"     | "is unknown mode char to me"
   invite_only        | "473"     | "Cannot join channel (+i)"
   not_chair          | "482"     | "You're not channel operator"
