@@ -3,7 +3,7 @@ part chat_actions, chat_audience, chat_queries, chat_rules, chat_secrecy
 
 import shared_state { Visitor }
 import ./command { Command, Mode, max_topic_size }
-import ./draw { Draw }
+import ./draw { Draw, Panel }
 import ./names { Folded, fold }
 import ./people { ClientId, People, Profile }
 import ./refusal { Refusal }
@@ -16,10 +16,10 @@ const version = "judge-room-1"
 
 pub data Post { to: List<ClientId>, line: Line }
 
-pub type Chat { people: People, rooms: Rooms = Rooms(), started: Moment }
+pub type Chat { people: People, rooms: Rooms, started: Moment }
 
 pub fn Chat.new(started: Moment, draw: Draw) -> Chat {
-  Chat { people: People(draw.passwords), started }
+  Chat { people: People(draw.passwords), rooms: Rooms(draw), started }
 }
 
 pub fn Chat.visit_tables(edit self, edit visitor: Visitor) {
@@ -56,7 +56,7 @@ pub fn Chat.steps(self, sender: ClientId, command: Command) -> List<Step> {
 
 // After `:quit`, the sender is gone and mustn't be passed again.
 pub fn Chat.handle(edit self, sender: ClientId, command: Command) -> List<Post> {
-  claim kept_the_rules(old @rooms, @rooms, sender)
+  claim kept_the_rules(old self, @rooms, sender)
   claim did_as_asked(old self, @rooms, sender, command)
   claim if (old @people).has_registered(sender) { obeyed(old self, @rooms, sender, command) }
 
@@ -82,7 +82,7 @@ pub fn Chat.handle(edit self, sender: ClientId, command: Command) -> List<Post> 
 }
 
 fn Chat.run(edit self, sender: ClientId, command: Command) -> List<Post> fails Refusal {
-  claim kept_the_rules(old @rooms, @rooms, sender)
+  claim kept_the_rules(old self, @rooms, sender)
   claim did_as_asked(old self, @rooms, sender, command)
   claim if (old @people).has_registered(sender) { obeyed(old self, @rooms, sender, command) }
 
@@ -183,6 +183,7 @@ fn Chat.welcome_if_registered(self, id: ClientId) -> List<Post> {
     "PREFIX=(o)@",
     "TOPICLEN={max_topic_size}",
   ].join(" ")
+  drawn_in = @people.signed_in.get(id).map(judge => @rooms.drawn_for(judge)) else []
   [
     @reply(id, "001", [], concat(["Welcome to the Internet Relay Network ", source])),
     @reply(id, "002", [], "Your host is {server_name}, running version {version}"),
@@ -190,7 +191,11 @@ fn Chat.welcome_if_registered(self, id: ClientId) -> List<Post> {
     @reply(id, "004", [server_name, version, "o", "inot"]),
     @reply(id, "005", [features], "are supported by this server"),
     @refuse(id, Refusal(:no_motd)),
-  ]
+  ] + drawn_in.map(room => @tell_drawn(id, room))
+}
+
+fn Chat.tell_drawn(self, id: ClientId, room: [u8]) -> Post {
+  @reply(id, "NOTICE", [], concat(["You are drawn in ", room]))
 }
 
 fn Chat.find_person(self, nick: [u8]) -> ClientId fails Refusal {

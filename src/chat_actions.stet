@@ -2,7 +2,7 @@
 part of chat
 
 fn Chat.act(edit self, actor: ClientId, room: [u8], action: Action) -> Outcome fails Refusal {
-  @rooms.apply(room, actor, action) catch problem {
+  @rooms.apply(room, actor, action, @people.signed_in) catch problem {
     if problem is :not_a_member | :already_in_room and action.target() is some(target) {
       fail Refusal(problem, [@people.at(target).name(), room])
     }
@@ -27,14 +27,15 @@ fn Chat.announce(
   Post { to: outcome.witnesses, line }
 }
 
-fn Chat.announce_successor(self, outcome: Outcome, departed: ClientId) -> List<Post> {
+// `mover` has just left the room or come in, and isn't told.
+fn Chat.announce_successor(self, outcome: Outcome, mover: ClientId) -> List<Post> {
   successor = outcome.successor else return []
   line = Line(server_name, "MODE", [outcome.room_name, "+o", @people.at(successor).name()])
-  [Post { to: outcome.witnesses.filter(id => id != departed), line }]
+  [Post { to: outcome.witnesses.filter(id => id != mover), line }]
 }
 
 fn Chat.join(edit self, sender: ClientId, room: [u8]) -> List<Post> fails Refusal {
-  claim kept_the_rules(old @rooms, @rooms, sender)
+  claim kept_the_rules(old self, @rooms, sender)
   claim did_as_asked(old self, @rooms, sender, :join(room))
   claim obeyed(old self, @rooms, sender, :join(room))
   claim if succeeds { told_rightly(result, old self, sender, :join(room)) }
@@ -42,12 +43,13 @@ fn Chat.join(edit self, sender: ClientId, room: [u8]) -> List<Post> fails Refusa
   if @rooms.find(room, sender) is some(found) and found.members.has(sender) { return [] }
   outcome = @act(sender, room, :join)
   var posts: List<Post> = [@announce(sender, outcome, "JOIN")]
+  posts.append(@announce_successor(outcome, sender))
   if @has_topic(sender, room) { posts.append(@topic(sender, room)) }
   posts + @names(sender, room)
 }
 
 fn Chat.part(edit self, sender: ClientId, room: [u8], reason: [u8]?) -> List<Post> fails Refusal {
-  claim kept_the_rules(old @rooms, @rooms, sender)
+  claim kept_the_rules(old self, @rooms, sender)
   claim did_as_asked(old self, @rooms, sender, :part(room, reason))
   claim obeyed(old self, @rooms, sender, :part(room, reason))
   claim only_withdrew(old @rooms, @rooms, sender)
@@ -63,7 +65,7 @@ fn Chat.part(edit self, sender: ClientId, room: [u8], reason: [u8]?) -> List<Pos
 }
 
 fn Chat.part_all(edit self, sender: ClientId) -> List<Post> fails Refusal {
-  claim kept_the_rules(old @rooms, @rooms, sender)
+  claim kept_the_rules(old self, @rooms, sender)
   claim did_as_asked(old self, @rooms, sender, :part_all)
   claim obeyed(old self, @rooms, sender, :part_all)
   claim if succeeds { told_rightly(result, old self, sender, :part_all) }
@@ -93,7 +95,7 @@ fn Chat.part_all(edit self, sender: ClientId) -> List<Post> fails Refusal {
 
 fn Chat.say(edit self, sender: ClientId, verb: Str, target: [u8], text: [u8]) -> List<Post>
     fails Refusal {
-  claim kept_the_rules(old @rooms, @rooms, sender)
+  claim kept_the_rules(old self, @rooms, sender)
   claim did_as_asked(old self, @rooms, sender, :privmsg(target, text))
   claim if succeeds {
     told_rightly(result, old self, sender, :privmsg(target, text))
@@ -117,7 +119,7 @@ fn Chat.say(edit self, sender: ClientId, verb: Str, target: [u8], text: [u8]) ->
 
 // The RFC allows an invitation to a room that doesn't exist. It's passed on, and gives no right.
 fn Chat.invite(edit self, sender: ClientId, nick: [u8], room: [u8]) -> List<Post> fails Refusal {
-  claim kept_the_rules(old @rooms, @rooms, sender)
+  claim kept_the_rules(old self, @rooms, sender)
   claim did_as_asked(old self, @rooms, sender, :invite(nick, room))
   claim obeyed(old self, @rooms, sender, :invite(nick, room))
   claim if succeeds { told_rightly(result, old self, sender, :invite(nick, room)) }
@@ -135,17 +137,32 @@ fn Chat.invite(edit self, sender: ClientId, nick: [u8], room: [u8]) -> List<Post
   [@reply(sender, "341", [guest_name, room_name]), Post { to: [guest], line }]
 }
 
+// Finds whom a KICK or a MODE names. If nobody has that nickname, a panel room's member is still
+// told if the draw forbids it.
+fn Chat.find_target(
+  self,
+  sender: ClientId,
+  room: [u8],
+  nick: [u8],
+  is_forbidden: fn(Panel) -> Bool,
+) -> ClientId fails Refusal {
+  @find_person(nick) catch refusal {
+    panel = @rooms.find(room, sender)?.panel else fail refusal
+    fail if is_forbidden(panel.value) { Refusal(:set_by_draw, [room]) } else { refusal }
+  }
+}
+
 // IRC has no command to take back an invitation, so kicking a guest who hasn't come in does that.
 fn Chat.kick(edit self, sender: ClientId, room: [u8], nick: [u8], reason: [u8]?) -> List<Post>
     fails Refusal {
-  claim kept_the_rules(old @rooms, @rooms, sender)
+  claim kept_the_rules(old self, @rooms, sender)
   claim did_as_asked(old self, @rooms, sender, :kick(room, nick, reason))
   claim obeyed(old self, @rooms, sender, :kick(room, nick, reason))
   claim if succeeds {
     told_rightly(result, old self, sender, :kick(room, nick, reason))
   }
 
-  target = @find_person(nick)
+  target = @find_target(sender, room, nick, panel => panel.has(fold(nick)))
   name = @people.at(target).name()
   if @rooms.find(room, sender) is some(found) and found.invited.has(target) {
     room_name = @act(sender, room, :uninvite(target)).room_name
@@ -160,7 +177,7 @@ fn Chat.kick(edit self, sender: ClientId, room: [u8], nick: [u8], reason: [u8]?)
 
 // This names nobody, so a change of nickname can't dodge it.
 fn Chat.clear(edit self, sender: ClientId, room: [u8], reason: [u8]?) -> List<Post> fails Refusal {
-  claim kept_the_rules(old @rooms, @rooms, sender)
+  claim kept_the_rules(old self, @rooms, sender)
   claim did_as_asked(old self, @rooms, sender, :clear(room, reason))
   claim obeyed(old self, @rooms, sender, :clear(room, reason))
   claim if succeeds { told_rightly(result, old self, sender, :clear(room, reason)) }
@@ -201,7 +218,7 @@ fn Chat.confirm_uninvited(self, chair: ClientId, guest: ClientId, room: [u8]) ->
 
 fn Chat.set_topic(edit self, sender: ClientId, room: [u8], topic: [u8]) -> List<Post>
     fails Refusal {
-  claim kept_the_rules(old @rooms, @rooms, sender)
+  claim kept_the_rules(old self, @rooms, sender)
   claim did_as_asked(old self, @rooms, sender, :set_topic(room, topic))
   claim if succeeds {
     told_rightly(result, old self, sender, :set_topic(room, topic))
@@ -213,7 +230,7 @@ fn Chat.set_topic(edit self, sender: ClientId, room: [u8], topic: [u8]) -> List<
 
 fn Chat.set_mode(edit self, sender: ClientId, room: [u8], mode: Mode, is_on: Bool) -> List<Post>
     fails Refusal {
-  claim kept_the_rules(old @rooms, @rooms, sender)
+  claim kept_the_rules(old self, @rooms, sender)
   claim did_as_asked(old self, @rooms, sender, :set_mode(room, mode, is_on))
   claim obeyed(old self, @rooms, sender, :set_mode(room, mode, is_on))
   claim if succeeds {
@@ -234,7 +251,7 @@ fn Chat.set_mode(edit self, sender: ClientId, room: [u8], mode: Mode, is_on: Boo
       [@announce(sender, outcome, "MODE", ["{sign}t"])]
     }
     :chair(nick) => {
-      target = @find_person(nick)
+      target = @find_target(sender, room, nick, _ => true)
       outcome = @act(sender, room, :set_chair(target, is_on))
       [@announce(sender, outcome, "MODE", ["{sign}o", @people.at(target).name()])]
     }
@@ -242,7 +259,7 @@ fn Chat.set_mode(edit self, sender: ClientId, room: [u8], mode: Mode, is_on: Boo
 }
 
 fn Chat.quit(edit self, sender: ClientId, reason: [u8]) -> List<Post> {
-  claim kept_the_rules(old @rooms, @rooms, sender)
+  claim kept_the_rules(old self, @rooms, sender)
   claim did_as_asked(old self, @rooms, sender, :quit(reason))
   claim obeyed(old self, @rooms, sender, :quit(reason))
   claim told_rightly(result, old self, sender, :quit(reason))

@@ -89,7 +89,10 @@ fn Chat.guests(self, asker: ClientId, name: [u8]) -> List<Post> fails Refusal {
     every post in result { is_reply(post, asker) }
   }
 
-  room = @rooms.find_as_chair(name, asker) catch problem { fail Refusal(problem, [name]) }
+  room = @rooms.find_as_chair(name, asker, @people.signed_in) catch problem {
+    fail Refusal(problem, [name])
+  }
+
   entries = room.invited.keys().map(id => @reply(asker, "346", [room.name, @people.at(id).name()]))
   entries + [@reply(asker, "347", [room.name], "End of channel invite list")]
 }

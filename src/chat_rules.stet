@@ -1,8 +1,17 @@
 // The terms of the claims about what a command may change.
 part of chat
 
-spec fn kept_the_rules(before: Rooms, after: Rooms, sender: ClientId) -> Bool {
-  nobody_intruded(before, after, sender) and only_chairs_ruled(before, after, sender)
+spec fn kept_the_rules(before: Chat, after: Rooms, sender: ClientId) -> Bool {
+  nobody_intruded(before.rooms, after, sender, before.people.signed_in)
+    and only_chairs_ruled(before.rooms, after, sender, before.people.signed_in)
+}
+
+spec fn Chat.is_panelist(self, key: Folded, id: ClientId) -> Bool {
+  @rooms.is_panelist(key, id, @people.signed_in)
+}
+
+spec fn Chat.may_enter(self, key: Folded, id: ClientId) -> Bool {
+  @rooms.is_guest(key, id) or @is_panelist(key, id)
 }
 
 // Whoever sends a command, even a chair, the rooms change in no way that it didn't ask for.
@@ -61,13 +70,15 @@ spec fn uninvited_as_asked(before: Chat, after: Rooms, sender: ClientId, command
 }
 
 // People come into a room by their own JOIN of it, and stay until they leave or a chair kicks them.
+// Nobody can kick a panelist.
 spec fn seated_as_asked(before: Chat, after: Rooms, sender: ClientId, command: Command) -> Bool {
   every key: Folded {
     every id: ClientId {
       if after.is_member(key, id) and not before.rooms.is_member(key, id) {
         id == sender and command is :join(room) and fold(room) == key
       } else if before.rooms.is_member(key, id) and not after.is_member(key, id) {
-        (id == sender and is_leaving(command, key)) or is_kick_of(before, sender, command, key, id)
+        (id == sender and is_leaving(command, key))
+          or (is_kick_of(before, sender, command, key, id) and not before.is_panelist(key, id))
       }
     }
   }
@@ -128,6 +139,9 @@ spec fn is_kick_of(
 // A server that refused everything would keep the rules above. These commands take effect.
 spec fn obeyed(before: Chat, after: Rooms, sender: ClientId, command: Command) -> Bool {
   match command {
+    :set_mode(room, :closed, _) if before.rooms.panel(fold(room)) is not none => {
+      after.is_closed(fold(room))
+    }
     :set_mode(room, :closed, wanted) if before.rooms.is_chair(fold(room), sender) => {
       after.is_closed(fold(room)) == wanted
         and (wanted
@@ -136,20 +150,24 @@ spec fn obeyed(before: Chat, after: Rooms, sender: ClientId, command: Command) -
     }
     :invite(nick, room) if before.rooms.is_chair(fold(room), sender) => every id: ClientId {
       if before.people.answers_to(id, nick) and names.is_room_name(room) {
-        after.inviter(fold(room), id) == sender or after.is_member(fold(room), id)
+        after.inviter(fold(room), id) == sender
+          or after.is_member(fold(room), id)
+          or before.is_panelist(fold(room), id)
       }
     }
     :kick(room, nick, _) if before.rooms.is_chair(fold(room), sender) => every id: ClientId {
-      if before.people.answers_to(id, nick) {
+      if before.people.answers_to(id, nick) and not before.is_panelist(fold(room), id) {
         not after.is_guest(fold(room), id) and not after.is_member(fold(room), id)
       }
     }
-    // This doesn't look at `before.people`, so it holds whatever anyone is called.
+    // This looks at no nickname, so it holds whatever anyone is called.
     :clear(room, _) if before.rooms.is_chair(fold(room), sender) => every id: ClientId {
-      after.is_member(fold(room), id) == before.rooms.is_chair(fold(room), id)
+      after.is_member(fold(room), id)
+          == (before.rooms.is_chair(fold(room), id)
+            or (before.rooms.is_member(fold(room), id) and before.is_panelist(fold(room), id)))
         and not after.is_guest(fold(room), id)
     }
-    :join(room) if before.rooms.is_guest(fold(room), sender) => {
+    :join(room) if before.may_enter(fold(room), sender) => {
       after.is_member(fold(room), sender) or before.rooms.joined_by(sender).size >= 50
     }
     :part(room, _) => not after.is_member(fold(room), sender)

@@ -3,7 +3,7 @@
 part of chat
 
 spec fn looks_the_same(a: Chat, b: Chat, asker: ClientId) -> Bool {
-  identical(a.people, b.people) and look_alike(a.rooms, b.rooms, asker)
+  identical(a.people, b.people) and look_alike(a.rooms, b.rooms, asker, a.people.signed_in)
 }
 
 // Two servers that look the same to someone give them the same answers.
@@ -16,7 +16,7 @@ pub fn questions_give_nothing_away(
   proved require looks_the_same(a, b, asker) and is_question(command)
   claim result
 
-  proof rooms.same_rooms_are_found(a.rooms, b.rooms, asker)
+  proof rooms.same_rooms_are_found(a.rooms, b.rooms, asker, a.people.signed_in)
   match command {
     :names(name) => {
       proof names_agrees(a, b, asker, name)
@@ -31,7 +31,7 @@ pub fn questions_give_nothing_away(
       proof list_agrees(a, b, asker, wanted)
     }
     :list(none) => {
-      proof rooms.same_rooms_are_listed(a.rooms, b.rooms, asker)
+      proof rooms.same_rooms_are_listed(a.rooms, b.rooms, asker, a.people.signed_in)
       proof list_agrees(a, b, asker, a.rooms.visible_to(asker))
     }
     else => {}
@@ -61,11 +61,11 @@ pub fn refusals_give_nothing_away(
   sender: ClientId,
   command: Command,
 ) -> ProofOnly<Bool> fails nothing {
-  proved require looks_the_same(a, b, sender) and is_intrusion(a.rooms, sender, command)
+  proved require looks_the_same(a, b, sender) and is_intrusion(a, sender, command)
   claim result
 
-  proof rooms.same_rooms_are_found(a.rooms, b.rooms, sender)
-  proof rooms.same_rooms_are_joined(a.rooms, b.rooms, sender)
+  proof rooms.same_rooms_are_found(a.rooms, b.rooms, sender, a.people.signed_in)
+  proof rooms.same_rooms_are_joined(a.rooms, b.rooms, sender, a.people.signed_in)
   first = a.handle(sender, command)
   second = b.handle(sender, command)
 
@@ -82,10 +82,12 @@ pub fn refusals_give_nothing_away(
   proof_only(identical(first, second))
 }
 
-// Whether this tries to act in a closed room from outside. A guest's JOIN doesn't count.
-spec fn is_intrusion(state: Rooms, sender: ClientId, command: Command) -> Bool {
+// Whether this tries to act in a closed room from outside. A guest's or a panelist's JOIN doesn't
+// count.
+spec fn is_intrusion(state: Chat, sender: ClientId, command: Command) -> Bool {
   match command {
-    :join(room) => state.shuts_out(fold(room), sender) and not state.is_guest(fold(room), sender)
+    :join(room) =>
+      state.rooms.shuts_out(fold(room), sender) and not state.may_enter(fold(room), sender)
     :privmsg(room, _)
       | :notice(room, _)
       | :part(room, _)
@@ -93,7 +95,7 @@ spec fn is_intrusion(state: Rooms, sender: ClientId, command: Command) -> Bool {
       | :kick(room, _, _)
       | :clear(room, _)
       | :set_topic(room, _)
-      | :set_mode(room, _, _) => state.shuts_out(fold(room), sender)
+      | :set_mode(room, _, _) => state.rooms.shuts_out(fold(room), sender)
     else => false
   }
 }
@@ -113,8 +115,14 @@ proof fn whois_agrees(a: Chat, b: Chat, asker: ClientId, name: [u8]) {
   claim if a.whois(asker, name) returns x and b.whois(asker, name) returns y { identical(x, y) }
 
   if a.people.find(name) is some(id) {
-    rooms.same_rooms_are_shown(a.rooms, b.rooms, id, asker)
-    rooms.same_rooms_are_each_found(a.rooms, b.rooms, a.rooms.seen_in(id, asker), asker)
+    rooms.same_rooms_are_shown(a.rooms, b.rooms, id, asker, a.people.signed_in)
+    rooms.same_rooms_are_each_found(
+      a.rooms,
+      b.rooms,
+      a.rooms.seen_in(id, asker),
+      asker,
+      a.people.signed_in,
+    )
   }
 }
 
@@ -122,5 +130,5 @@ proof fn list_agrees(a: Chat, b: Chat, asker: ClientId, wanted: [List<u8>]) {
   require looks_the_same(a, b, asker)
   claim if a.list(asker, wanted) returns x and b.list(asker, wanted) returns y { identical(x, y) }
 
-  rooms.same_rooms_are_each_found(a.rooms, b.rooms, wanted, asker)
+  rooms.same_rooms_are_each_found(a.rooms, b.rooms, wanted, asker, a.people.signed_in)
 }

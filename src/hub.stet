@@ -9,7 +9,7 @@ import ./draw { Draw }
 import ./people { ClientId }
 import ./wire { Line }
 
-const max_outbox_size = 1 << 20  // The largest reply, a LIST of every room, is about 820 KB.
+const max_outbox_size = 1 << 20  // The largest reply, a LIST of every room, is about 840 KB.
 const output_added = tasks.Notify.new()
 
 pub shared port Shared = SharedState<Hub>

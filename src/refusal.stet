@@ -27,6 +27,7 @@ pub table Problem    | code: Str | text: Str {
   invite_only        | "473"     | "Cannot join channel (+i)"
   not_chair          | "482"     | "You're not channel operator"
   last_chair         | "482"     | "Appoint another channel operator first"
+  set_by_draw        | "482"     | "Only a new draw can change that"
   unknown_user_mode  | "501"     | "Unknown MODE flag"
   not_your_mode      | "502"     | "Cannot change mode for other users"
 }

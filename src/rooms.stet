@@ -1,17 +1,19 @@
 // The rooms, and who may do what in them. `Rooms.apply` is the only way to act in a room. People
-// are known here only by their ids, so a nickname never gives anyone a right.
+// are known here only by their ids and by which judge they've signed in as, so a nickname never
+// gives anyone a right.
 part rooms_lemmas
 
 import shared_state { Table, Visitor }
+import ./draw { Draw, Panel }
 import ./names { Folded, fold }
-import ./people { ClientId }
+import ./people { ClientId, SignedIn }
 import ./refusal { Problem }
 
-pub const max_rooms = 2000
+pub const max_rooms = 2000  // This leaves out the panel rooms.
 pub const max_rooms_each = 50
 
 pub type Room {
-  pub readonly name: List<u8>,          // as its first member spelled it
+  pub readonly name: List<u8>,          // as its first member or its panel spelled it
   pub readonly members: Set<ClientId>,  // in the order that they joined
   pub readonly chairs: Set<ClientId>,
   pub readonly invited: Map<ClientId, ClientId> = Map(),  // each guest, and who last invited them
@@ -19,10 +21,14 @@ pub type Room {
   pub readonly topic: List<u8> = [],
   pub readonly is_topic_secret: Bool = false,  // It was set while the room was closed.
   pub readonly is_topic_locked: Bool = false,  // to all but chairs
+  pub readonly panel: Frozen<Panel>? = none,   // An ordinary room has none.
 }
-  // Its chairs are members, and it has one for as long as anyone is in it.
+  // Its chairs are members, and an ordinary room has one for as long as anyone is in it.
   claim every id in @chairs { @members.has(id) }
-  claim @members.is_empty() or not @chairs.is_empty()
+  claim @members.is_empty() or not @chairs.is_empty() or @panel is not none
+
+  // A panel room is always closed.
+  claim @is_closed or @panel is none
 
   // No member has a spare invitation, which would undo a kick.
   claim every guest, _ in @invited { not @members.has(guest) }
@@ -41,7 +47,7 @@ pub type Action =
   | decline  // gives up the actor's own invitation
   | uninvite(ClientId)
   | kick(ClientId)
-  | clear  // puts out all but the chairs, and ends every invitation
+  | clear  // puts out all but the chairs and the panel, and ends every invitation
   | set_topic(List<u8>)
   | set_topic_locked(Bool)
   | set_closed(Bool)
@@ -55,8 +61,8 @@ pub fn Action.target(self) -> ClientId? {
   }
 }
 
-// `witnesses` are those who may be told of an action. `successor` is whoever became chair because
-// the last one left.
+// `witnesses` are those who may be told of an action. `successor` is whoever became chair without
+// being appointed, because the last one left or they're drawn to.
 pub data Outcome {
   room_name: List<u8>,
   witnesses: List<ClientId>,
@@ -69,12 +75,27 @@ fn Room.new(name: [u8], founder: ClientId) -> Room {
   Room { name, members: Set.of([founder]), chairs: Set.of([founder]) }
 }
 
+fn Room.for_panel(panel: Frozen<Panel>) -> Room {
+  Room { name: panel.room_name, members: Set(), chairs: Set(), is_closed: true, panel }
+}
+
+fn Room.has_ended(self) -> Bool { @members.is_empty() and @panel is none }
+
+fn Room.is_panelist(self, id: ClientId, signed_in: SignedIn) -> Bool {
+  @panel is some(panel) and signed_in.get(id) is some(judge) and panel.has(judge)
+}
+
+fn Room.is_drawn_chair(self, id: ClientId, signed_in: SignedIn) -> Bool {
+  @panel is some(panel) and signed_in.get(id) == panel.chair
+}
+
 fn Room.is_visible_to(self, id: ClientId) -> Bool { not @is_closed or @members.has(id) }
 
 // Why `actor` can't do this, or none if they can.
-fn Room.objection(self, actor: ClientId, action: Action) -> Problem? {
+fn Room.objection(self, actor: ClientId, action: Action, signed_in: SignedIn) -> Problem? {
   is_member = @members.has(actor)
   match action {
+    :join if @is_panelist(actor, signed_in) => none
     :join => if @is_closed and not @invited.has(actor) { :invite_only } else { none }
     :decline => none
     :speak => if is_member { none } else { :cannot_send }
@@ -84,6 +105,8 @@ fn Room.objection(self, actor: ClientId, action: Action) -> Problem? {
     :invite(_) if not @is_closed => none
     :set_topic(_) if not @is_topic_locked => none
     _ if not @chairs.has(actor) => :not_chair
+    :set_closed(false) | :set_chair(_, _) if @panel is not none => :set_by_draw
+    :kick(target) if @is_panelist(target, signed_in) => :set_by_draw
     :invite(_) | :uninvite(_) | :clear | :set_topic(_) | :set_topic_locked(_) | :set_closed(_) =>
       none
     :kick(target) | :set_chair(target, _) if not @members.has(target) => :not_a_member
@@ -92,27 +115,33 @@ fn Room.objection(self, actor: ClientId, action: Action) -> Problem? {
   }
 }
 
-fn Room.apply(edit self, actor: ClientId, action: Action) -> Outcome fails Problem {
-  proved require not @members.is_empty()
+fn Room.apply(edit self, actor: ClientId, action: Action, signed_in: SignedIn) -> Outcome
+    fails Problem {
+  proved require not @has_ended()
 
-  if @objection(actor, action) is some(problem) { fail problem }
+  if @objection(actor, action, signed_in) is some(problem) { fail problem }
   var outcome = Outcome { room_name: @name, witnesses: @members.keys() }
   match action {
     :join => {
       @invited.swap_remove(actor)
       if @members.add(actor) { outcome.witnesses.push(actor) }
+      if @is_drawn_chair(actor, signed_in) and @chairs.add(actor) { outcome.successor = actor }
     }
     :leave => outcome.successor = @remove(actor)
     :speak => {}
     // Any member may suggest an open room, but that mustn't let the guest in once it has closed.
-    :invite(target) => if @chairs.has(actor) { @invited[target] = actor }
+    :invite(target) => if @chairs.has(actor) and not @is_panelist(target, signed_in) {
+      @invited[target] = actor
+    }
     :decline => @invited.swap_remove(actor)
     :uninvite(target) => @invited.swap_remove(target)
     :kick(target) => outcome.successor = @remove(target)
     :clear => {
-      outcome.cleared_members = outcome.witnesses.filter(id => not @chairs.has(id))
+      var staying = copy @members
+      staying.retain(id => @chairs.has(id) or @is_panelist(id, signed_in))
+      outcome.cleared_members = outcome.witnesses.filter(id => not staying.has(id))
       outcome.cleared_guests = @invited.keys()
-      @members.retain(id => @chairs.has(id))
+      @members = staying
       @invited.clear()
     }
     :set_topic(topic) => {
@@ -141,12 +170,13 @@ fn Room.open(edit self) {
   @is_topic_secret = false
 }
 
-// If that leaves no chair, whoever has been here longest takes over, and is returned.
+// If that leaves an ordinary room with no chair, whoever has been here longest takes over, and is
+// returned.
 fn Room.remove(edit self, id: ClientId) -> ClientId? {
   @members.retain(member => member != id)
   @chairs.swap_remove(id)
   withdraw_invitations(edit @invited, id)
-  if @members.is_empty() or not @chairs.is_empty() { return none }
+  if @members.is_empty() or not @chairs.is_empty() or @panel is not none { return none }
   successor = @members.key_at(0)
   @chairs.add(successor)
   successor
@@ -159,7 +189,7 @@ fn withdraw_invitations(edit invited: Map<ClientId, ClientId>, chair: ClientId) 
 
 pub type Rooms { by_name: Table<Folded, Room> = Table() }
   claim every key: Folded {
-    if @by_name.get(key) is some(room) { not room.members.is_empty() and fold(room.name) == key }
+    if @by_name.get(key) is some(room) { not room.has_ended() and fold(room.name) == key }
   }
 
 pub spec fn Rooms.exists(self, key: Folded) -> Bool { @by_name.has(key) }
@@ -179,6 +209,20 @@ pub spec fn Rooms.is_chair(self, key: Folded, id: ClientId) -> Bool {
 
 pub spec fn Rooms.is_guest(self, key: Folded, id: ClientId) -> Bool {
   @by_name.get(key) is some(room) and room.invited.has(id)
+}
+
+pub spec fn Rooms.is_panelist(self, key: Folded, id: ClientId, signed_in: SignedIn) -> Bool {
+  @panel(key) is some(panel)
+    and signed_in.get(id) is some(judge)
+    and (judge == panel.chair or panel.others.has(judge))
+}
+
+pub spec fn Rooms.is_drawn_chair(self, key: Folded, id: ClientId, signed_in: SignedIn) -> Bool {
+  @panel(key) is some(panel) and signed_in.get(id) == panel.chair
+}
+
+pub spec fn Rooms.panel(self, key: Folded) -> Frozen<Panel>? {
+  if @by_name.get(key) is some(room) { room.panel } else { none }
 }
 
 pub spec fn Rooms.inviter(self, key: Folded, guest: ClientId) -> ClientId? {
@@ -206,25 +250,41 @@ pub spec fn Rooms.share_a_room(self, a: ClientId, b: ClientId) -> Bool {
   any key: Folded { @is_member(key, a) and @is_member(key, b) }
 }
 
-// People only come into a room by themselves, and into a closed one only as a chair's guests.
-pub spec fn nobody_intruded(before: Rooms, after: Rooms, actor: ClientId) -> Bool {
+// People only come into a room by themselves, and into a closed one only as its panelists or a
+// chair's guests.
+pub spec fn nobody_intruded(
+  before: Rooms,
+  after: Rooms,
+  actor: ClientId,
+  signed_in: SignedIn,
+) -> Bool {
   every key: Folded {
     every id: ClientId {
       if after.is_member(key, id) and not before.is_member(key, id) {
-        id == actor and (before.is_a_chairs_guest(key, id) or not before.is_closed(key))
+        id == actor
+          and (before.is_a_chairs_guest(key, id)
+            or before.is_panelist(key, id, signed_in)
+            or not before.is_closed(key))
       }
     }
   }
 }
 
 // In a room that `actor` doesn't chair, they can't open or close it, give anyone an invitation, or
-// change anyone else's standing. They only become its chair by founding it.
-pub spec fn only_chairs_ruled(before: Rooms, after: Rooms, actor: ClientId) -> Bool {
+// change anyone else's standing. They only become its chair by founding it, or by the draw.
+pub spec fn only_chairs_ruled(
+  before: Rooms,
+  after: Rooms,
+  actor: ClientId,
+  signed_in: SignedIn,
+) -> Bool {
   every key: Folded {
     if not before.is_chair(key, actor) {
       after.is_closed(key) == before.is_closed(key)
         and (before.is_guest(key, actor) or not after.is_guest(key, actor))
-        and not (after.is_chair(key, actor) and before.by_name.has(key))
+        and (not after.is_chair(key, actor)
+          or not before.exists(key)
+          or before.is_drawn_chair(key, actor, signed_in))
         and every id: ClientId { id == actor or has_same_standing(before, after, key, id) }
     }
   }
@@ -240,6 +300,7 @@ spec fn has_same_standing(before: Rooms, after: Rooms, key: Folded, id: ClientId
 pub spec fn only_withdrew(before: Rooms, after: Rooms, actor: ClientId) -> Bool {
   every key: Folded {
     (before.exists(key) or not after.exists(key))
+      and identical(after.panel(key), before.panel(key))
       and after.is_closed(key) == (before.is_closed(key) and after.exists(key))
       and (after.public_topic(key) == before.public_topic(key) or not after.exists(key))
       and (before.is_member(key, actor) or not after.is_member(key, actor))
@@ -263,6 +324,7 @@ spec fn stayed_behind(
       == if lost_their_chair(before, after, key, id) { none } else { before.inviter(key, id) }
     and (after.is_chair(key, id) == before.is_chair(key, id)
       or (after.is_chair(key, id)
+        and before.panel(key) is none
         and not after.is_member(key, actor)
         and every chair: ClientId { before.is_chair(key, chair) == (chair == actor) }))
 }
@@ -273,25 +335,35 @@ pub spec fn lost_their_chair(before: Rooms, after: Rooms, key: Folded, guest: Cl
 }
 
 // These differ only inside closed rooms that `id` isn't in. There, anything may differ but whether
-// `id` is invited.
-pub spec fn look_alike(a: Rooms, b: Rooms, id: ClientId) -> Bool {
+// `id` is invited or on the panel.
+pub spec fn look_alike(a: Rooms, b: Rooms, id: ClientId, signed_in: SignedIn) -> Bool {
   every key: Folded {
     identical(a.by_name.get(key), b.by_name.get(key))
       or (a.shuts_out(key, id)
         and b.shuts_out(key, id)
-        and a.is_guest(key, id) == b.is_guest(key, id))
+        and a.is_guest(key, id) == b.is_guest(key, id)
+        and a.is_panelist(key, id, signed_in) == b.is_panelist(key, id, signed_in))
   }
 }
 
-pub fn Rooms.new() -> Rooms { Rooms {} }
+pub fn Rooms.new(draw: Draw) -> Rooms {
+  var by_name = Table<Folded, Room>()
+  for key, panel in draw.panels { by_name.put(key, Room.for_panel(panel)) }
+  Rooms { by_name }
+}
 
 pub fn Rooms.visit_tables(edit self, edit visitor: Visitor) { @by_name.visit(edit visitor) }
 
-// A room begins when someone joins it, and ends when its last member leaves.
-pub fn Rooms.apply(edit self, name: [u8], actor: ClientId, action: Action) -> Outcome
-    fails Problem {
-  claim nobody_intruded(old self, self, actor)
-  claim only_chairs_ruled(old self, self, actor)
+// An ordinary room begins when someone joins it, and ends when its last member leaves.
+pub fn Rooms.apply(
+  edit self,
+  name: [u8],
+  actor: ClientId,
+  action: Action,
+  signed_in: SignedIn,
+) -> Outcome fails Problem {
+  claim nobody_intruded(old self, self, actor, signed_in)
+  claim only_chairs_ruled(old self, self, actor, signed_in)
   claim every other: Folded {
     other == fold(name) or identical(@by_name.get(other), (old @by_name).get(other))
   }
@@ -308,6 +380,7 @@ pub fn Rooms.apply(edit self, name: [u8], actor: ClientId, action: Action) -> Ou
   claim if (old self).shuts_out(fold(name), actor) {
     match action {
       :join if (old self).joined_by(actor).size >= max_rooms_each => fails :too_many_rooms
+      :join if (old self).is_panelist(fold(name), actor, signed_in) => succeeds
       :join => (old self).is_guest(fold(name), actor) or fails :invite_only
       :decline => succeeds
       :speak => fails :cannot_send
@@ -315,8 +388,10 @@ pub fn Rooms.apply(edit self, name: [u8], actor: ClientId, action: Action) -> Ou
     }
   }
 
-  // Only `:set_closed` opens or closes a room, and a chair's always does.
-  claim if action is :set_closed(wanted) and (old self).is_chair(fold(name), actor) {
+  // Only `:set_closed` opens or closes a room, and in an ordinary room a chair's always does.
+  claim if action is :set_closed(wanted)
+      and (old self).is_chair(fold(name), actor)
+      and (old self).panel(fold(name)) is none {
     succeeds and @is_closed(fold(name)) == wanted
   } else if @exists(fold(name)) {
     @is_closed(fold(name)) == (old self).is_closed(fold(name))
@@ -340,7 +415,7 @@ pub fn Rooms.apply(edit self, name: [u8], actor: ClientId, action: Action) -> Ou
 
   // A chair's invitation is recorded, and its guest is never turned away as uninvited.
   claim if succeeds and action is :invite(guest) and (old self).is_chair(fold(name), actor) {
-    @inviter(fold(name), guest) == actor
+    @inviter(fold(name), guest) == actor or @is_panelist(fold(name), guest, signed_in)
   }
 
   claim every id: ClientId {
@@ -367,14 +442,14 @@ pub fn Rooms.apply(edit self, name: [u8], actor: ClientId, action: Action) -> Ou
   if action is :join and @joined_by(actor).size >= max_rooms_each { fail Problem.too_many_rooms }
   if action is :join and not @by_name.has(key) { return @found(name, actor) }
   var room = copy @by_name.get(key) else fail Problem.no_such_room
-  outcome = room.apply(actor, action)
-  if room.members.is_empty() { @by_name.remove(key) } else { @by_name.put(key, room) }
+  outcome = room.apply(actor, action, signed_in)
+  if room.has_ended() { @by_name.remove(key) } else { @by_name.put(key, room) }
   outcome
 }
 
 fn Rooms.found(edit self, name: [u8], founder: ClientId) -> Outcome fails Problem {
   if not names.is_room_name(name) { fail Problem.no_such_room }
-  if @by_name.size() >= max_rooms { fail Problem.server_full }
+  if @by_name.count((_, room) => room.panel is none) >= max_rooms { fail Problem.server_full }
   @by_name.put(fold(name), Room(name, founder))
   Outcome { room_name: name, witnesses: [founder] }
 }
@@ -389,9 +464,10 @@ pub fn Rooms.find(self, name: [u8], asker: ClientId) -> read Room? {
 }
 
 // Refuses just those who couldn't clear the room, and for the same reasons.
-pub fn Rooms.find_as_chair(self, name: [u8], asker: ClientId) -> read Room fails Problem {
+pub fn Rooms.find_as_chair(self, name: [u8], asker: ClientId, signed_in: SignedIn) -> read Room
+    fails Problem {
   room = @by_name.get(fold(name)) else fail Problem.no_such_room
-  if room.objection(asker, :clear) is some(problem) { fail problem }
+  if room.objection(asker, :clear, signed_in) is some(problem) { fail problem }
   room
 }
 
@@ -447,6 +523,12 @@ pub fn Rooms.invited_to(self, id: ClientId) -> List<List<u8>> {
   }
 
   @names_where(room => room.invited.has(id))
+}
+
+// The names of the rooms that this judge is drawn in, as they're spelled.
+pub fn Rooms.drawn_for(self, judge: Folded) -> List<List<u8>> {
+  @names_where(room => room.panel is some(panel) and panel.has(judge))
+    .map(name => copy @by_name.at(fold(name)).name)
 }
 
 // The names are in lowercase, and in order.
