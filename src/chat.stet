@@ -1,5 +1,5 @@
 // Carries out each command, and says who is to be told what. Nothing here waits or sends.
-part chat_actions, chat_audience, chat_queries, chat_rules, chat_secrecy
+part chat_actions, chat_audience, chat_draw, chat_queries, chat_rules, chat_secrecy
 
 import shared_state { Visitor }
 import ./command { Command, Mode, max_topic_size }
@@ -192,10 +192,6 @@ fn Chat.welcome_if_registered(self, id: ClientId) -> List<Post> {
     @reply(id, "005", [features], "are supported by this server"),
     @refuse(id, Refusal(:no_motd)),
   ] + drawn_in.map(room => @tell_drawn(id, room))
-}
-
-fn Chat.tell_drawn(self, id: ClientId, room: [u8]) -> Post {
-  @reply(id, "NOTICE", [], concat(["You are drawn in ", room]))
 }
 
 fn Chat.find_person(self, nick: [u8]) -> ClientId fails Refusal {

@@ -10,6 +10,14 @@ pub data Panel { room_name: List<u8>, chair: Folded, others: Set<Folded> }
 
 pub fn Panel.has(self, judge: Folded) -> Bool { judge == @chair or @others.has(judge) }
 
+// The spelling of the room's name doesn't count, and nor does the order of the others.
+pub fn is_same_panel(a: read Frozen<Panel>?, b: read Frozen<Panel>?) -> Bool {
+  match (a, b) {
+    (some(one), some(other)) => one.chair == other.chair and one.others == other.others
+    else => a is none and b is none
+  }
+}
+
 pub type Draw {
   pub readonly passwords: Map<Folded, Password> = Map(),    // for each judge
   pub readonly panels: Map<Folded, Frozen<Panel>> = Map(),  // for each room

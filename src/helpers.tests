@@ -67,6 +67,12 @@ pub fn Venue.send(edit self, label: Str, line: [u8]) -> List<Text> {
   @heard(label)
 }
 
+pub fn Venue.redraw(edit self, file: Str) {
+  var tx = Tx.for_test()
+  @hub.redraw(edit tx, draw.parse(file))
+  @collect_output()
+}
+
 fn Venue.collect_output(edit self) {
   for label, id in copy @ids {
     if not @hub.has_output(id) { continue }
@@ -78,6 +84,17 @@ fn Venue.collect_output(edit self) {
 }
 
 pub fn Venue.heard(edit self, label: Str) -> List<Text> { @unread.swap_remove(label) else [] }
+
+// The code of each reply to this line.
+pub fn Venue.codes(edit self, label: Str, line: Str) -> List<Text> {
+  _ = @heard(label)
+  @send(label, line).map(reply => copy reply[..3])
+}
+
+// The list of names in the reply to this line.
+pub fn Venue.names(edit self, label: Str, line: Str) -> Text {
+  reply_text(@send(label, line), "353")
+}
 
 // Sends lines such as "ann: JOIN #a", and forgets what everyone was told.
 pub fn Venue.play(edit self, script: [Str]) {

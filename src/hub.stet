@@ -70,6 +70,14 @@ pub fn Hub.handle(edit self, edit tx: Tx, sender: ClientId, command: Command) {
   @drop_overflowed(edit tx, overflowed)
 }
 
+// This is one change, so no command sees part of the old draw and part of the new.
+pub fn Hub.redraw(edit self, edit tx: Tx, draw: Draw) {
+  var overflowed = List<ClientId>()
+  for id in @chat.displaced_by(draw) { overflowed.append(@run(edit tx, id, :quit("Draw changed"))) }
+  for post in @chat.redraw(draw) { @deliver(edit tx, post, edit overflowed) }
+  @drop_overflowed(edit tx, overflowed)
+}
+
 // Anyone whose outbox overflows is made to quit, so nobody stays on with a gap in what they've
 // heard.
 fn Hub.drop_overflowed(edit self, edit tx: Tx, take overflowed: List<ClientId>) {

@@ -464,3 +464,66 @@ test "of several who sign in as one judge at once, just one stays" with scenario
     expect send("{winner}", "PRIVMSG ann :hi\r\n") == ":ann!u@127.0.0.1 PRIVMSG ann :hi\r\n"
   })
 }
+
+// Returns what the server printed.
+fn reload(file: Str) -> Text {
+  since = checkpoint()
+  scenarios.reload_config([("draw.txt", file)])
+  wait(1s)
+  since.output()
+}
+
+test "each SIGHUP puts the file into effect, even an empty one" with scenarios {
+  with_draw(() => {
+    _ = sign_in("di", "di", "damson-000")
+    _ = send("di", "JOIN #s\r\n")
+    expect reload(sample_draw.replace("#s", "#t")) == "draw reloaded\n"
+    expect receive("di")
+      == ":judge.room KICK #s di :Draw changed\r\n:judge.room NOTICE di :You are drawn in #t\r\n"
+    expect reload("") == "draw reloaded\n"
+    reply = write_bytes("di", "", 1s)
+    expect reply.bytes() == "ERROR :Closing link: Draw changed\r\n" and reply.is_closed()
+  })
+}
+
+test "a bad draw is reported at SIGHUP, and changes nothing" with scenarios {
+  with_draw(() => {
+    _ = sign_in("di", "di", "damson-000")
+    _ = send("di", "JOIN #s\r\n")
+    for line in bad_lines {
+      since = checkpoint()
+      expect reload("{sample_draw.replace("damson", "date")}\n{line}") == ""
+      log = since.log_lines().join("\n")
+      expect log.contains("line 7 ") and not shows_a_password(log)
+    }
+
+    since = checkpoint()
+    scenarios.remove_file("draw.txt")
+    scenarios.reload_config([])
+    expect send("di", "TOPIC #s\r\n") == ":judge.room 331 di #s :No topic is set\r\n"
+    expect since.output() == "" and since.was_logged("draw.txt")
+    expect sign_in("new", "di", "damson-000").contains(" 001 ")
+    expect reload(sample_draw) == "draw reloaded\n"
+  })
+}
+
+test "someone who joins just as the draw changes is put out again, or never gets in"
+    with scenarios {
+  with_draw(() => {
+    _ = sign_in("bob", "bob", "berry-456")
+    _ = sign_in("di", "di", "damson-000")
+    (bob, di, _) = simulate(
+      only: [],
+      () => tasks.all(
+        () => send("bob", "JOIN #r[1]\r\n"),
+        () => send("di", "JOIN #r[1]\r\n"),
+        () => reload(sample_draw.replace("ann bob", "ann di")),
+      ),
+    )
+    expect (bob + receive("bob")).ends_with(
+      if bob.contains(" 473 ") { "(+i)\r\n" } else { " KICK #r[1] bob :Draw changed\r\n" }
+    )
+    expect not (di + receive("di")).contains("bob")
+    expect send("di", "JOIN #r[1]\r\nNAMES #r[1]\r\n").contains(" 353 di = #r[1] :di\r\n")
+  })
+}

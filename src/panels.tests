@@ -1,12 +1,5 @@
 // Panel rooms, under one draw.
-import ./helpers { Venue, reply_text, sample_draw, tournament }
-
-fn Venue.codes(edit self, label: Str, line: Str) -> List<Text> {
-  _ = @heard(label)
-  @send(label, line).map(reply => copy reply[..3])
-}
-
-fn Venue.names(edit self, label: Str, line: Str) -> Text { reply_text(@send(label, line), "353") }
+import ./helpers { Venue, sample_draw, tournament }
 
 test "a panel room exists and is closed before any judge connects" {
   var venue = Venue.with_draw(sample_draw)

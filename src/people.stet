@@ -220,3 +220,21 @@ pub fn People.sign_in(edit self, id: ClientId, judge: Folded) -> Bool {
 pub fn People.signed_in_as(self, judge: Folded) -> List<ClientId> {
   @signed_in.keys_where((_, each) => each == judge)
 }
+
+// Those who can't stay connected once these are the judges' passwords, oldest first.
+pub fn People.displaced_by(self, passwords: Map<Folded, Password>) -> List<ClientId> {
+  @by_id
+    .keys_where((id, person) => {
+      judge = @signed_in.get(id)
+      is_revoked = judge is some(own) and passwords.get(own) != @passwords.get(own)
+      is_revoked
+        or (person.nick is some(nick) and passwords.has(fold(nick)) and judge != fold(nick))
+    })
+    .sorted()
+}
+
+pub fn People.set_passwords(edit self, passwords: Map<Folded, Password>) {
+  require @displaced_by(passwords).is_empty()
+
+  @passwords = Frozen.of(passwords)
+}

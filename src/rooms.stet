@@ -4,7 +4,7 @@
 part rooms_lemmas
 
 import shared_state { Table, Visitor }
-import ./draw { Draw, Panel }
+import ./draw { Draw, Panel, is_same_panel }
 import ./names { Folded, fold }
 import ./people { ClientId, SignedIn }
 import ./refusal { Problem }
@@ -347,9 +347,9 @@ pub spec fn look_alike(a: Rooms, b: Rooms, id: ClientId, signed_in: SignedIn) ->
 }
 
 pub fn Rooms.new(draw: Draw) -> Rooms {
-  var by_name = Table<Folded, Room>()
-  for key, panel in draw.panels { by_name.put(key, Room.for_panel(panel)) }
-  Rooms { by_name }
+  var rooms = Rooms {}
+  _ = rooms.redraw(draw)
+  rooms
 }
 
 pub fn Rooms.visit_tables(edit self, edit visitor: Visitor) { @by_name.visit(edit visitor) }
@@ -452,6 +452,25 @@ fn Rooms.found(edit self, name: [u8], founder: ClientId) -> Outcome fails Proble
   if @by_name.count((_, room) => room.panel is none) >= max_rooms { fail Problem.server_full }
   @by_name.put(fold(name), Room(name, founder))
   Outcome { room_name: name, witnesses: [founder] }
+}
+
+// The rooms that a new draw ended, as they were, and the panels that are new or changed.
+pub data Redrawn { ended: List<Room>, begun: List<Frozen<Panel>> }
+
+// A room whose panel is new, changed or gone ends, and each panel with no room gets an empty one.
+pub fn Rooms.redraw(edit self, draw: Draw) -> Redrawn {
+  outdated = @names_where(room => not is_same_panel(room.panel, draw.panels.get(fold(room.name))))
+  ended = outdated.map(name => copy @by_name.at(fold(name)))
+  for name in outdated { @by_name.remove(fold(name)) }
+
+  var begun = List<Frozen<Panel>>()
+  for key, panel in draw.panels {
+    if @by_name.has(key) { continue }
+    @by_name.put(key, Room.for_panel(panel))
+    begun.push(panel)
+  }
+
+  Redrawn { ended, begun }
 }
 
 // The only way for anyone but a chair to look at a room. To an outsider, a closed one looks as if

@@ -1,0 +1,33 @@
+// Puts a new draw into effect.
+part of chat
+
+// Those who have to quit before `redraw`.
+pub fn Chat.displaced_by(self, draw: Draw) -> List<ClientId> {
+  @people.displaced_by(draw.passwords)
+}
+
+pub fn Chat.redraw(edit self, draw: Draw) -> List<Post> {
+  @people.set_passwords(draw.passwords)
+  redrawn = @rooms.redraw(draw)
+  redrawn.ended.flat_map(room => @put_out_of(room)) + @announce_panels(redrawn.begun)
+}
+
+// Each member gets just their own KICK.
+fn Chat.put_out_of(self, room: Room) -> List<Post> {
+  room.members.map(id => {
+    line = Line(server_name, "KICK", [room.name, @people.at(id).name()], "Draw changed")
+    Post { to: [id], line }
+  })
+}
+
+// A judge who hasn't registered yet will be told after the welcome.
+fn Chat.announce_panels(self, panels: [Frozen<Panel>]) -> List<Post> {
+  @people.signed_in.keys_where((id, _) => @is_registered(id)).flat_map(id => {
+    judge = @people.signed_in.at(id)
+    panels.filter(panel => panel.has(judge)).map(panel => @tell_drawn(id, panel.room_name))
+  })
+}
+
+fn Chat.tell_drawn(self, id: ClientId, room: [u8]) -> Post {
+  @reply(id, "NOTICE", [], concat(["You are drawn in ", room]))
+}

@@ -1,0 +1,108 @@
+// What a new draw does to those who are connected.
+import ./helpers { Venue, sample_draw, tournament }
+
+const everyone: List<Str> = ["ann", "bob", "cy", "di", "eve", "tim"]
+const first_panel = "panel #r[1] ann bob CY\{"
+const closed: List<Text> = ["ERROR :Closing link: Draw changed"]
+
+// Ann, Bob and her guest Tim are in #r[1], and Eve is invited to it. Di is in #s.
+fn first_round() -> Venue {
+  var venue = tournament()
+  venue.play(["ann: JOIN #r[1]", "bob: JOIN #r[1]", "ann: INVITE tim #r[1]", "tim: JOIN #r[1]"])
+  venue.play(["ann: TOPIC #r[1] :2-1 for the motion", "ann: MODE #r[1] +t"])
+  venue.play(["ann: INVITE eve #r[1]", "di: JOIN #s"])
+  venue
+}
+
+test "a new draw empties the rooms whose panels are new or changed, and tells their judges" {
+  var venue = first_round()
+  venue.play(["eve: JOIN #t"])
+  venue.redraw(
+    sample_draw.replace(first_panel, "panel #r[1] di ann").replace("#s di", "#S DI\npanel #t bob")
+  )
+  expect everyone.map(label => venue.heard(label)) == [
+    ["KICK #r[1] ann :Draw changed", "NOTICE ann :You are drawn in #r[1]"],
+    ["KICK #r[1] bob :Draw changed", "NOTICE bob :You are drawn in #t"],
+    [],
+    ["NOTICE di :You are drawn in #r[1]"],
+    ["KICK #t eve :Draw changed"],
+    ["KICK #r[1] tim :Draw changed"],
+  ]
+  expect venue.send("di", "NAMES #s")[0] == "353 di = #s :@di"
+  for label in ["bob", "cy", "tim", "eve"] { expect venue.codes(label, "JOIN #r[1]") == ["473"] }
+  expect venue.codes("eve", "JOIN #t") == ["473"]
+  expect venue.send("ann", "JOIN #r[1]")[..2] == [":ann JOIN #r[1]", "353 ann = #r[1] :ann"]
+  expect venue.send("ann", "MODE #r[1]") == ["324 ann #r[1] +in"]
+}
+
+test "a panel changes with its chair, or with any one panelist" {
+  var venue = first_round()
+  panel = each("bob ann cy[", "ann bob", "ann bob di", "ann bob cy[ di")
+  venue.redraw(sample_draw.replace(first_panel, "panel #R[1] {panel}"))
+  expect venue.heard("ann")
+    == ["KICK #r[1] ann :Draw changed", "NOTICE ann :You are drawn in #R[1]"]
+
+  // Going back to the old panel brings back nothing else.
+  venue.redraw(sample_draw)
+  expect venue.codes("eve", "JOIN #r[1]") == ["473"] and venue.codes("tim", "JOIN #r[1]") == ["473"]
+}
+
+test "respelling names or reordering the other panelists is no change" {
+  var venue = first_round()
+  venue.redraw(
+    sample_draw.replace(first_panel, "panel #R\{1} ANN cy[ Bob").replace("judge cy[", "judge CY\{")
+  )
+  expect everyone.all(label => venue.heard(label) == [])
+  expect venue.send("eve", "JOIN #r[1]")[1..3]
+    == ["332 eve #r[1] :2-1 for the motion", "353 eve = #r[1] :@ann bob tim eve"]
+  expect venue.register("new", "cy[", "cherry-789")[6..] == ["NOTICE cy[ :You are drawn in #r[1]"]
+}
+
+test "a new password or a new judge disconnects someone, and a dropped panel frees its room" {
+  var venue = first_round()
+  venue.redraw(
+    sample_draw.replace("berry-456", "berry-457").replace("panel #s di", "judge eve elder-111")
+  )
+  expect venue.heard("bob") == closed and venue.heard("eve") == closed
+  expect venue.heard("ann") == [":bob QUIT :Draw changed"]
+  expect venue.names("ann", "NAMES #r[1]") == "@ann tim"
+  expect venue.register("bob", "bob", "berry-456")[0].starts_with("464 ")
+  expect venue.register("bob", "bob", "berry-457")[0].starts_with("001 ")
+
+  expect venue.heard("di") == ["KICK #s di :Draw changed"]
+  expect venue.names("tim", "JOIN #s") == "@tim" and venue.names("di", "JOIN #s") == "@tim di"
+}
+
+test "a judge who's gone is disconnected under any nickname, before their room is emptied" {
+  var venue = first_round()
+  venue.play(["bob: NICK robert"])
+  venue.redraw(sample_draw.replace("judge bob berry-456", "").replace(" bob ", " "))
+  expect venue.heard("bob") == closed
+  expect venue.heard("ann") == [
+    ":robert QUIT :Draw changed",
+    "KICK #r[1] ann :Draw changed",
+    "NOTICE ann :You are drawn in #r[1]",
+  ]
+  expect venue.send("eve", "NICK bob") == [":eve NICK :bob"]
+  expect venue.codes("eve", "JOIN #r[1]") == ["473"]
+}
+
+test "whoever holds a new judge's nickname is disconnected, even with the password" {
+  var venue = tournament()
+  holder = each("bob", "eve", "half")
+  venue.play(["half: PASS fig-12345", "{holder}: NICK FAY\{"])
+  venue.redraw("{sample_draw}\njudge fay[ fig-12345")
+  for label in everyone + ["half"] {
+    expect venue.heard(label) == if label == holder { closed } else { [] }
+  }
+}
+
+test "someone who is partway through signing in goes by the new draw" {
+  var venue = Venue.with_draw(sample_draw)
+  venue.play(["ann: PASS apple-123", "bob: PASS berry-456", "bob: NICK bob"])
+  venue.play(["di: PASS damson-000", "di: NICK di"])
+  venue.redraw(sample_draw.replace("apple", "apricot").replace("berry", "beet").replace("#s", "#t"))
+  expect venue.codes("ann", "NICK ann")[0] == "464" and venue.heard("bob") == closed
+  expect venue.heard("di") == []
+  expect venue.send("di", "USER u 0 * :Judge")[6..] == ["NOTICE di :You are drawn in #t"]
+}
