@@ -10,10 +10,13 @@ const nick_spellings: List<List<Text>> = [
   ["c\\", "C|"],
   ["d^", "D^"],
   ["e_", "E_"],
+  ["f`", "F`"],
+  ["g-", "G-"],
 ]
 
 const room_spellings: List<List<Text>> = [["#r~", "#R^"], ["#r[", "#R\{"]]
 const judges = 4
+const drawable = 3  // Only this many rows are ever drawn, so the others are enough for everyone.
 
 type Move =
   | join
@@ -33,6 +36,7 @@ type Move =
   | demote
   | nick
   | reconnect
+  | sign_in
 
 // `nick` is a row of nick_spellings, which somebody may or may not hold. `verb` is how
 // they say or whisper.
@@ -52,18 +56,31 @@ data ModelRoom {
   topic: Text = "",
   is_topic_secret: Bool = false,
   is_topic_locked: Bool = false,
+  panel: List<Int> = [],  // rows of nick_spellings, with the chair's first
 }
 
-data Model { nicks: List<Int>, rooms: List<ModelRoom> }
+// Each row of nick_spellings that's drawn has a password, and each room has a panel or an empty
+// list.
+data ModelDraw { passwords: Map<Int, Text>, panels: List<List<Int>> }
+
+data Model {
+  nicks: List<Int>,
+  rooms: List<ModelRoom>,
+  passwords: Map<Int, Text> = Map(),
+  signed_in: Map<Int, Int> = Map(),  // the row that each judge has signed in as, if any
+  connected: List<Int> = [],         // oldest first
+}
+
+fn ModelRoom.exists(self) -> Bool { not @members.is_empty() or not @panel.is_empty() }
 
 // `nicks` has each judge's nickname.
 fn ModelRoom.drop(edit self, judge: Int, nicks: [Text]) -> List<Told> {
   @members.retain(each => each != judge)
   @chairs.retain(each => each != judge)
   @invitations.retain(each => each.guest != judge and each.chair != judge)
-  if @members.is_empty() {
+  if not @exists() {
     self = ModelRoom {}
-  } else if @chairs.is_empty() {
+  } else if @chairs.is_empty() and @panel.is_empty() {
     @chairs = [@members[0]]
     return [Told { to: @members, line: "MODE {@name} +o {nicks[@members[0]]}" }]
   }
@@ -71,54 +88,130 @@ fn ModelRoom.drop(edit self, judge: Int, nicks: [Text]) -> List<Told> {
   []
 }
 
+fn Model.neighbors(self, judge: Int) -> List<Int> {
+  Set.of(@rooms.filter(room => room.members.has(judge)).flat_map(room => room.members)).keys()
+}
+
+fn Model.quit(edit self, judge: Int, reason: Str) -> List<Told> {
+  nicks = List.filled_by(judges, each => @nick_of(each))
+  var told: List<Told> = [
+    Told {
+      to: @neighbors(judge).filter(each => each != judge),
+      line: ":{nicks[judge]} QUIT :{reason}",
+    },
+    Told { to: [judge], line: "ERROR :Closing link: {reason}" },
+  ]
+  for edit room in @rooms { told.append(room.drop(judge, nicks)) }
+  @signed_in.swap_remove(judge)
+  @connected.retain(each => each != judge)
+  told
+}
+
+// Comes back with this nickname, and its password if it has one.
+fn Model.connect(edit self, judge: Int, nick: Int) {
+  @nicks[judge] = nick
+  @connected.push(judge)
+  if @passwords.has(nick) { @signed_in[judge] = nick }
+}
+
+fn Model.redraw(edit self, draw: ModelDraw, spelling: Int) -> List<Told> {
+  var told = List<Told>(), notices = List<Told>()
+  for judge in copy @connected {
+    is_revoked =
+      @signed_in.get(judge) is some(row) and draw.passwords.get(row) != @passwords.get(row)
+    has_new_nick = draw.passwords.has(@nicks[judge]) and not @passwords.has(@nicks[judge])
+    if is_revoked or has_new_nick { told.append(@quit(judge, "Draw changed")) }
+  }
+
+  @passwords = draw.passwords
+  for at, panel in draw.panels {
+    room = copy @rooms[at]
+    if panel.first() == room.panel.first() and panel.sorted() == room.panel.sorted() { continue }
+    for judge in room.members {
+      told.push(Told { to: [judge], line: "KICK {room.name} {@nick_of(judge)} :Draw changed" })
+    }
+
+    name = room_spellings[at][spelling]
+    @rooms[at] = if panel.is_empty() {
+      ModelRoom {}
+    } else {
+      ModelRoom { name, is_closed: true, panel }
+    }
+
+    for judge, row in @signed_in {
+      line = "NOTICE {@nick_of(judge)} :You are drawn in {name}"
+      if panel.has(row) { notices.push(Told { to: [judge], line }) }
+    }
+  }
+
+  told + notices
+}
+
 fn Model.play(edit self, step: Step) -> List<Told> {
   judge = step.judge
   nicks = List.filled_by(judges, each => @nick_of(each))
   holder = @nicks.find(step.nick)
-  neighbors =
-    Set.of(@rooms.filter(room => room.members.has(judge)).flat_map(room => room.members)).keys()
   var told = List<Told>()
   match step.move {
-    :nick => if holder is none {
+    :nick => if holder is none and @may_take(judge, step.nick) {
       @nicks[judge] = step.nick
-      told.push(Told { to: neighbors, line: ":{nicks[judge]} NICK :{@nick_of(judge)}" })
+      told.push(Told { to: @neighbors(judge), line: ":{nicks[judge]} NICK :{@nick_of(judge)}" })
     }
     :whisper => if holder is some(to) {
       told.push(Told { to: [to], line: ":{nicks[judge]} {step.verb} {nicks[to]} :{step.text}" })
     }
-    :reconnect => {
-      told.push(Told { to: neighbors, line: ":{nicks[judge]} QUIT :Quit" })
-      for edit room in @rooms { told.append(room.drop(judge, nicks)) }
+    :reconnect | :sign_in => {
+      nick = @next_nick(step)
+      told = @quit(judge, "Quit")
+      for other, row in copy @signed_in {
+        if row == nick { told.append(@quit(other, "Signed in elsewhere")) }
+      }
+
+      @connect(judge, nick)
     }
     :part_all => for edit room in @rooms {
       if not room.members.has(judge) { continue }
       told.push(Told { to: room.members, line: ":{nicks[judge]} PART {room.name}" })
       told.append(room.drop(judge, nicks))
     }
-    else => told = @rooms[step.room].play(step, holder, nicks)
+    else => told = @rooms[step.room].play(step, holder, nicks, @signed_in)
   }
 
   told
 }
 
-fn ModelRoom.play(edit self, step: Step, holder: Int?, nicks: [Text]) -> List<Told> {
+fn ModelRoom.play(
+  edit self,
+  step: Step,
+  holder: Int?,
+  nicks: [Text],
+  signed_in: Map<Int, Int>,
+) -> List<Told> {
   judge = step.judge
   present = copy @members
   is_chair = @chairs.has(judge)
-  name = if present.is_empty() { copy room_spellings[step.room][step.spelling] } else { copy @name }
+  is_ordinary = @panel.is_empty()
+  panelists = signed_in.keys().filter(each => @panel.has(signed_in[each]))
+  name = if @exists() { copy @name } else { copy room_spellings[step.room][step.spelling] }
   if step.move is :join {
     is_guest = @invitations.any(each => each.guest == judge)
-    if present.has(judge) or (@is_closed and not is_guest) { return [] }
-    if present.is_empty() { self = ModelRoom { name, chairs: [judge] } }
+    if present.has(judge) or (@is_closed and not is_guest and not panelists.has(judge)) {
+      return []
+    }
+
+    if not @exists() { self = ModelRoom { name, chairs: [judge] } }
     @invitations.retain(each => each.guest != judge)
     @members.push(judge)
-    return [Told { to: present, line: ":{nicks[judge]} JOIN {name}" }]
+    joined = Told { to: present, line: ":{nicks[judge]} JOIN {name}" }
+    if is_ordinary or signed_in.get(judge) != @panel[0] { return [joined] }
+    @chairs = [judge]
+    return [joined, Told { to: present, line: "MODE {name} +o {nicks[judge]}" }]
   }
 
   if step.move is :invite and holder is some(guest) {
     may_invite = present.has(judge) and not present.has(guest) and (is_chair or not @is_closed)
-    if not may_invite and not present.is_empty() { return [] }
-    if is_chair {
+    if not may_invite and @exists() { return [] }
+    if is_chair and not panelists.has(guest) {
       @invitations.retain(each => each.guest != guest)
       @invitations.push(Invitation { guest, chair: judge })
     }
@@ -128,7 +221,7 @@ fn ModelRoom.play(edit self, step: Step, holder: Int?, nicks: [Text]) -> List<To
 
   if step.move is :clear and is_chair {
     var kicks = List<Told>()
-    for stray in present.filter(each => not @chairs.has(each)) {
+    for stray in present.filter(each => not @chairs.has(each) and not panelists.has(each)) {
       line = ":{nicks[judge]} KICK {name} {nicks[stray]} :{step.text}"
       kicks.push(Told { to: @members, line })
       @members.retain(each => each != stray)
@@ -155,7 +248,7 @@ fn ModelRoom.play(edit self, step: Step, holder: Int?, nicks: [Text]) -> List<To
       @is_closed = true
       "MODE {name} +i"
     }
-    (:open, _) if is_chair => {
+    (:open, _) if is_chair and is_ordinary => {
       if @is_closed { @invitations = [] }
       if @is_topic_secret {
         @topic = ""
@@ -169,16 +262,17 @@ fn ModelRoom.play(edit self, step: Step, holder: Int?, nicks: [Text]) -> List<To
       @is_topic_locked = step.move is :lock
       "MODE {name} {if @is_topic_locked { "+t" } else { "-t" }}"
     }
-    (:kick, some(target)) if is_chair => {
+    (:kick, some(target)) if is_chair and not panelists.has(target) => {
       afterward = @drop(target, nicks)
       if not present.has(target) { return [] }
       "KICK {name} {nicks[target]} :{step.text}"
     }
-    (:appoint, some(target)) if is_chair and present.has(target) => {
+    (:appoint, some(target)) if is_chair and is_ordinary and present.has(target) => {
       @chairs.push_unique(target)
       "MODE {name} +o {nicks[target]}"
     }
-    (:demote, some(target)) if is_chair and present.has(target) and @chairs != [target] => {
+    (:demote, some(target))
+        if is_chair and is_ordinary and present.has(target) and @chairs != [target] => {
       @chairs.retain(each => each != target)
       @invitations.retain(each => each.chair != target)
       "MODE {name} -o {nicks[target]}"
@@ -190,6 +284,20 @@ fn ModelRoom.play(edit self, step: Step, holder: Int?, nicks: [Text]) -> List<To
 }
 
 fn Model.nick_of(self, judge: Int) -> Text { nick_spellings[@nicks[judge]][0] }
+
+fn Model.may_take(self, judge: Int, nick: Int) -> Bool {
+  not @passwords.has(nick) or @signed_in.get(judge) == nick
+}
+
+// The nickname that someone comes back with.
+fn Model.next_nick(self, step: Step) -> Int {
+  drawn = step.nick % drawable
+  if step.move is :sign_in and @passwords.has(drawn) { drawn } else { @nicks[step.judge] }
+}
+
+fn Model.greeting(self, nick: Int) -> List<Text> {
+  ["PASS {@passwords.get(nick) else "none"}", "NICK {nick_spellings[nick][0]}", "USER u 0 * :Judge"]
+}
 
 fn Model.lines_for(self, step: Step) -> List<Text> {
   room = room_spellings[step.room][step.spelling]
@@ -213,7 +321,7 @@ fn Model.lines_for(self, step: Step) -> List<Text> {
     // Everyone keeps to a nickname's first spelling, so that replies are easy to predict.
     :nick if @nicks.has(step.nick) and @nicks[step.judge] != step.nick => ["NICK {nick}"]
     :nick => ["NICK {nick_spellings[step.nick][0]}"]
-    :reconnect => ["QUIT", "NICK {@nick_of(step.judge)}", "USER u 0 * :Judge"]
+    :reconnect | :sign_in => ["QUIT"] + @greeting(@next_nick(step))
   }
 }
 
@@ -228,7 +336,7 @@ fn ModelRoom.mark(self, judge: Int) -> Text {
 // The answer to "MODE room I", sorted, since guests may come in any order.
 fn Model.guest_list(self, room: ModelRoom, spelling: Str, judge: Int) -> List<Text> {
   me = @nick_of(judge)
-  if room.members.is_empty() { return ["403 {me} {spelling} :No such channel"] }
+  if not room.exists() { return ["403 {me} {spelling} :No such channel"] }
   if not room.members.has(judge) { return ["442 {me} {spelling} :You're not on that channel"] }
   if not room.chairs.has(judge) { return ["482 {me} {spelling} :You're not channel operator"] }
   room.invitations.map(each => "346 {me} {room.name} {@nick_of(each.guest)}").sorted()
@@ -270,22 +378,91 @@ fn expect_same_view(edit venue: Venue, model: Model, judge: Int) {
   }
 }
 
-test "the chat agrees with a plain model" {
-  set_time_limit(120s)
-  var rng = random.new(each(0..40))
-  var model = Model { nicks: [0, 1, 2, 3], rooms: [ModelRoom {}, ModelRoom {}] }, venue = Venue([])
-  for judge in 0..judges {
-    venue.play(["{judge}: NICK {model.nick_of(judge)}", "{judge}: USER u 0 * :Judge"])
+// Most passwords and some panels stay as they were, so that something outlasts a new draw.
+fn Model.next_draw(self, edit rng: random.Rng) -> ModelDraw {
+  var passwords = Map<Int, Text>(), panels = List<List<Int>>()
+  for row in 0..drawable {
+    match rng.below(8) {
+      0 => {}
+      1 => passwords[row] = "password-{rng.below(1000)}"
+      else => passwords[row] = @passwords.get(row) else "password"
+    }
   }
+
+  for room in @rooms {
+    var rows = passwords.keys()
+    rng.shuffle(edit rows)
+    fresh = rows.first_items(rng.below(drawable + 1))
+    panel = if rng.below(2) == 0 { room.panel[..] } else { fresh }
+    panels.push(panel.filter(row => passwords.has(row)))
+  }
+
+  ModelDraw { passwords, panels }
+}
+
+fn ModelDraw.file(self, spelling: Int) -> Text {
+  var file = ""
+  for at, panel in @panels {
+    nicks = panel.map(row => nick_spellings[row][spelling]).join(" ")
+    if not panel.is_empty() { file.add("panel {room_spellings[at][spelling]} {nicks}\n") }
+  }
+
+  for row, password in @passwords {
+    file.add("judge {nick_spellings[row][spelling]} {password}\n")
+  }
+
+  file
+}
+
+// Those who aren't connected come with the first nickname that anyone may take.
+fn connect_the_rest(edit venue: Venue, edit model: Model) {
+  for judge in 0..judges {
+    if model.connected.has(judge) { continue }
+    var nick = 0
+    while model.passwords.has(nick) or model.connected.any(each => model.nicks[each] == nick) {
+      nick += 1
+    }
+
+    for line in model.greeting(nick) { _ = venue.send("{judge}", line) }
+    model.connect(judge, nick)
+  }
+}
+
+// `actor` has already read their own lines.
+fn expect_agreement(edit venue: Venue, edit model: Model, told: [Told], actor: Int?) {
+  for judge in 0..judges {
+    if judge != actor {
+      expect venue.heard("{judge}")
+        == told.filter(each => each.to.has(judge)).map(each => each.line)
+    }
+  }
+
+  connect_the_rest(edit venue, edit model)
+  for judge in 0..judges { expect_same_view(edit venue, model, judge) }
+}
+
+fn play_a_session(seed: Int, has_draws: Bool) {
+  var rng = random.new(seed)
+  var model = Model { nicks: [0, 1, 2, 3], rooms: [ModelRoom {}, ModelRoom {}] }, venue = Venue([])
+  connect_the_rest(edit venue, edit model)
 
   // With more of these, rooms fill up and close.
   moves: List<Move> = List.filled(6, Move.join) + [:invite, :invite, :invite, :close] + Move.all
   for turn in 0..400 {
+    if has_draws and turn % 50 == 0 {
+      (draw, spelling) = (model.next_draw(edit rng), rng.below(2))
+      venue.redraw(draw.file(spelling))
+      told = model.redraw(draw, spelling)
+      expect_agreement(edit venue, edit model, told, none)
+    }
+
+    // Nothing happens in a panel room until its judges have signed in.
+    is_arriving = has_draws and turn % 50 < 4
     step = Step {
       judge: rng.below(judges),
-      move: moves[rng.below(moves.size)],
+      move: if is_arriving { :sign_in } else { moves[rng.below(moves.size)] },
       room: rng.below(room_spellings.size),
-      nick: rng.below(nick_spellings.size),
+      nick: rng.below(if has_draws { nick_spellings.size } else { judges + 1 }),
       spelling: rng.below(2),
       verb: ["PRIVMSG", "NOTICE"][rng.below(2)],
       text: "text {turn}",
@@ -293,13 +470,16 @@ test "the chat agrees with a plain model" {
 
     for line in model.lines_for(step) { _ = venue.send("{step.judge}", line) }
     told = model.play(step)
-    for judge in 0..judges {
-      if judge != step.judge {
-        expect venue.heard("{judge}")
-          == told.filter(each => each.to.has(judge)).map(each => each.line)
-      }
-
-      expect_same_view(edit venue, model, judge)
-    }
+    expect_agreement(edit venue, edit model, told, step.judge)
   }
+}
+
+test "the chat agrees with a plain model" {
+  set_time_limit(120s)
+  play_a_session(each(0..40), has_draws: false)
+}
+
+test "the chat agrees with a plain model from one draw to the next" {
+  set_time_limit(120s)
+  play_a_session(each(0..40), has_draws: true)
 }

@@ -1,6 +1,6 @@
 // Checks that people outside a closed room learn nothing of what's in it, whatever they send.
 import random
-import ./helpers { Venue, reply_text }
+import ./helpers { Venue, reply_text, sample_draw, tournament }
 
 const verbs: List<Text> = "PASS NICK USER PING QUIT MOTD JOIN PART PRIVMSG NOTICE INVITE KICK TOPIC MODE NAMES LIST WHO WHOIS".words()
   .map(verb => copy verb)
@@ -96,6 +96,10 @@ fn probes(verb: Str) -> List<Text> {
   )
 }
 
+fn asks_in(line: Str) -> Bool {
+  ["JOIN #r[", "JOIN #R\{", "JOIN #x,#r["].any(start => line.starts_with(start))
+}
+
 // The closed rooms of these two servers differ in members, chairs, guests, topic and modes. Each
 // line goes to fresh copies of them, so that Eve still has her standing when she sends it.
 test "no kind of outsider can tell two closed rooms apart, unless they use an invitation" {
@@ -111,8 +115,7 @@ test "no kind of outsider can tell two closed rooms apart, unless they use an in
   for line in verbs.flat_map(verb => probes(verb)) {
     var one = copy first, other = copy second
     answers = (one.send("eve", line), other.send("eve", line))
-    asks_in = ["JOIN #r[", "JOIN #R\{", "JOIN #x,#r["].any(start => line.starts_with(start))
-    if asks_in and is_guest {
+    if asks_in(line) and is_guest {
       expect answers.0[0] == ":eve JOIN #r[" and answers.1[0] == ":eve JOIN #r["
     } else {
       expect answers.0 == answers.1
@@ -139,5 +142,32 @@ test "no kind of outsider hears what members do in a closed room" {
     (label, line) = step.cut_text(": ")
     _ = venue.send(label, line else panic("a step begins with a label"))
     expect venue.heard("eve") == []
+  }
+}
+
+// Cy is on the panel but hasn't joined, Di is on another, and Eve is a stranger. The two rooms
+// differ in their other panelists too.
+test "no outsider can tell two panel rooms apart, unless they use their seat" {
+  set_time_limit(120s)
+  outsider = each("cy", "di", "eve")
+  var first = tournament(), second = tournament()
+  first.redraw(sample_draw.replace("#r[1] ann bob", "#r[ ann"))
+  second.redraw(sample_draw.replace("#r[1] ann bob", "#r[ bob ann"))
+  first.play(["ann: JOIN #r[", "ann: TOPIC #r[ :aff", "ann: MODE #r[ +t", "ann: INVITE bob #r["])
+  first.play(["ann: INVITE tim #r[", "tim: JOIN #r["])
+  if each(false, true) {
+    first.play(["bob: QUIT"])
+    second.play(["bob: QUIT"])
+  }
+
+  second.play([])  // This forgets what the new draw told them.
+  for line in verbs.flat_map(verb => probes(verb)) {
+    var one = copy first, other = copy second
+    answers = (one.send(outsider, line), other.send(outsider, line))
+    if outsider == "cy" and asks_in(line) {
+      expect answers.0.has(":cy[ JOIN #r[") and answers.1.has(":cy[ JOIN #r[")
+    } else {
+      expect answers.0 == answers.1
+    }
   }
 }
