@@ -1,6 +1,7 @@
 // Runs the built server on real sockets, at the largest sizes that it allows. PROGRAM is its path,
 // and PORT is a free port.
 import exec
+import io
 import net
 import settings
 import tasks
@@ -44,10 +45,13 @@ fn insist(holds: Bool, what: Str) {
   if not holds { panic("expected that {what}") }
 }
 
+fn password(number: Int) -> Text { number.zero_pad(100) }
+
 fn fill_the_server(port: net.Port) -> List<Judge> {
   var judges = List<Judge>()
   for number in 0..max_clients {
     var judge = Judge(port)
+    judge.send("PASS {password(number)}")
     welcome = judge.ask("NICK {nick(number)}\r\nUSER judge 0 * :{"n".repeat(490)}")
     insist(welcome[0].contains(" 001 "), "every client is welcomed")
     judges.push(judge)
@@ -137,20 +141,82 @@ fn drop_a_slow_reader(edit judges: List<Judge>) {
   _ = judges[0].read_until(":{nick(500)}!judge@127.0.0.1 QUIT :Too far behind")
 }
 
+// In each round, a judge has three rooms that they hadn't in the one before, and chairs the first.
+fn rooms_of(number: Int, round: Int) -> List<Text> {
+  List.filled_by(3, seat => "#{((number + 3 * round + seat) % max_clients).zero_pad(49)}")
+}
+
+fn write_draw(round: Int) {
+  var file = "", panels = Map<Text, List<Text>>()
+  for seat in 0..3 {
+    for number in 0..max_clients {
+      panels.get_or_insert(rooms_of(number, round)[seat], []).push(nick(number))
+    }
+  }
+
+  for room, panel in panels { file.add("panel {room} {panel.join(" ")}\n") }
+  for number in 0..max_clients { file.add("judge {nick(number)} {password(number)}\n") }
+  io.save("draw.txt", file)
+}
+
+fn reload(server: exec.Child) {
+  insist(Exec.signal(server, :hup, false) is :done, "SIGHUP is sent")
+  printed = Exec.stream(server, :output)?.next()
+  insist(printed is some(line) and line.starts_with("draw reloaded"), "the draw is reloaded")
+}
+
+fn join_drawn_rooms(edit judges: List<Judge>, round: Int) {
+  for number, edit judge in judges {
+    replies = judge.ask("JOIN {rooms_of(number, round).join(",")}")
+    insist(replies.count(line => line.contains(" 366 ")) == 3, "each judge joins three rooms")
+    insist(replies.count(line => line.contains("@{nick(number)}")) == 1, "each judge chairs one")
+  }
+
+  for edit judge in judges { _ = judge.ask("PONG x") }
+}
+
+fn move_every_judge(server: exec.Child, edit judges: List<Judge>) {
+  write_draw(1)
+  reload(server)
+  for number, edit judge in judges {
+    heard = judge.ask("PONG x")
+    kicks = rooms_of(number, 0).map(room => ":judge.room KICK {room} {nick(number)} :Draw changed")
+    notices =
+      rooms_of(number, 1).map(room => ":judge.room NOTICE {nick(number)} :You are drawn in {room}")
+    insist(heard.size == 6 and heard[..3].sorted() == kicks.sorted(), "three KICKs come first")
+    insist(heard[3..].sorted() == notices.sorted(), "three NOTICEs come next")
+  }
+}
+
+// Each QUIT is told to those who are left in the judge's three rooms.
+fn dismiss_every_judge(server: exec.Child, edit judges: List<Judge>) {
+  io.save("draw.txt", "")
+  reload(server)
+  tasks.each(edit judges, (_, judge) => _ = judge.read_until("ERROR :Closing link: Draw changed"))
+}
+
 fn timed<E>(what: Str, work: fn() fails E) {
   start = Clock.monotonic()
   work()
   Console.print("{what}: {Clock.monotonic() - start}")
 }
 
-fn main() {
+fn start(port: net.Port, has_draw: Bool) -> exec.Child {
   program = Env.get("PROGRAM") else panic("PROGRAM isn't set")
-  port = settings.port("PORT") else panic("PORT isn't set")
-  command = exec.any_program(program, ["--listen", "127.0.0.1:{port}"])
+  command = if has_draw {
+    exec.any_program(program, ["--listen", "127.0.0.1:{port}", "--draw", "draw.txt"])
+  } else {
+    exec.any_program(program, ["--listen", "127.0.0.1:{port}"])
+  }
+
   :started(server) = exec.start(command, exec.Start { output: :pipe, error: :inherit })
     else panic("the server didn't start")
   if Exec.stream(server, :output)?.next() is none { panic("the server didn't start") }
+  server
+}
 
+fn run_with_no_draw(port: net.Port) {
+  server = start(port, has_draw: false)
   var judges = fill_the_server(port)
   timed("clearing a room", () => clear_a_full_room(edit judges))
   timed("a long guest list", () => clear_a_long_guest_list(edit judges))
@@ -158,4 +224,21 @@ fn main() {
   timed("every room", () => list_every_room(edit judges))
   timed("a slow reader", () => drop_a_slow_reader(edit judges))
   timed("a shutdown", () => insist(exec.stop(server, :term, 10s) is :exited(0), "it stops cleanly"))
+}
+
+fn run_two_rounds(port: net.Port) {
+  write_draw(0)
+  server = start(port, has_draw: true)
+  var judges = fill_the_server(port)
+  join_drawn_rooms(edit judges, 0)
+  timed("the next round", () => move_every_judge(server, edit judges))
+  join_drawn_rooms(edit judges, 1)
+  timed("an empty draw", () => dismiss_every_judge(server, edit judges))
+  insist(exec.stop(server, :term, 10s) is :exited(0), "it stops cleanly")
+}
+
+fn main() {
+  port = settings.port("PORT") else panic("PORT isn't set")
+  run_with_no_draw(port)
+  run_two_rounds(port)
 }
