@@ -64,7 +64,8 @@ The next round
 - SIGHUP rereads the file. A bad one is reported and changes nothing. A good one takes effect at once, in
   the order below, and then `draw reloaded` is printed. With no `--draw`, SIGHUP ends the server.
 - First, whoever is signed in as a judge who's gone or has a new password is disconnected, as a QUIT
-  with the reason `Draw changed`. So is whoever holds a new judge's nickname, registered or not.
+  with the reason `Draw changed`. So is whoever holds a new judge's nickname, registered or not. The
+  newest connection goes first.
 - Next, each room whose panel is new, changed or gone is emptied, even an ordinary room of that name.
   Each member gets just their own KICK, from the server. Its topic, `+t` and invitations end.
 - Last, judges get the NOTICE for each new or changed panel of theirs, or after the welcome if that's

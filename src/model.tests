@@ -116,7 +116,7 @@ fn Model.connect(edit self, judge: Int, nick: Int) {
 
 fn Model.redraw(edit self, draw: ModelDraw, spelling: Int) -> List<Told> {
   var told = List<Told>(), notices = List<Told>()
-  for judge in copy @connected {
+  for judge in @connected.reversed() {
     is_revoked =
       @signed_in.get(judge) is some(row) and draw.passwords.get(row) != @passwords.get(row)
     has_new_nick = draw.passwords.has(@nicks[judge]) and not @passwords.has(@nicks[judge])

@@ -221,7 +221,8 @@ pub fn People.signed_in_as(self, judge: Folded) -> List<ClientId> {
   @signed_in.keys_where((_, each) => each == judge)
 }
 
-// Those who can't stay connected once these are the judges' passwords, oldest first.
+// Those who can't stay connected once these are the judges' passwords. The newest come first, so
+// that as they go, a room's chair isn't handed down through every one of them.
 pub fn People.displaced_by(self, passwords: Map<Folded, Password>) -> List<ClientId> {
   @by_id
     .keys_where((id, person) => {
@@ -231,6 +232,7 @@ pub fn People.displaced_by(self, passwords: Map<Folded, Password>) -> List<Clien
         or (person.nick is some(nick) and passwords.has(fold(nick)) and judge != fold(nick))
     })
     .sorted()
+    .reversed()
 }
 
 pub fn People.set_passwords(edit self, passwords: Map<Folded, Password>) {
