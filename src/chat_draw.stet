@@ -7,6 +7,7 @@ pub fn Chat.displaced_by(self, draw: Draw) -> List<ClientId> {
 }
 
 pub fn Chat.redraw(edit self, draw: Draw) -> List<Post> {
+  // allow(slow-guard): it looks once at each connection, for each new draw.
   @people.set_passwords(draw.passwords)
   redrawn = @rooms.redraw(draw)
   redrawn.ended.flat_map(room => @put_out_of(room)) + @announce_panels(redrawn.begun)

@@ -10,6 +10,10 @@ spec fn Chat.is_panelist(self, key: Folded, id: ClientId) -> Bool {
   @rooms.is_panelist(key, id, @people.signed_in)
 }
 
+spec fn Chat.is_drawn_chair(self, key: Folded, id: ClientId) -> Bool {
+  @rooms.is_drawn_chair(key, id, @people.signed_in)
+}
+
 spec fn Chat.may_enter(self, key: Folded, id: ClientId) -> Bool {
   @rooms.is_guest(key, id) or @is_panelist(key, id)
 }
@@ -84,8 +88,8 @@ spec fn seated_as_asked(before: Chat, after: Rooms, sender: ClientId, command: C
   }
 }
 
-// A member becomes a chair, or stops being one, only by a chair's MODE that names them, or because
-// the room has none of its earlier chairs in it.
+// A member becomes a chair, or stops being one, only by a chair's MODE that names them, by joining
+// a room that they're drawn to chair, or because the room has none of its earlier chairs in it.
 spec fn chaired_as_asked(before: Chat, after: Rooms, sender: ClientId, command: Command) -> Bool {
   every key: Folded {
     every id: ClientId {
@@ -95,6 +99,7 @@ spec fn chaired_as_asked(before: Chat, after: Rooms, sender: ClientId, command: 
             and fold(room) == key
             and before.people.goes_by(id, nick)
             and wanted == after.is_chair(key, id))
+          or (not before.rooms.is_member(key, id) and before.is_drawn_chair(key, id))
           or every chair: ClientId {
             not (before.rooms.is_chair(key, chair) and after.is_member(key, chair))
           }

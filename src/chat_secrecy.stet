@@ -27,6 +27,9 @@ pub fn questions_give_nothing_away(
     :whois(name) => {
       proof whois_agrees(a, b, asker, name)
     }
+    :guests(name) => {
+      proof guests_agrees(a, b, asker, name)
+    }
     :list(some(wanted)) => {
       proof list_agrees(a, b, asker, wanted)
     }
@@ -124,6 +127,11 @@ proof fn whois_agrees(a: Chat, b: Chat, asker: ClientId, name: [u8]) {
       a.people.signed_in,
     )
   }
+}
+
+proof fn guests_agrees(a: Chat, b: Chat, asker: ClientId, name: [u8]) {
+  require looks_the_same(a, b, asker)
+  claim if a.guests(asker, name) returns x and b.guests(asker, name) returns y { identical(x, y) }
 }
 
 proof fn list_agrees(a: Chat, b: Chat, asker: ClientId, wanted: [List<u8>]) {

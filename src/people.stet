@@ -88,6 +88,15 @@ pub spec fn People.gave_password_of(self, id: ClientId, judge: Folded) -> Bool {
     and @passwords.get(judge) == given
 }
 
+// They're signed in as a judge who's gone or has a new password, or hold a new judge's nickname.
+pub spec fn People.is_displaced_by(self, passwords: Map<Folded, Password>, id: ClientId) -> Bool {
+  (@signed_in.get(id) is some(judge) and passwords.get(judge) != @passwords.get(judge))
+    or (@by_id.get(id) is some(person)
+      and person.nick is some(nick)
+      and passwords.has(fold(nick))
+      and not @passwords.has(fold(nick)))
+}
+
 pub spec fn People.goes_by(self, id: ClientId, name: [u8]) -> Bool {
   @by_id.get(id) is some(person) and person.nick is some(nick) and differ_only_by_case(nick, name)
 }
@@ -224,19 +233,31 @@ pub fn People.signed_in_as(self, judge: Folded) -> List<ClientId> {
 // Those who can't stay connected once these are the judges' passwords. The newest come first, so
 // that as they go, a room's chair isn't handed down through every one of them.
 pub fn People.displaced_by(self, passwords: Map<Folded, Password>) -> List<ClientId> {
-  @by_id
-    .keys_where((id, person) => {
-      judge = @signed_in.get(id)
-      is_revoked = judge is some(own) and passwords.get(own) != @passwords.get(own)
-      is_revoked
-        or (person.nick is some(nick) and passwords.has(fold(nick)) and judge != fold(nick))
-    })
-    .sorted()
-    .reversed()
+  claim every id: ClientId { result.has(id) == @is_displaced_by(passwords, id) }
+
+  var found = @by_id.keys_where((id, person) => {
+    judge = @signed_in.get(id)
+    is_revoked = judge is some(own) and passwords.get(own) != @passwords.get(own)
+    is_revoked or (person.nick is some(nick) and passwords.has(fold(nick)) and judge != fold(nick))
+  })
+
+  prove every id in found { @by_id.has(id) }
+  prove every id in found { @is_displaced_by(passwords, id) }
+  prove every id: ClientId {
+    if @is_displaced_by(passwords, id) { @by_id.has(id) }
+  }
+
+  prove every id: ClientId {
+    if @is_displaced_by(passwords, id) { found.has(id) }
+  }
+
+  found.sort_by(id => -Int(id))
+  found
 }
 
 pub fn People.set_passwords(edit self, passwords: Map<Folded, Password>) {
   require @displaced_by(passwords).is_empty()
 
+  prove every id: ClientId { not @is_displaced_by(passwords, id) }
   @passwords = Frozen.of(passwords)
 }

@@ -119,6 +119,19 @@ fn Room.apply(edit self, actor: ClientId, action: Action, signed_in: SignedIn) -
     fails Problem {
   proved require not @has_ended()
 
+  // The proofs about all the rooms start from these, which keeps their searches short.
+  claim if (old self).objection(actor, action, signed_in) is some(problem) {
+    fails problem and identical(self, old self)
+  } else {
+    succeeds and follows(old self, self, actor, action, signed_in)
+  }
+
+  claim if succeeds {
+    result.room_name == @name and every id: ClientId {
+      result.witnesses.has(id) == ((old @members).has(id) or @members.has(id))
+    }
+  }
+
   if @objection(actor, action, signed_in) is some(problem) { fail problem }
   var outcome = Outcome { room_name: @name, witnesses: @members.keys() }
   match action {
@@ -164,6 +177,8 @@ fn Room.apply(edit self, actor: ClientId, action: Action, signed_in: SignedIn) -
 // Nothing of a deliberation outlasts it: neither its invitations, nor a topic that was set during
 // it.
 fn Room.open(edit self) {
+  proved require @panel is none
+
   @is_closed = false
   @invited.clear()
   if @is_topic_secret { @topic = [] }
@@ -324,7 +339,6 @@ spec fn stayed_behind(
       == if lost_their_chair(before, after, key, id) { none } else { before.inviter(key, id) }
     and (after.is_chair(key, id) == before.is_chair(key, id)
       or (after.is_chair(key, id)
-        and before.panel(key) is none
         and not after.is_member(key, actor)
         and every chair: ClientId { before.is_chair(key, chair) == (chair == actor) }))
 }
