@@ -17,6 +17,21 @@ const version = "judge-room-1"
 pub data Post { to: List<ClientId>, line: Line }
 
 pub type Chat { people: People, rooms: Rooms, started: Moment }
+  // Nobody is in a room before registering, so nobody becomes a judge while they're in one.
+  claim every key: Folded {
+    every id: ClientId {
+      if @rooms.is_member(key, id) { @people.has_registered(id) }
+    }
+  }
+
+  // The drawn chair chairs a panel room whenever present, and nobody else ever does.
+  claim every key: Folded {
+    every id: ClientId {
+      if @rooms.is_member(key, id) and @rooms.panel(key) is not none {
+        @rooms.is_chair(key, id) == @rooms.is_drawn_chair(key, id, @people.signed_in)
+      }
+    }
+  }
 
 pub fn Chat.new(started: Moment, draw: Draw) -> Chat {
   Chat { people: People(draw.passwords), rooms: Rooms(draw), started }
@@ -31,6 +46,7 @@ pub fn Chat.connect(edit self, host: Str) -> ClientId {
   // A newcomer isn't taken for anyone who came before, and changes nothing for them.
   claim not (old @people).has_issued(result) and @people.is_same_but_for(old @people, result)
   claim identical(@rooms, old @rooms)
+  claim not @people.signed_in.has(result) and @people.password_given(result) is none
 
   @people.add(host)
 }
@@ -43,6 +59,22 @@ pub data Step { sender: ClientId, command: Command }
 // What to pass to `handle`, in order, for a client's command. An attempt to sign in can close a
 // connection, which counts as that connection's QUIT.
 pub fn Chat.steps(self, sender: ClientId, command: Command) -> List<Step> {
+  // Nobody can close a judge's connection without that judge's password.
+  claim every step in result {
+    step.sender == sender
+      or (@people.signed_in.get(step.sender) is some(judge)
+        and @people.gave_password_of(sender, judge))
+  }
+
+  // With it, every earlier connection goes before the NICK.
+  claim if command is :nick(nick) and @may_sign_in(sender, nick) {
+    result.last() == Step { sender, command } and every id: ClientId {
+      if @people.signed_in.get(id) == fold(nick) {
+        any step in result { step.sender == id and step.command is :quit(_) }
+      }
+    }
+  }
+
   own = Step { sender, command }
   :nick(nick) = command else return [own]
   if not @people.is_signing_in(sender, nick) { return [own] }
@@ -73,6 +105,7 @@ pub fn Chat.handle(edit self, sender: ClientId, command: Command) -> List<Post> 
 
   // Nobody can rename anyone else, or take them off the server.
   claim @people.is_same_but_for(old @people, sender)
+  claim signed_in_as_asked(old self, @people, sender, command)
 
   // Dropping or taking a nickname moves no invitation, membership or chair. Nor does listing
   // guests.
@@ -109,6 +142,7 @@ fn Chat.run(edit self, sender: ClientId, command: Command) -> List<Post> fails R
   }
 
   claim @people.is_same_but_for(old @people, sender)
+  claim signed_in_as_asked(old self, @people, sender, command)
   claim if command is :nick(_) | :guests(_) { identical(@rooms, old @rooms) }
 
   is_registered = @is_registered(sender)
@@ -152,6 +186,7 @@ fn Chat.run(edit self, sender: ClientId, command: Command) -> List<Post> fails R
 
 fn Chat.set_nick(edit self, sender: ClientId, nick: [u8]) -> List<Post> fails Refusal {
   claim if succeeds { told_rightly(result, old self, sender, :nick(nick)) }
+  claim signed_in_as_asked(old self, @people, sender, :nick(nick))
 
   if not names.is_nick(nick) { fail Refusal(:bad_nick, [nick]) }
   before = copy @people.at(sender)

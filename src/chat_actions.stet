@@ -2,6 +2,8 @@
 part of chat
 
 fn Chat.act(edit self, actor: ClientId, room: [u8], action: Action) -> Outcome fails Refusal {
+  proved require action is not :join or @people.has_registered(actor)
+
   @rooms.apply(room, actor, action, @people.signed_in) catch problem {
     if problem is :not_a_member | :already_in_room and action.target() is some(target) {
       fail Refusal(problem, [@people.at(target).name(), room])
@@ -35,6 +37,7 @@ fn Chat.announce_successor(self, outcome: Outcome, mover: ClientId) -> List<Post
 }
 
 fn Chat.join(edit self, sender: ClientId, room: [u8]) -> List<Post> fails Refusal {
+  proved require @people.has_registered(sender)
   claim kept_the_rules(old self, @rooms, sender)
   claim did_as_asked(old self, @rooms, sender, :join(room))
   claim obeyed(old self, @rooms, sender, :join(room))

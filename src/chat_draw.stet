@@ -7,6 +7,10 @@ pub fn Chat.displaced_by(self, draw: Draw) -> List<ClientId> {
 }
 
 pub fn Chat.redraw(edit self, draw: Draw) -> List<Post> {
+  claim rooms.follows_draw(old @rooms, @rooms, draw)
+  claim @people.passwords.value == draw.passwords
+  claim identical(@people.signed_in, old @people.signed_in)
+
   // allow(slow-guard): it looks once at each connection, for each new draw.
   @people.set_passwords(draw.passwords)
   redrawn = @rooms.redraw(draw)

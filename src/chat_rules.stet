@@ -4,6 +4,7 @@ part of chat
 spec fn kept_the_rules(before: Chat, after: Rooms, sender: ClientId) -> Bool {
   nobody_intruded(before.rooms, after, sender, before.people.signed_in)
     and only_chairs_ruled(before.rooms, after, sender, before.people.signed_in)
+    and every key: Folded { identical(after.panel(key), before.rooms.panel(key)) }
 }
 
 spec fn Chat.is_panelist(self, key: Folded, id: ClientId) -> Bool {
@@ -16,6 +17,41 @@ spec fn Chat.is_drawn_chair(self, key: Folded, id: ClientId) -> Bool {
 
 spec fn Chat.may_enter(self, key: Folded, id: ClientId) -> Bool {
   @rooms.is_guest(key, id) or @is_panelist(key, id)
+}
+
+spec fn Chat.may_sign_in(self, id: ClientId, nick: [u8]) -> Bool {
+  names.is_nick(nick)
+    and @people.gave_password_of(id, fold(nick))
+    and not @people.has_registered(id)
+    and not @people.signed_in.has(id)
+}
+
+// A connection's password is what its own PASS gave. It becomes a judge by a NICK of that judge's
+// nickname with their password, gets the nickname once no other connection is that judge, and stays
+// that judge until it quits.
+spec fn signed_in_as_asked(
+  before: Chat,
+  after: People,
+  sender: ClientId,
+  command: Command,
+) -> Bool {
+  password = after.password_given(sender)
+  judge = after.signed_in.get(sender)
+  is_same_judge = judge == before.people.signed_in.get(sender)
+  is_same_password = password == before.people.password_given(sender)
+  match command {
+    :quit(_) => judge is none and password is none
+    :password(given) if not before.people.has_registered(sender) and judge is none => {
+      is_same_judge and password == given
+    }
+    :nick(nick) if before.may_sign_in(sender, nick) => {
+      is_same_password
+        and judge == fold(nick)
+        and (after.is_called(sender, nick)
+          or any other: ClientId { before.people.signed_in.get(other) == fold(nick) })
+    }
+    else => is_same_judge and is_same_password
+  }
 }
 
 // Whoever sends a command, even a chair, the rooms change in no way that it didn't ask for.

@@ -82,10 +82,12 @@ pub type People {
 // Whether anyone has ever had this id, even if they've since left.
 pub spec fn People.has_issued(self, id: ClientId) -> Bool { Int(id) < @next_id }
 
+pub spec fn People.password_given(self, id: ClientId) -> Password? {
+  if @by_id.get(id) is some(person) { person.password } else { none }
+}
+
 pub spec fn People.gave_password_of(self, id: ClientId, judge: Folded) -> Bool {
-  @by_id.get(id) is some(person)
-    and person.password is some(given)
-    and @passwords.get(judge) == given
+  @password_given(id) is some(given) and @passwords.get(judge) == given
 }
 
 // They're signed in as a judge who's gone or has a new password, or hold a new judge's nickname.
@@ -227,7 +229,11 @@ pub fn People.sign_in(edit self, id: ClientId, judge: Folded) -> Bool {
 }
 
 pub fn People.signed_in_as(self, judge: Folded) -> List<ClientId> {
-  @signed_in.keys_where((_, each) => each == judge)
+  claim every id: ClientId { result.has(id) == (@signed_in.get(id) == judge) }
+
+  found = @signed_in.keys_where((_, each) => each == judge)
+  prove every id in found { @signed_in.get(id) == judge }
+  found
 }
 
 // Those who can't stay connected once these are the judges' passwords. The newest come first, so

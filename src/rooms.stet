@@ -360,7 +360,43 @@ pub spec fn look_alike(a: Rooms, b: Rooms, id: ClientId, signed_in: SignedIn) ->
   }
 }
 
+// A room stays just as it was if it's ordinary and isn't drawn, or its chair and its other
+// panelists are the same. Any other starts afresh.
+pub spec fn follows_draw(before: Rooms, after: Rooms, draw: Draw) -> Bool {
+  every key: Folded {
+    if before.has_drawn_panel(key, draw) {
+      identical(after.by_name.get(key), before.by_name.get(key))
+    } else {
+      after.is_fresh(key, draw)
+    }
+  }
+}
+
+spec fn Rooms.has_drawn_panel(self, key: Folded, draw: Draw) -> Bool {
+  if draw.panels.get(key) is some(drawn) {
+    @panel(key) is some(panel) and panel.chair == drawn.chair and panel.others == drawn.others
+  } else {
+    @panel(key) is none
+  }
+}
+
+// If it's drawn, the room has that panel and nothing else. If not, there's no such room.
+pub spec fn Rooms.is_fresh(self, key: Folded, draw: Draw) -> Bool {
+  if @by_name.get(key) is some(room) {
+    room.panel is not none
+      and identical(room.panel, draw.panels.get(key))
+      and room.members.is_empty()
+      and room.invited.is_empty()
+      and room.topic.is_empty()
+      and not room.is_topic_locked
+  } else {
+    not draw.panels.has(key)
+  }
+}
+
 pub fn Rooms.new(draw: Draw) -> Rooms {
+  claim every key: Folded { result.is_fresh(key, draw) }
+
   var rooms = Rooms {}
   _ = rooms.redraw(draw)
   rooms
@@ -380,6 +416,20 @@ pub fn Rooms.apply(
   claim only_chairs_ruled(old self, self, actor, signed_in)
   claim every other: Folded {
     other == fold(name) or identical(@by_name.get(other), (old @by_name).get(other))
+  }
+
+  claim identical(@panel(fold(name)), (old self).panel(fold(name)))
+
+  // In a panel room, someone's coming in is all that decides whether they chair it.
+  claim every id: ClientId {
+    if @panel(fold(name)) is not none and @is_member(fold(name), id) {
+      @is_chair(fold(name), id)
+        == ((old self).is_chair(fold(name), id)
+          or (id == actor
+            and action is :join
+            and succeeds
+            and @is_drawn_chair(fold(name), id, signed_in)))
+    }
   }
 
   claim if fails { identical(self, old self) }
@@ -473,18 +523,69 @@ pub data Redrawn { ended: List<Room>, begun: List<Frozen<Panel>> }
 
 // A room whose panel is new, changed or gone ends, and each panel with no room gets an empty one.
 pub fn Rooms.redraw(edit self, draw: Draw) -> Redrawn {
+  claim follows_draw(old self, self, draw)
+
+  ended = @end_outdated(draw)
+  Redrawn { ended, begun: @begin_missing(draw) }
+}
+
+fn Rooms.end_outdated(edit self, draw: Draw) -> List<Room> {
+  claim every key: Folded {
+    if (old self).has_drawn_panel(key, draw) {
+      identical(@by_name.get(key), (old @by_name).get(key))
+    } else {
+      not @exists(key)
+    }
+  }
+
   outdated = @names_where(room => not is_same_panel(room.panel, draw.panels.get(fold(room.name))))
+  prove every name in outdated { not @has_drawn_panel(fold(name), draw) }
+  prove every key: Folded {
+    if @exists(key) and not @has_drawn_panel(key, draw) { outdated.has(key.bytes) }
+  }
+
   ended = outdated.map(name => copy @by_name.at(fold(name)))
-  for name in outdated { @by_name.remove(fold(name)) }
+  for at, name in outdated {
+    invariant every key: Folded {
+      if outdated[..at].has(key.bytes) {
+        not @exists(key)
+      } else {
+        identical(@by_name.get(key), (old @by_name).get(key))
+      }
+    }
+
+    @by_name.remove(fold(name))
+  }
+
+  prove every key: Folded { fold(key.bytes) == key } by { names.folding_again_changes_nothing(key) }
+  ended
+}
+
+fn Rooms.begin_missing(edit self, draw: Draw) -> List<Frozen<Panel>> {
+  claim every key: Folded {
+    if (old self).exists(key) {
+      identical(@by_name.get(key), (old @by_name).get(key))
+    } else {
+      @is_fresh(key, draw)
+    }
+  }
 
   var begun = List<Frozen<Panel>>()
-  for key, panel in draw.panels {
-    if @by_name.has(key) { continue }
-    @by_name.put(key, Room.for_panel(panel))
+  for room, panel in draw.panels {
+    invariant every key: Folded {
+      if (old self).exists(key) or _rest.has(key) {
+        identical(@by_name.get(key), (old @by_name).get(key))
+      } else {
+        @is_fresh(key, draw)
+      }
+    }
+
+    if @by_name.has(room) { continue }
+    @by_name.put(room, Room.for_panel(panel))
     begun.push(panel)
   }
 
-  Redrawn { ended, begun }
+  begun
 }
 
 // The only way for anyone but a chair to look at a room. To an outsider, a closed one looks as if
