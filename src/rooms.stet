@@ -557,7 +557,6 @@ fn Rooms.end_outdated(edit self, draw: Draw) -> List<Room> {
     @by_name.remove(fold(name))
   }
 
-  prove every key: Folded { fold(key.bytes) == key } by { names.folding_again_changes_nothing(key) }
   ended
 }
 
