@@ -42,6 +42,13 @@ pub fn questions_give_nothing_away(
 
   first = a.handle(asker, command)
   second = b.handle(asker, command)
+
+  // The search is too long unless it takes a few commands at a time.
+  prove if command is :names(_) { identical(first, second) }
+  prove if command is :list(_) { identical(first, second) }
+  prove if command is :who(_) | :whois(_) { identical(first, second) }
+  prove if command is :guests(_) { identical(first, second) }
+  prove if command is :topic(_) | :room_modes(_) { identical(first, second) }
   proof_only(identical(first, second))
 }
 
@@ -76,6 +83,10 @@ pub fn refusals_give_nothing_away(
   prove if command is :join(_) { identical(first, second) }
   prove if command is :part(_, _) { identical(first, second) }
   prove if command is :privmsg(_, _) { identical(first, second) }
+  prove if command is :notice(room, _) and names.is_room_name(room) {
+    first.is_empty() and second.is_empty()
+  }
+
   prove if command is :notice(_, _) { identical(first, second) }
   prove if command is :set_topic(_, _) { identical(first, second) }
   prove if command is :invite(_, _) { identical(first, second) }
