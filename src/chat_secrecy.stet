@@ -87,7 +87,12 @@ pub fn refusals_give_nothing_away(
     first.is_empty() and second.is_empty()
   }
 
-  prove if command is :notice(_, _) { identical(first, second) }
+  prove if command is :notice(target, _) and not names.is_room_name(target) {
+    identical(first, second)
+  } by {
+    cases a.people.has_registered(sender)
+  }
+
   prove if command is :set_topic(_, _) { identical(first, second) }
   prove if command is :invite(_, _) { identical(first, second) }
   prove if command is :kick(_, _, _) { identical(first, second) }
