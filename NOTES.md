@@ -1,11 +1,12 @@
 # Notes
 
 ## Open questions
-- **Should a full server make room for a judge?** It holds 1000 connections, and turns the next away
-  before it can send a password. So strangers can keep a judge from signing in, and with 1000 judges
-  connected, one whose link has died waits up to three minutes for it to be dropped.
-- **Should a judge be able to sit in more than 50 rooms?** The draw may seat them in any number, but
-  panel rooms count toward the 50 that one person can be in. They have to leave one to join another.
+- **Should what was said in a closed room be shown once it opens?** The ticket shows the last 20
+  messages to whoever joins, but after `-i` anyone could then read the deliberation, against rule 3 and
+  SPEC.md. So opening a room forgets what was said while it was closed, even for those who were there.
+- **Should a guest be shown what was said before they were invited?** They are, as the ticket says, since
+  whoever has joined is no outsider. So a trainee who's invited after a deliberation reads the end of it,
+  and a panel room's chair has no command to forget it first.
 
 ## Rules that must always hold
 1. Names that differ only by case are the same name everywhere, and `{}|^` are the lowercase of
@@ -28,6 +29,9 @@
 12. Nobody gets my drawn nickname or seats without my password, and the server never shows a password.
 13. Whatever other clients have done, once I've signed in again I can rejoin my room, and chair it if
     I'm drawn to.
+14. Each message that I'm shown on joining was really said in that room, under that nickname, and in
+    that order.
+15. A message that's sent just as I join reaches me once, either among the recent ones or as it's said.
 
 ## Other rules
 Names and accounts
@@ -53,7 +57,7 @@ Signing in
   or signed in gets 433 for a judge's nickname, even an absent judge's.
 
 Panel rooms
-- They exist and are closed even when empty, keeping their topic and `+t`.
+- They exist and are closed even when empty, keeping their topic, `+t` and messages.
 - Panelists can join uninvited, any number of times, and are outsiders until then. The chair's
   invitation to one is passed on, and records nothing.
 - The drawn chair chairs it whenever present. Those already there get `MODE #room +o` after the JOIN.
@@ -67,7 +71,7 @@ The next round
   with the reason `Draw changed`. So is whoever holds a new judge's nickname, registered or not. The
   newest connection goes first.
 - Next, each room whose panel is new, changed or gone is emptied, even an ordinary room of that name.
-  Each member gets just their own KICK, from the server. Its topic, `+t` and invitations end.
+  Each member gets just their own KICK, from the server. Its topic, `+t`, invitations and messages end.
 - Last, judges get the NOTICE for each new or changed panel of theirs, or after the welcome if that's
   still to come.
 - Respelling names or reordering the other panelists is no change, so the room keeps its old spelling.
@@ -75,7 +79,16 @@ The next round
 Rooms
 - `+i` by itself puts nobody out.
 - An ordinary room ends with its last member. Whoever joins that name next chairs a new, open room,
-  with none of the old one's topic or invitations.
+  with none of the old one's topic, invitations or messages.
+
+Recent messages
+- A room keeps the last 20 PRIVMSGs and NOTICEs that it accepted, even from someone who was alone there.
+- Whoever joins is shown them straight after the 366, oldest first, whoever wrote them or has seen them.
+  A JOIN that's refused, or of a room that one is already in, shows none.
+- Each is `:judge.room NOTICE #room :<nick> text`, with the room's own spelling and the nickname that
+  the sender had then. A line that's too long loses its end.
+- Opening a room forgets those that were said while it was closed. Earlier ones stay, unless they had
+  already dropped out of the last 20.
 
 Chairs
 - The first to join an ordinary room chairs it, and a chair appoints or removes others with `+o` and `-o`.
@@ -87,7 +100,8 @@ Chairs
 
 Clearing a room
 - KICK of a nickname means whoever has it now. `*` may stand wherever KICK takes a nickname, and clears
-  the room, open or closed, with nobody's command in between. Its chairs, panel, topic and modes stay.
+  the room, open or closed, with nobody's command in between. Its chairs, panel, topic, modes and
+  messages stay.
 - Members go in the order that they joined. Each gets an ordinary KICK line, as do those still in the
   room. The reason is the chair's nickname if none is given.
 - That chair then gets a NOTICE for each guest, and guests are told nothing. If there's nobody to put
@@ -125,7 +139,8 @@ Slow, noisy and silent clients
 
 Sizes
 - The server holds 1000 connections, or fewer if memory is short, and 2000 rooms besides the panel
-  rooms. One person can be in 50, of either kind.
+  rooms. One person can be in 50, of either kind, however many they're drawn in.
+- A full server turns everyone away alike, even a judge.
 - A nickname may have 30 characters, where the RFC has 9. It's reserved from the moment of NICK.
 - A room's name begins with `#` or `&`, and may have 50 bytes.
 - A topic is cut to 300 bytes, and a user name to 10, with `_` for all but letters, digits, `-` and `.`.
