@@ -48,7 +48,7 @@ fn Chat.join(edit self, sender: ClientId, room: [u8]) -> List<Post> fails Refusa
   var posts: List<Post> = [@announce(sender, outcome, "JOIN")]
   posts.append(@announce_successor(outcome, sender))
   if @has_topic(sender, room) { posts.append(@topic(sender, room)) }
-  posts + @names(sender, room)
+  posts + @names(sender, room) + @recent_messages(sender, room)
 }
 
 fn Chat.part(edit self, sender: ClientId, room: [u8], reason: [u8]?) -> List<Post> fails Refusal {
@@ -111,7 +111,8 @@ fn Chat.say(edit self, sender: ClientId, verb: Str, target: [u8], text: [u8]) ->
   }
 
   if names.is_room_name(target) {
-    post = @announce(sender, @act(sender, target, :speak), verb, [], text)
+    outcome = @act(sender, target, :speak(@people.at(sender).name(), text))
+    post = @announce(sender, outcome, verb, [], text)
     return [Post { ..post, to: post.to.filter(id => id != sender) }]
   }
 

@@ -10,6 +10,17 @@ fn Chat.names(self, asker: ClientId, name: [u8]) -> List<Post> {
   @reply_with_list(asker, "353", ["=", room.name], nicks) + [@reply(asker, "366", [room.name], end)]
 }
 
+// These come from the server, so that nobody takes one for something just said.
+fn Chat.recent_messages(self, asker: ClientId, name: [u8]) -> List<Post> {
+  claim every post in result { is_reply(post, asker) }
+
+  room = @rooms.find(name, asker) else panic("whoever has joined a room can see it")
+  room.messages.map(message => {
+    text = concat(["<", message.nick, "> ", message.text])
+    Post { to: [asker], line: Line(server_name, "NOTICE", [room.name], text) }
+  })
+}
+
 fn Chat.list(self, asker: ClientId, wanted: [List<u8>]) -> List<Post> {
   claim every post in result { is_reply(post, asker) }
 

@@ -11,6 +11,14 @@ import ./refusal { Problem }
 
 pub const max_rooms = 2000  // This leaves out the panel rooms.
 pub const max_rooms_each = 50
+const max_messages = 20
+
+// A PRIVMSG or NOTICE that a room accepted.
+pub data Message {
+  nick: List<u8>,  // its sender's, at the time
+  text: List<u8>,
+  is_secret: Bool,  // It was said while the room was closed.
+}
 
 pub type Room {
   pub readonly name: List<u8>,          // as its first member or its panel spelled it
@@ -22,6 +30,9 @@ pub type Room {
   pub readonly is_topic_secret: Bool = false,  // It was set while the room was closed.
   pub readonly is_topic_locked: Bool = false,  // to all but chairs
   pub readonly panel: Frozen<Panel>? = none,   // An ordinary room has none.
+
+  // The latest, oldest first. They're frozen because each action copies the room.
+  pub readonly messages: List<Frozen<Message>> = [],
 }
   // Its chairs are members, and an ordinary room has one for as long as anyone is in it.
   claim every id in @chairs { @members.has(id) }
@@ -39,10 +50,13 @@ pub type Room {
   // A topic that was set in private is gone once the room is open.
   claim @is_closed or not @is_topic_secret
 
+  // So is all that was said in private.
+  claim @is_closed or every message in @messages { not message.is_secret }
+
 pub type Action =
   | join
   | leave
-  | speak
+  | speak(nick: List<u8>, text: List<u8>)
   | invite(ClientId)
   | decline  // gives up the actor's own invitation
   | uninvite(ClientId)
@@ -98,7 +112,7 @@ fn Room.objection(self, actor: ClientId, action: Action, signed_in: SignedIn) ->
     :join if @is_panelist(actor, signed_in) => none
     :join => if @is_closed and not @invited.has(actor) { :invite_only } else { none }
     :decline => none
-    :speak => if is_member { none } else { :cannot_send }
+    :speak(_, _) => if is_member { none } else { :cannot_send }
     _ if not is_member => :not_in_room
     :leave => none
     :invite(target) if @members.has(target) => :already_in_room
@@ -141,7 +155,10 @@ fn Room.apply(edit self, actor: ClientId, action: Action, signed_in: SignedIn) -
       if @is_drawn_chair(actor, signed_in) and @chairs.add(actor) { outcome.successor = actor }
     }
     :leave => outcome.successor = @remove(actor)
-    :speak => {}
+    :speak(nick, text) => {
+      @messages.push(Frozen.of(Message { nick, text, is_secret: @is_closed }))
+      if @messages.size > max_messages { _ = @messages.remove(0) }
+    }
     // Any member may suggest an open room, but that mustn't let the guest in once it has closed.
     :invite(target) => if @chairs.has(actor) and not @is_panelist(target, signed_in) {
       @invited[target] = actor
@@ -174,13 +191,14 @@ fn Room.apply(edit self, actor: ClientId, action: Action, signed_in: SignedIn) -
   outcome
 }
 
-// Nothing of a deliberation outlasts it: neither its invitations, nor a topic that was set during
-// it.
+// Nothing of a deliberation outlasts it: neither its invitations, nor its messages, nor a topic
+// that was set during it.
 fn Room.open(edit self) {
   proved require @panel is none
 
   @is_closed = false
   @invited.clear()
+  @messages.retain(message => not message.is_secret)
   if @is_topic_secret { @topic = [] }
   @is_topic_secret = false
 }
@@ -447,7 +465,7 @@ pub fn Rooms.apply(
       :join if (old self).is_panelist(fold(name), actor, signed_in) => succeeds
       :join => (old self).is_guest(fold(name), actor) or fails :invite_only
       :decline => succeeds
-      :speak => fails :cannot_send
+      :speak(_, _) => fails :cannot_send
       else => fails :not_in_room
     }
   }
