@@ -87,8 +87,8 @@ Recent messages
   A JOIN that's refused, or of a room that one is already in, shows none.
 - Each is `:judge.room NOTICE #room :<nick> text`, with the room's own spelling and the nickname that
   the sender had then. A line that's too long loses its end.
-- Opening a room forgets those that were said while it was closed. Earlier ones stay, unless they had
-  already dropped out of the last 20.
+- Opening a room forgets those that were said while it was closed, and they no longer count toward
+  the 20. Earlier ones stay, unless they had already dropped out of the last 20.
 
 Chairs
 - The first to join an ordinary room chairs it, and a chair appoints or removes others with `+o` and `-o`.

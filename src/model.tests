@@ -1,5 +1,6 @@
 // Plays random sessions on the chat and on a plain model of SPEC.md and NOTES.md. After each step,
-// they must agree on each line that the others heard, and on what everyone can see of each room.
+// they must agree on each line that the others heard, on the messages that a JOIN shows, and on
+// what everyone can see of each room.
 import random
 import ./helpers { Venue, reply_text }
 
@@ -47,6 +48,9 @@ data Told { to: List<Int>, line: Text }
 
 data Invitation { guest: Int, chair: Int }
 
+// `line` is how it's shown to whoever joins.
+data Said { line: Text, was_closed: Bool }
+
 data ModelRoom {
   name: Text = "",
   members: List<Int> = [],
@@ -56,7 +60,8 @@ data ModelRoom {
   topic: Text = "",
   is_topic_secret: Bool = false,
   is_topic_locked: Bool = false,
-  panel: List<Int> = [],  // rows of nick_spellings, with the chair's first
+  panel: List<Int> = [],        // rows of nick_spellings, with the chair's first
+  transcript: List<Said> = [],  // oldest first
 }
 
 // Each row of nick_spellings that's drawn has a password, and each room has a panel or an empty
@@ -72,6 +77,8 @@ data Model {
 }
 
 fn ModelRoom.exists(self) -> Bool { not @members.is_empty() or not @panel.is_empty() }
+
+fn ModelRoom.recent(self) -> List<Text> { @transcript.last_items(20).map(said => copy said.line) }
 
 // `nicks` has each judge's nickname.
 fn ModelRoom.drop(edit self, judge: Int, nicks: [Text]) -> List<Told> {
@@ -238,7 +245,11 @@ fn ModelRoom.play(
       afterward = @drop(judge, nicks)
       "PART {name} :{step.text}"
     }
-    (:say, _) => "{step.verb} {name} :{step.text}"
+    (:say, _) => {
+      line = "NOTICE {name} :<{nicks[judge]}> {step.text}"
+      @transcript.push(Said { line, was_closed: @is_closed })
+      "{step.verb} {name} :{step.text}"
+    }
     (:topic, _) if is_chair or not @is_topic_locked => {
       @topic = step.text
       @is_topic_secret = @is_closed
@@ -250,6 +261,7 @@ fn ModelRoom.play(
     }
     (:open, _) if is_chair and is_ordinary => {
       if @is_closed { @invitations = [] }
+      @transcript = @transcript.last_items(20).filter(each => not each.was_closed)
       if @is_topic_secret {
         @topic = ""
         afterward = [Told { to: present, line: ":{nicks[judge]} TOPIC {name} :" }]
@@ -441,13 +453,14 @@ fn expect_agreement(edit venue: Venue, edit model: Model, told: [Told], actor: I
   for judge in 0..judges { expect_same_view(edit venue, model, judge) }
 }
 
-fn play_a_session(seed: Int, has_draws: Bool) {
+fn play_a_session(seed: Int, has_draws: Bool, extra_moves: [Move] = []) {
   var rng = random.new(seed)
   var model = Model { nicks: [0, 1, 2, 3], rooms: [ModelRoom {}, ModelRoom {}] }, venue = Venue([])
   connect_the_rest(edit venue, edit model)
 
   // With more of these, rooms fill up and close.
-  moves: List<Move> = List.filled(6, Move.join) + [:invite, :invite, :invite, :close] + Move.all
+  moves: List<Move> =
+    List.filled(6, Move.join) + [:invite, :invite, :invite, :close] + Move.all + extra_moves
   for turn in 0..400 {
     if has_draws and turn % 50 == 0 {
       (draw, spelling) = (model.next_draw(edit rng), rng.below(2))
@@ -468,8 +481,17 @@ fn play_a_session(seed: Int, has_draws: Bool) {
       text: "text {turn}",
     }
 
-    for line in model.lines_for(step) { _ = venue.send("{step.judge}", line) }
+    replies = model.lines_for(step).flat_map(line => venue.send("{step.judge}", line))
+    was_outside = not model.rooms[step.room].members.has(step.judge)
     told = model.play(step)
+    room = model.rooms[step.room]
+    shown: List<Text> = if was_outside and room.members.has(step.judge) {
+      room.recent()
+    } else {
+      []
+    }
+
+    expect replies.filter(line => line.starts_with("NOTICE #")) == shown
     expect_agreement(edit venue, edit model, told, step.judge)
   }
 }
@@ -482,4 +504,10 @@ test "the chat agrees with a plain model" {
 test "the chat agrees with a plain model from one draw to the next" {
   set_time_limit(120s)
   play_a_session(each(0..40), has_draws: true)
+}
+
+test "the chat agrees with a plain model when much is said" {
+  set_time_limit(120s)
+  talk = List.filled(30, Move.say) + [:part, :part, :close, :open, :open]
+  play_a_session(each(0..10), has_draws: each(false, true), extra_moves: talk)
 }

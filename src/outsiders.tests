@@ -100,13 +100,14 @@ fn asks_in(line: Str) -> Bool {
   ["JOIN #r[", "JOIN #R\{", "JOIN #x,#r["].any(start => line.starts_with(start))
 }
 
-// The closed rooms of these two servers differ in members, chairs, guests, topic and modes. Each
-// line goes to fresh copies of them, so that Eve still has her standing when she sends it.
+// The closed rooms of these two servers differ in members, chairs, guests, topic, modes and talk.
+// Each line goes to fresh copies of them, so that Eve still has her standing when she sends it.
 test "no kind of outsider can tell two closed rooms apart, unless they use an invitation" {
   set_time_limit(120s)
   standing = each(Standing.all)
   var first = venue_where_eve_is(standing), second = venue_where_eve_is(standing)
   first.play(["ann: INVITE bob #r[", "bob: JOIN #r[", "ann: INVITE cy #r[", "ann: TOPIC #r[ :aff"])
+  first.play(["ann: PRIVMSG #r[ :secret"])
   second.play(["ann: KICK #r[ bob", "ann: INVITE cy #r[", "cy: JOIN #r["])
 
   // Eve's invitation would end if Ann left.
@@ -154,7 +155,7 @@ test "no outsider can tell two panel rooms apart, unless they use their seat" {
   first.redraw(sample_draw.replace("#r[1] ann bob", "#r[ ann"))
   second.redraw(sample_draw.replace("#r[1] ann bob", "#r[ bob ann"))
   first.play(["ann: JOIN #r[", "ann: TOPIC #r[ :aff", "ann: MODE #r[ +t", "ann: INVITE bob #r["])
-  first.play(["ann: INVITE tim #r[", "tim: JOIN #r["])
+  first.play(["ann: INVITE tim #r[", "tim: JOIN #r[", "ann: PRIVMSG #r[ :secret"])
   if each(false, true) {
     first.play(["bob: QUIT"])
     second.play(["bob: QUIT"])

@@ -95,6 +95,14 @@ test "opening a room forgets what was said while it was closed, and nothing else
   expect join(edit venue, "tim", "#a") == public
 }
 
+test "forgotten messages free their places, but bring back none that they pushed out" {
+  var venue = one_panel()
+  venue.play(["ann: JOIN #a", "ann: PRIVMSG #a :one", "ann: PRIVMSG #a :two", "ann: MODE #a +i"])
+  for _ in 0..19 { venue.play(["ann: PRIVMSG #a :secret"]) }
+  venue.play(["ann: MODE #a -i", "ann: PRIVMSG #a :three"])
+  expect join(edit venue, "eve", "#a") == ["NOTICE #a :<ann> two", "NOTICE #a :<ann> three"]
+}
+
 test "whoever takes the name of a closed room that has emptied is shown nothing" {
   var venue = one_panel()
   venue.play(["ann: JOIN #a", "ann: MODE #a +i", "ann: PRIVMSG #a :secret"])
