@@ -527,3 +527,39 @@ test "someone who joins just as the draw changes is put out again, or never gets
     expect send("di", "JOIN #r[1]\r\nNAMES #r[1]\r\n").contains(" 353 di = #r[1] :di\r\n")
   })
 }
+
+test "a recent message that's too long loses its end, and no half of a character is left"
+    with scenarios {
+  (letter, sent, shown) = each(("x", 490, 477), ("é", 245, 238))
+  with_draw(() => {
+    for nick in ["eve", "tim"] { register(nick) }
+    _ = send("eve", "JOIN #lobby\r\nPRIVMSG #lobby :{letter.repeat(sent)}\r\n")
+    expect send("tim", "JOIN #lobby\r\n")
+      .ends_with("NAMES list\r\n:judge.room NOTICE #lobby :<eve> {letter.repeat(shown)}\r\n")
+  })
+}
+
+test "those who join while a room is talking get each message once, in order" with scenarios {
+  with_server(() => {
+    for nick in ["ann", "bob", "eve"] { register(nick) }
+    _ = send("ann", "JOIN #a\r\n")
+    turns: List<(Str, Text)> = [
+      ("ann", List.filled_by(6, i => "PRIVMSG #a :m{i}\r\n").join("")),
+      ("bob", "JOIN #a\r\n"),
+      ("eve", "PING x\r\nPING y\r\nJOIN #a\r\n"),
+    ]
+    replies = simulate(only: [], () => tasks.map(turns, ((nick, text)) => send(nick, text)))
+    for heard in [replies[1] + receive("bob"), replies[2] + receive("eve")] {
+      missed = heard.count(" NOTICE ")
+      lines = heard.lines().map(line => copy line)
+      expect lines.filter(line => line.contains(" NOTICE ") or line.contains(" PRIVMSG "))
+        == List.filled_by(6, i => {
+          if i < missed {
+            ":judge.room NOTICE #a :<ann> m{i}"
+          } else {
+            ":ann!u@127.0.0.1 PRIVMSG #a :m{i}"
+          }
+        })
+    }
+  })
+}

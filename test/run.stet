@@ -195,6 +195,39 @@ fn dismiss_every_judge(server: exec.Child, edit judges: List<Judge>) {
   tasks.each(edit judges, (_, judge) => _ = judge.read_until("ERROR :Closing link: Draw changed"))
 }
 
+fn own_rooms(number: Int) -> List<Text> { ["#{number}a", "#{number}b"] }
+
+fn message(room: Str, number: Int) -> Text { "{room} {number} ".pad_end(400, 'x') }
+
+// This leaves 20 messages in each of 2000 rooms.
+fn talk_in_every_room(edit judges: List<Judge>) {
+  tasks.each(
+    edit judges,
+    (number, judge) => for room in own_rooms(number) {
+      lines = List.filled_by(20, i => "PRIVMSG {room} :{message(room, i)}")
+      _ = judge.ask("JOIN {room}\r\n{lines.join("\r\n")}")
+    },
+  )
+}
+
+fn Judge.catch_up(edit self, founders: [Int]) {
+  expected = founders.flat_map(founder => own_rooms(founder).flat_map(room => {
+    List.filled_by(20, i => ":judge.room NOTICE {room} :<{nick(founder)}> {message(room, i)}")
+  }))
+
+  heard = @ask("JOIN {founders.flat_map(own_rooms).join(",")}")
+  insist(heard.filter(line => line.contains(" NOTICE ")) == expected, "all are shown, in order")
+}
+
+// Each judge joins the next one's rooms, and then the first joins enough at once to be in 50.
+fn join_late(edit judges: List<Judge>) {
+  tasks.each(edit judges, (number, judge) => judge.catch_up([(number + 1) % max_clients]))
+  judges[0].catch_up(List.filled_by(23, i => i + 2))
+  for edit judge in judges {
+    insist(judge.ask("PONG x").all(line => line.contains(" JOIN ")), "nobody is disconnected")
+  }
+}
+
 fn timed<E>(what: Str, work: fn() fails E) {
   start = Clock.monotonic()
   work()
@@ -237,8 +270,17 @@ fn run_two_rounds(port: net.Port) {
   insist(exec.stop(server, :term, 10s) is :exited(0), "it stops cleanly")
 }
 
+fn run_with_late_arrivals(port: net.Port) {
+  server = start(port, has_draw: false)
+  var judges = fill_the_server(port)
+  timed("talk in every room", () => talk_in_every_room(edit judges))
+  timed("joining late", () => join_late(edit judges))
+  insist(exec.stop(server, :term, 10s) is :exited(0), "it stops cleanly")
+}
+
 fn main() {
   port = settings.port("PORT") else panic("PORT isn't set")
   run_with_no_draw(port)
   run_two_rounds(port)
+  run_with_late_arrivals(port)
 }
