@@ -103,6 +103,10 @@ pub fn Chat.handle(edit self, sender: ClientId, command: Command) -> List<Post> 
     listed_the_guests(result, old self, sender, room)
   }
 
+  claim if command is :join(room) {
+    showed_the_messages(result, old @rooms, @rooms, sender, fold(room))
+  }
+
   // Nobody can rename anyone else, or take them off the server.
   claim @people.is_same_but_for(old @people, sender)
   claim signed_in_as_asked(old self, @people, sender, command)
@@ -138,6 +142,14 @@ fn Chat.run(edit self, sender: ClientId, command: Command) -> List<Post> fails R
       listed_the_guests(result, old self, sender, room)
     } else {
       not (old @rooms).is_chair(fold(room), sender)
+    }
+  }
+
+  claim if command is :join(room) {
+    if succeeds {
+      showed_the_messages(result, old @rooms, @rooms, sender, fold(room))
+    } else {
+      identical(@rooms, old @rooms)
     }
   }
 
@@ -201,11 +213,16 @@ fn Chat.set_nick(edit self, sender: ClientId, nick: [u8]) -> List<Post> fails Re
 }
 
 fn Chat.set_profile(edit self, sender: ClientId, profile: Profile) -> List<Post> {
+  claim @people.is_same_but_for(old @people, sender)
+  claim signed_in_as_asked(old self, @people, sender, :user(profile))
+
   @people.set_profile(sender, profile)
   @welcome_if_registered(sender)
 }
 
 fn Chat.welcome_if_registered(self, id: ClientId) -> List<Post> {
+  claim every post in result { is_reply(post, id) }
+
   if not @is_registered(id) { return [] }
   source = @people.at(id).source()
   features = [

@@ -42,6 +42,11 @@ fn Chat.join(edit self, sender: ClientId, room: [u8]) -> List<Post> fails Refusa
   claim did_as_asked(old self, @rooms, sender, :join(room))
   claim obeyed(old self, @rooms, sender, :join(room))
   claim if succeeds { told_rightly(result, old self, sender, :join(room)) }
+  claim if succeeds {
+    showed_the_messages(result, old @rooms, @rooms, sender, fold(room))
+  } else {
+    identical(@rooms, old @rooms)
+  }
 
   if @rooms.find(room, sender) is some(found) and found.members.has(sender) { return [] }
   outcome = @act(sender, room, :join)

@@ -58,6 +58,49 @@ spec fn is_listening(before: Chat, sender: ClientId, target: [u8], id: ClientId)
     and before.rooms.is_member(fold(target), id)
 }
 
+// A JOIN that lets someone in ends with a 366 and then the room's messages, in order, for them
+// alone. No JOIN sends any other NOTICE.
+spec fn showed_the_messages(
+  posts: [Post],
+  before: Rooms,
+  after: Rooms,
+  joiner: ClientId,
+  key: Folded,
+) -> Bool {
+  opaque
+
+  if before.is_member(key, joiner) or not after.is_member(key, joiner) {
+    return has_no_notice(posts)
+  }
+
+  start = posts.size - before.messages(key).size
+  start > 0
+    and has_no_notice(posts[..start])
+    and posts[start - 1].line.parts.verb == "366"
+    and quotes_each(posts[start..], before.messages(key), joiner, key)
+}
+
+spec fn has_no_notice(posts: [Post]) -> Bool {
+  every post in posts { post.line.parts.verb != "NOTICE" }
+}
+
+spec fn quotes_each(
+  posts: [Post],
+  messages: [Frozen<rooms.Message>],
+  joiner: ClientId,
+  key: Folded,
+) -> Bool {
+  posts.size == messages.size and every i in 0..posts.size {
+    parts = posts[i].line.parts
+    is_reply(posts[i], joiner)
+      and parts.verb == "NOTICE"
+      and parts.words.size == 1
+      and fold(parts.words[0]) == key
+      and parts.text is some(text)
+      and text == "<" + messages[i].nick + "> " + messages[i].text
+  }
+}
+
 // A chair is shown everyone who holds an invitation, and nobody else. Anyone else is shown no
 // guest.
 spec fn listed_the_guests(posts: [Post], before: Chat, asker: ClientId, room: [u8]) -> Bool {

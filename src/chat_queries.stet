@@ -3,6 +3,7 @@ part of chat
 
 fn Chat.names(self, asker: ClientId, name: [u8]) -> List<Post> {
   claim every post in result { is_reply(post, asker) }
+  claim has_no_notice(result) and result.last() is some(last) and last.line.parts.verb == "366"
 
   end = "End of NAMES list"
   room = @rooms.find(name, asker) else return [@reply(asker, "366", [wire.as_word(name)], end)]
@@ -13,6 +14,7 @@ fn Chat.names(self, asker: ClientId, name: [u8]) -> List<Post> {
 // These come from the server, so that nobody takes one for something just said.
 fn Chat.recent_messages(self, asker: ClientId, name: [u8]) -> List<Post> {
   claim every post in result { is_reply(post, asker) }
+  claim quotes_each(result, @rooms.messages(fold(name)), asker, fold(name))
 
   room = @rooms.find(name, asker) else panic("whoever has joined a room can see it")
   room.messages.map(message => {
@@ -75,6 +77,10 @@ fn Chat.whois(self, asker: ClientId, nick: [u8]) -> List<Post> {
 }
 
 fn Chat.topic(self, asker: ClientId, name: [u8]) -> List<Post> fails Refusal {
+  claim if succeeds {
+    every post in result { is_reply(post, asker) }
+  }
+
   room = @look_at(asker, name)
   if room.topic.is_empty() {
     return [@reply(asker, "331", [room.name], "No topic is set")]
@@ -88,6 +94,10 @@ fn Chat.has_topic(self, asker: ClientId, name: [u8]) -> Bool {
 }
 
 fn Chat.room_modes(self, asker: ClientId, name: [u8]) -> List<Post> fails Refusal {
+  claim if succeeds {
+    every post in result { is_reply(post, asker) }
+  }
+
   room = @look_at(asker, name)
   flags = "+{if room.is_closed { "i" } else { "" }}n{if room.is_topic_locked { "t" } else { "" }}"
   [@reply(asker, "324", [room.name, flags])]
@@ -110,6 +120,10 @@ fn Chat.guests(self, asker: ClientId, name: [u8]) -> List<Post> fails Refusal {
 
 // There are no user modes but +o, which the RFC says that nobody can give themselves.
 fn Chat.user_modes(self, asker: ClientId, nick: [u8], flags: [u8]) -> List<Post> fails Refusal {
+  claim if succeeds {
+    every post in result { is_reply(post, asker) }
+  }
+
   if @find_person(nick) != asker { fail Refusal(:not_your_mode) }
   if flags.any(flag => flag is not '+' | '-' | 'o' | 'O') { fail Refusal(:unknown_user_mode) }
   [@reply(asker, "221", ["+"])]
@@ -132,7 +146,7 @@ fn Chat.reply_with_list(
   words: [[u8]],
   items: [List<u8>],
 ) -> List<Post> {
-  claim every post in result { is_reply(post, to) }
+  claim every post in result { is_reply(post, to) and post.line.parts.verb == code }
 
   width = wire.max_line_size - @reply(to, code, words, "").line.bytes.size
   var texts = List<List<u8>>()

@@ -62,6 +62,7 @@ spec fn did_as_asked(before: Chat, after: Rooms, sender: ClientId, command: Comm
     and seated_as_asked(before, after, sender, command)
     and chaired_as_asked(before, after, sender, command)
     and published_as_asked(before.rooms, after, command)
+    and remembered_as_asked(before, after, sender, command)
 }
 
 // Until it empties, a room stays closed or open unless one of its chairs asks for the other. A new
@@ -155,6 +156,43 @@ spec fn published_as_asked(before: Rooms, after: Rooms, command: Command) -> Boo
         and fold(room) == key
         and topic == after.public_topic(key)
     }
+  }
+}
+
+// A member's message goes after the room's last 19, under the nickname that they have now. Nothing
+// else changes a room's messages, until it ends, or opens and forgets those said while it was
+// closed.
+spec fn remembered_as_asked(
+  before: Chat,
+  after: Rooms,
+  sender: ClientId,
+  command: Command,
+) -> Bool {
+  opaque
+
+  every key: Folded {
+    (earlier, now) = (before.rooms.messages(key), after.messages(key))
+    if text_for(command, key) is some(text) and before.rooms.is_member(key, sender) {
+      now.last() is some(newest)
+        and before.people.is_called(sender, newest.nick)
+        and newest.text == text
+        and newest.is_secret == before.rooms.is_closed(key)
+        and identical(now[..now.size - 1], earlier.last_items(19))
+    } else if not after.exists(key) {
+      true
+    } else if before.rooms.is_closed(key) and not after.is_closed(key) {
+      identical(now, rooms.without_secrets(earlier))
+    } else {
+      identical(now, earlier)
+    }
+  }
+}
+
+spec fn text_for(command: Command, key: Folded) -> List<u8>? {
+  match command {
+    :privmsg(room, text) | :notice(room, text) if names.is_room_name(room) and fold(room) == key =>
+      text
+    else => none
   }
 }
 

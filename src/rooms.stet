@@ -53,6 +53,8 @@ pub type Room {
   // So is all that was said in private.
   claim @is_closed or every message in @messages { not message.is_secret }
 
+  claim @messages.size <= 20
+
 pub type Action =
   | join
   | leave
@@ -275,6 +277,10 @@ pub spec fn Rooms.public_topic(self, key: Folded) -> List<u8> {
   }
 }
 
+pub spec fn Rooms.messages(self, key: Folded) -> List<Frozen<Message>> {
+  if @by_name.get(key) is some(room) { room.messages } else { [] }
+}
+
 pub spec fn Rooms.shuts_out(self, key: Folded, id: ClientId) -> Bool {
   @is_closed(key) and not @is_member(key, id)
 }
@@ -336,6 +342,7 @@ pub spec fn only_withdrew(before: Rooms, after: Rooms, actor: ClientId) -> Bool 
       and identical(after.panel(key), before.panel(key))
       and after.is_closed(key) == (before.is_closed(key) and after.exists(key))
       and (after.public_topic(key) == before.public_topic(key) or not after.exists(key))
+      and (identical(after.messages(key), before.messages(key)) or not after.exists(key))
       and (before.is_member(key, actor) or not after.is_member(key, actor))
       and (after.inviter(key, actor) == before.inviter(key, actor)
         or not after.is_guest(key, actor))
@@ -406,6 +413,7 @@ pub spec fn Rooms.is_fresh(self, key: Folded, draw: Draw) -> Bool {
       and room.members.is_empty()
       and room.invited.is_empty()
       and room.topic.is_empty()
+      and room.messages.is_empty()
       and not room.is_topic_locked
   } else {
     not draw.panels.has(key)
@@ -485,6 +493,15 @@ pub fn Rooms.apply(
     or (action is :set_topic(topic)
       and not (old self).is_closed(fold(name))
       and @public_topic(fold(name)) == topic)
+
+  claim if succeeds and @exists(fold(name)) {
+    follows_in_messages(
+      (old self).messages(fold(name)),
+      @messages(fold(name)),
+      action,
+      (old self).is_closed(fold(name)),
+    )
+  }
 
   claim if succeeds { fold(result.room_name) == fold(name) }
 

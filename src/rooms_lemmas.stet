@@ -12,6 +12,7 @@ spec fn follows(
   after.name == before.name
     and identical(after.panel, before.panel)
     and follows_in_settings(before, after, action)
+    and follows_in_messages(before.messages, after.messages, action, before.is_closed)
     and every id: ClientId { follows_for(before, after, actor, action, signed_in, id) }
 }
 
@@ -26,6 +27,25 @@ spec fn follows_in_settings(before: Room, after: Room, action: Action) -> Bool {
       and after.topic == before.topic
       and after.is_topic_secret == before.is_topic_secret
   }
+}
+
+spec fn follows_in_messages(
+  before: [Frozen<Message>],
+  after: [Frozen<Message>],
+  action: Action,
+  was_closed: Bool,
+) -> Bool {
+  match action {
+    :speak(nick, text) => after.last() is some(newest)
+      and newest.value == Message { nick, text, is_secret: was_closed }
+      and identical(after[..after.size - 1], before.last_items(19))
+    :set_closed(false) if was_closed => identical(after, without_secrets(before))
+    else => identical(after, before)
+  }
+}
+
+pub spec fn without_secrets(messages: [Frozen<Message>]) -> [Frozen<Message>] {
+  messages.filter(message => not message.is_secret)
 }
 
 spec fn follows_for(
