@@ -23,7 +23,7 @@ fn Chat.announce(
   text: [u8]? = none,
 ) -> Post {
   claim result.to == outcome.witnesses and @people.signs_as(actor, result.line.parts.source)
-  claim result.line.parts.words.first() == outcome.room_name
+  claim result.line.parts.verb == verb and result.line.parts.words.first() == outcome.room_name
 
   line = Line(@people.at(actor).source(), verb, preceded(outcome.room_name, words), text)
   Post { to: outcome.witnesses, line }
@@ -53,7 +53,11 @@ fn Chat.join(edit self, sender: ClientId, room: [u8]) -> List<Post> fails Refusa
   var posts: List<Post> = [@announce(sender, outcome, "JOIN")]
   posts.append(@announce_successor(outcome, sender))
   if @has_topic(sender, room) { posts.append(@topic(sender, room)) }
-  posts + @names(sender, room) + @recent_messages(sender, room)
+  prove has_no_notice(posts)
+  posts.append(@names(sender, room))
+  prove has_no_notice(posts) and posts[posts.size - 1].line.parts.verb == "366"
+  prove identical(@rooms.messages(fold(room)), (old @rooms).messages(fold(room)))
+  posts + @recent_messages(sender, room)
 }
 
 fn Chat.part(edit self, sender: ClientId, room: [u8], reason: [u8]?) -> List<Post> fails Refusal {

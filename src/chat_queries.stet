@@ -81,6 +81,8 @@ fn Chat.topic(self, asker: ClientId, name: [u8]) -> List<Post> fails Refusal {
     every post in result { is_reply(post, asker) }
   }
 
+  claim if succeeds { has_no_notice(result) }
+
   room = @look_at(asker, name)
   if room.topic.is_empty() {
     return [@reply(asker, "331", [room.name], "No topic is set")]

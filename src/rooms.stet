@@ -731,7 +731,14 @@ pub fn Rooms.neighbors(self, id: ClientId) -> List<ClientId> {
   claim every other in result { other != id and @share_a_room(id, other) }
 
   var found = Set<ClientId>()
-  for name in @joined_by(id) { found.add_all(@by_name.at(fold(name)).members) }
+  for name in @joined_by(id) {
+    invariant every other in found { @share_a_room(id, other) }
+
+    members = @by_name.at(fold(name)).members
+    prove @is_member(fold(name), id) and every other in members { @is_member(fold(name), other) }
+    found.add_all(members)
+  }
+
   found.swap_remove(id)
   found.into_list()
 }
