@@ -734,9 +734,7 @@ pub fn Rooms.neighbors(self, id: ClientId) -> List<ClientId> {
   for name in @joined_by(id) {
     invariant every other in found { @share_a_room(id, other) }
 
-    members = @by_name.at(fold(name)).members
-    prove @is_member(fold(name), id) and every other in members { @is_member(fold(name), other) }
-    found.add_all(members)
+    found.add_all(@by_name.at(fold(name)).members)
   }
 
   found.swap_remove(id)
