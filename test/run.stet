@@ -5,65 +5,31 @@ import io
 import net
 import settings
 import tasks
-import server/listener
+import ./client { Client, insist }
 
 const max_clients = 1000
 
-// One judge's connection.
-unique type Judge { socket: net.Conn, connection: listener.Connection }
-
-fn Judge.new(port: net.Port) -> Judge {
-  socket = net.connect("127.0.0.1", port)
-  connection = listener.wrap_outgoing(socket.id(), 60s)
-  Judge { socket, connection }
-}
-
-fn Judge.send(edit self, line: Str) {
-  @connection.send("{line}\r\n")
-  @connection.flush()
-}
-
-// Returns the lines before the first one that contains `last`. None may be over 512 bytes.
-fn Judge.read_until(edit self, last: Str) -> List<Text> {
-  var lines = List<Text>()
-  loop {
-    line = @connection.read_line(510).utf8_lossy()
-    if line.contains(last) { return lines }
-    if line.starts_with("PING ") { @send("PONG x") } else { lines.push(line) }
-  }
-}
-
-// Returns all that the server has to say up to the end of its reply to `line`.
-fn Judge.ask(edit self, line: Str) -> List<Text> {
-  @send("{line}\r\nPING done")
-  @read_until(" PONG ")
-}
-
 fn nick(number: Int) -> Text { "judge[{number.zero_pad(23)}]" }
-
-fn insist(holds: Bool, what: Str) {
-  if not holds { panic("expected that {what}") }
-}
 
 fn password(number: Int) -> Text { number.zero_pad(100) }
 
-fn fill_the_server(port: net.Port) -> List<Judge> {
-  var judges = List<Judge>()
+fn fill_the_server(port: net.Port) -> List<Client> {
+  var judges = List<Client>()
   for number in 0..max_clients {
-    var judge = Judge(port)
+    var judge = Client(port)
     judge.send("PASS {password(number)}")
     welcome = judge.ask("NICK {nick(number)}\r\nUSER judge 0 * :{"n".repeat(490)}")
     insist(welcome[0].contains(" 001 "), "every client is welcomed")
     judges.push(judge)
   }
 
-  var extra = Judge(port)
+  var extra = Client(port)
   _ = extra.read_until("Server is full")
   judges
 }
 
 // All but the last judge meet in one closed room, where each speaks once.
-fn deliberate(edit judges: List<Judge>) {
+fn deliberate(edit judges: List<Client>) {
   outsider = max_clients - 1
   _ = judges[0].ask("JOIN #all")
   tasks.each(edit judges[1..outsider], (_, judge) => _ = judge.ask("JOIN #all"))
@@ -83,7 +49,7 @@ fn deliberate(edit judges: List<Judge>) {
 }
 
 // Everyone else joins the first judge's room, and is put out with the longest reason.
-fn clear_a_full_room(edit judges: List<Judge>) {
+fn clear_a_full_room(edit judges: List<Client>) {
   _ = judges[0].ask("JOIN #r")
   for edit judge in judges[1..] { _ = judge.ask("JOIN #r") }
   _ = judges[0].ask("MODE #r +i")
@@ -104,7 +70,7 @@ fn clear_a_full_room(edit judges: List<Judge>) {
 }
 
 // A few chairs share out the invitations, since one alone would be slowed as a flood.
-fn clear_a_long_guest_list(edit judges: List<Judge>) {
+fn clear_a_long_guest_list(edit judges: List<Client>) {
   chairs = 8
   for edit judge in judges[..chairs] { _ = judge.ask("JOIN #s") }
   for number in 1..chairs { _ = judges[0].ask("MODE #s +o {nick(number)}") }
@@ -125,7 +91,7 @@ fn clear_a_long_guest_list(edit judges: List<Judge>) {
 }
 
 // With #all, this makes 2000 rooms, whose names and topics are as long as they can be.
-fn list_every_room(edit judges: List<Judge>) {
+fn list_every_room(edit judges: List<Client>) {
   for number in 1..2000 {
     room = "#{number.zero_pad(49)}"
     _ = judges[number % 100].ask("JOIN {room}\r\nTOPIC {room} :{"t".repeat(300)}")
@@ -135,7 +101,7 @@ fn list_every_room(edit judges: List<Judge>) {
 }
 
 // The judge who is written to never reads. It takes megabytes to fill the system's own buffers.
-fn drop_a_slow_reader(edit judges: List<Judge>) {
+fn drop_a_slow_reader(edit judges: List<Client>) {
   flood = "PRIVMSG {nick(500)} :{"x".repeat(400)}\r\n".repeat(150)
   tasks.each(edit judges[100..400], (_, judge) => _ = judge.ask(flood))
   _ = judges[0].read_until(":{nick(500)}!judge@127.0.0.1 QUIT :Too far behind")
@@ -165,7 +131,7 @@ fn reload(server: exec.Child) {
   insist(printed is some(line) and line.starts_with("draw reloaded"), "the draw is reloaded")
 }
 
-fn join_drawn_rooms(edit judges: List<Judge>, round: Int) {
+fn join_drawn_rooms(edit judges: List<Client>, round: Int) {
   for number, edit judge in judges {
     replies = judge.ask("JOIN {rooms_of(number, round).join(",")}")
     insist(replies.count(line => line.contains(" 366 ")) == 3, "each judge joins three rooms")
@@ -175,7 +141,7 @@ fn join_drawn_rooms(edit judges: List<Judge>, round: Int) {
   for edit judge in judges { _ = judge.ask("PONG x") }
 }
 
-fn move_every_judge(server: exec.Child, edit judges: List<Judge>) {
+fn move_every_judge(server: exec.Child, edit judges: List<Client>) {
   write_draw(1)
   reload(server)
   for number, edit judge in judges {
@@ -189,7 +155,7 @@ fn move_every_judge(server: exec.Child, edit judges: List<Judge>) {
 }
 
 // Each QUIT is told to those who are left in the judge's three rooms.
-fn dismiss_every_judge(server: exec.Child, edit judges: List<Judge>) {
+fn dismiss_every_judge(server: exec.Child, edit judges: List<Client>) {
   io.save("draw.txt", "")
   reload(server)
   tasks.each(edit judges, (_, judge) => _ = judge.read_until("ERROR :Closing link: Draw changed"))
@@ -200,7 +166,7 @@ fn own_rooms(number: Int) -> List<Text> { ["#{number}a", "#{number}b"] }
 fn message(room: Str, number: Int) -> Text { "{room} {number} ".pad_end(400, 'x') }
 
 // This leaves 20 messages in each of 2000 rooms.
-fn talk_in_every_room(edit judges: List<Judge>) {
+fn talk_in_every_room(edit judges: List<Client>) {
   tasks.each(
     edit judges,
     (number, judge) => for room in own_rooms(number) {
@@ -210,19 +176,19 @@ fn talk_in_every_room(edit judges: List<Judge>) {
   )
 }
 
-fn Judge.catch_up(edit self, founders: [Int]) {
+fn catch_up(edit judge: Client, founders: [Int]) {
   expected = founders.flat_map(founder => own_rooms(founder).flat_map(room => {
     List.filled_by(20, i => ":judge.room NOTICE {room} :<{nick(founder)}> {message(room, i)}")
   }))
 
-  heard = @ask("JOIN {founders.flat_map(own_rooms).join(",")}")
+  heard = judge.ask("JOIN {founders.flat_map(own_rooms).join(",")}")
   insist(heard.filter(line => line.contains(" NOTICE ")) == expected, "all are shown, in order")
 }
 
 // Each judge joins the next one's rooms, and then the first joins enough at once to be in 50.
-fn join_late(edit judges: List<Judge>) {
-  tasks.each(edit judges, (number, judge) => judge.catch_up([(number + 1) % max_clients]))
-  judges[0].catch_up(List.filled_by(23, i => i + 2))
+fn join_late(edit judges: List<Client>) {
+  tasks.each(edit judges, (number, judge) => catch_up(edit judge, [(number + 1) % max_clients]))
+  catch_up(edit judges[0], List.filled_by(23, i => i + 2))
   for edit judge in judges {
     insist(judge.ask("PONG x").all(line => line.contains(" JOIN ")), "nobody is disconnected")
   }
