@@ -1,5 +1,6 @@
 // What the scripts use to talk to the built server.
 import net
+import sockets { Sockets }
 import server/listener
 
 pub unique type Client { socket: net.Conn, connection: listener.Connection }
@@ -10,16 +11,28 @@ pub fn Client.new(port: net.Port) -> Client {
   Client { socket, connection }
 }
 
+// Its receive buffer is 32 KB, so the server soon feels it when this client is slow to read.
+pub fn Client.with_small_buffer(port: net.Port) -> Client {
+  :ok(socket) = Sockets.open(:ipv4) else panic("there's no socket to be had")
+  insist(Sockets.set_option(socket, :receive_buffer, :number(32 << 10)) is :done, "it's resized")
+  insist(Sockets.connect(socket, "127.0.0.1", port) is :connected, "it connects")
+  connection = listener.wrap_outgoing(socket.id(), 60s)
+  Client { socket, connection }
+}
+
 pub fn Client.send(edit self, line: Str) {
   @connection.send("{line}\r\n")
   @connection.flush()
 }
 
-// Returns the lines before the first one that contains `last`. None may be over 512 bytes.
+// None may be over 512 bytes.
+pub fn Client.read_line(edit self) -> Text { @connection.read_line(510).utf8_lossy() }
+
+// Returns the lines before the first one that contains `last`.
 pub fn Client.read_until(edit self, last: Str) -> List<Text> {
   var lines = List<Text>()
   loop {
-    line = @connection.read_line(510).utf8_lossy()
+    line = @read_line()
     if line.contains(last) { return lines }
     if line.starts_with("PING ") { @send("PONG x") } else { lines.push(line) }
   }
