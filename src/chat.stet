@@ -53,6 +53,12 @@ pub fn Chat.connect(edit self, host: Str) -> ClientId {
 
 pub fn Chat.is_registered(self, id: ClientId) -> Bool { @people.at(id).is_registered() }
 
+pub fn Chat.is_judge(self, id: ClientId) -> Bool { @people.signed_in.has(id) }
+
+pub spec fn Chat.gave_no_judges_password(self, id: ClientId) -> Bool {
+  every judge: Folded { not @people.gave_password_of(id, judge) }
+}
+
 // A command, and whose it counts as.
 pub data Step { sender: ClientId, command: Command }
 

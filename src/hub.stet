@@ -61,6 +61,9 @@ pub fn Hub.disconnect(edit self, edit tx: Tx, id: ClientId, reason: Str) {
 }
 
 pub fn Hub.handle(edit self, edit tx: Tx, sender: ClientId, command: Command) {
+  // Nothing that's sent without a password disconnects a judge, however far behind they are.
+  claim if (old @chat).gave_no_judges_password(sender) { @has_same_judges(old self) }
+
   if @outboxes.at(sender).status is :ending { return }
   var overflowed = List<ClientId>()
   for step in @chat.steps(sender, command) {
@@ -117,6 +120,10 @@ fn Hub.deliver(edit self, edit tx: Tx, post: Post, edit overflowed: List<ClientI
     if outbox.status is :overflowed { overflowed.push(id) }
     tx.wake_all(output_for(id))
   }
+}
+
+spec fn Hub.has_same_judges(self, before: Hub) -> Bool {
+  every id: ClientId { @chat.is_judge(id) == before.chat.is_judge(id) }
 }
 
 spec fn Hub.has_same_outbox(self, before: Hub, id: ClientId) -> Bool {

@@ -10,7 +10,7 @@ const flood_time = 8s
 const bytes_per_ms = 125  // 1 Mbit/s
 
 // A visit sends `repeated` so many `times`, each of which gives Ann one line that contains "xxx".
-data Flood { repeated: Text, times: Int = 190 }
+data Flood { repeated: Text, times: Int = 190, connections: Int = 1, is_in_lobby: Bool = false }
 
 // Returns the nickname of each visit that was finished in time.
 fn keep_visiting(port: net.Port, flood: Flood, name: Str) -> List<Text> {
@@ -33,7 +33,9 @@ fn keep_visiting(port: net.Port, flood: Flood, name: Str) -> List<Text> {
 
 fn visit(port: net.Port, flood: Flood, nick: Str) {
   var eve = Client(port)
-  eve.send("NICK {nick}\r\nUSER u 0 * :Eve\r\n{"{flood.repeated}\r\n".repeat(flood.times)}QUIT")
+  eve.send("NICK {nick}\r\nUSER u 0 * :Eve")
+  if flood.is_in_lobby { eve.send("JOIN #lobby") }
+  eve.send("{flood.repeated}\r\n".repeat(flood.times) + "QUIT")
   _ = eve.read_until("ERROR :Closing link: Quit")
 }
 
@@ -75,13 +77,13 @@ fn withstand(flood: Flood) {
   (server, port) = tournament.start()
   var ann = seat(Client.with_small_buffer(port), "ann", "apple-123")
   var tim = register(Client(port), "tim")
-  _ = ann.ask("INVITE tim #r")
+  _ = ann.ask("INVITE tim #r\r\nJOIN #lobby")
 
   turn = Clock.monotonic() + flood_time - 1s
   (heard_slowly, _, visits) = tasks.all(
     () => listen_slowly(edit ann, turn),
     () => talk_meanwhile(port, turn),
-    () => keep_visiting(port, flood, "eve"),
+    () => tasks.map_index(flood.connections, i => keep_visiting(port, flood, "eve{i}")).join([]),
   )
   insist(Clock.monotonic() - turn < 10s, "Ann and Bob hear each other within 10 seconds")
 
@@ -96,5 +98,17 @@ fn withstand(flood: Flood) {
 }
 
 fn main() {
-  withstand(Flood { repeated: "PRIVMSG ann :{"x".repeat(480)}" })
+  text = "x".repeat(480)
+  floods = [
+    Flood { repeated: "PRIVMSG ann :{text}" },
+    Flood { repeated: "PRIVMSG ann :{text}", times: 1 },
+    Flood { repeated: "PRIVMSG ann :{text}", connections: 20 },
+    Flood { repeated: "PRIVMSG ann :{text}", connections: 200 },
+    Flood { repeated: "NOTICE ann :{text}" },
+    Flood { repeated: "INVITE ann #{text[..49]}" },
+    Flood { repeated: "PRIVMSG #lobby :{text}", is_in_lobby: true },
+    Flood { repeated: "TOPIC #lobby :{text}", is_in_lobby: true },
+    Flood { repeated: "PART #lobby :{text}\r\nJOIN #lobby", times: 95, is_in_lobby: true },
+  ]
+  _ = tasks.map(floods, flood => withstand(flood))
 }
