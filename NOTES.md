@@ -1,12 +1,7 @@
 # Notes
 
 ## Open questions
-- **Should what was said in a closed room be shown once it opens?** The ticket shows the last 20
-  messages to whoever joins, but after `-i` anyone could then read the deliberation, against rule 3 and
-  SPEC.md. So opening a room forgets what was said while it was closed, even for those who were there.
-- **Should a guest be shown what was said before they were invited?** They are, as the ticket says, since
-  whoever has joined is no outsider. So a trainee who's invited after a deliberation reads the end of it,
-  and a panel room's chair has no command to forget it first.
+None.
 
 ## Rules that must always hold
 1. Names that differ only by case are the same name everywhere, and `{}|^` are the lowercase of
@@ -19,6 +14,7 @@
    always has one. A panel room's only chair is the drawn one, and a new draw can empty a room.
 6. Nobody can make a line that I receive look as if it came from someone else.
 7. A slow or noisy client doesn't hold up anyone else, and I never miss a line while I stay connected.
+   The only exception is that someone who isn't signed in may wait for a judge who's behind.
 8. Once I've cleared a room that I chair, only its chairs and panelists are in it and nobody has an
    invitation to it, whatever anyone has done with their nickname.
 9. Only a room's chairs can list its guests, and the list is exactly those who hold an invitation.
@@ -32,6 +28,8 @@
 14. Each message that I'm shown on joining was really said in that room, under that nickname, and in
     that order.
 15. A message that's sent just as I join reaches me once, either among the recent ones or as it's said.
+16. While I'm signed in and reading, no flood from people without a password disconnects me or makes me
+    miss a line.
 
 ## Other rules
 Names and accounts
@@ -84,7 +82,8 @@ Rooms
 Recent messages
 - A room keeps the last 20 PRIVMSGs and NOTICEs that it accepted, even from someone who was alone there.
 - Whoever joins is shown them straight after the 366, oldest first, whoever wrote them or has seen them.
-  A JOIN that's refused, or of a room that one is already in, shows none.
+  That goes for a guest too, even if they were said before the invitation. A JOIN that's refused, or of a
+  room that one is already in, shows none.
 - Each is `:judge.room NOTICE #room :<nick> text`, with the room's own spelling and the nickname that
   the sender had then. A line that's too long loses its end.
 - Opening a room forgets those that were said while it was closed, and they no longer count toward
@@ -130,11 +129,18 @@ What outsiders see
 - Everyone can see a person's IP address, which is their host.
 
 Slow, noisy and silent clients
-- A client that has more than 1 MiB waiting, or reads nothing that it's sent for 60 s, is dropped.
+- A client that has more than 1 MiB waiting, or reads nothing that it's sent for 60 s, is dropped. What a
+  judge is sent by strangers, meaning those who aren't signed in, doesn't count toward the 1 MiB.
+- A judge is behind once 16 KiB from strangers is waiting, beyond what the system buffers. A stranger's
+  command that would send that judge a line then waits, with their later ones. A QUIT waits only behind
+  their earlier commands.
+- Those who wait for a judge take turns, and keep hearing. They're sent a PING for each 10 s of waiting,
+  and more if they close their sending side. It needs no answer. If they hang up, what's waiting is lost.
 - After a burst of 200 commands, a client is slowed to 20 a second. Each target in a list counts as one,
   and other clients' commands may come between two of them. PONG and ignored lines don't count.
 - A client that's silent for 90 s is sent a PING, and is dropped if it's silent for 90 s after that.
 - A listener who is silent and over 90 s behind may be dropped, as the PING waits behind earlier lines.
+  But a judge's time to answer begins again whenever they catch up with strangers.
 - There's no limit for each address, since a whole venue may be behind one.
 
 Sizes

@@ -74,9 +74,10 @@ pub fn Venue.redraw(edit self, file: Str) {
 }
 
 fn Venue.collect_output(edit self) {
+  var tx = Tx.for_test()
   for label, id in copy @ids {
     if not @hub.has_output(id) { continue }
-    output = @hub.take_output(id)
+    output = @hub.take_output(edit tx, id)
     lines = output.bytes.utf8_lossy().lines().map(line => shorthand(line))
     @unread.get_or_insert(label, []).append(lines)
     if output.is_last { @ids.swap_remove(label) }

@@ -10,6 +10,11 @@ import ./people { ClientId }
 import ./wire { Line }
 
 const max_outbox_size = 1 << 20  // The largest reply, a LIST of every room, is about 840 KB.
+
+// A judge is behind once this much from strangers is waiting, beyond what the system has buffered.
+// It's small, because a judge's outbox is sent before each of their own commands is carried out.
+const behind_size = 16 << 10
+
 const output_added = tasks.Notify.new()
 
 pub shared port Shared = SharedState<Hub>
@@ -17,8 +22,14 @@ pub shared port Shared = SharedState<Hub>
 // With `ending`, the client has left the chat, and the last line in its outbox says why.
 type Status = open | overflowed | ending
 
-// What a client has yet to be sent. `size` counts the bytes that were offered and accepted.
-type Outbox { lines: Queue<Frozen<List<u8>>> = Queue(), size: Int = 0, status: Status = :open }
+// What a client has yet to be sent. The sizes count bytes. A stranger is anyone who isn't signed
+// in.
+type Outbox {
+  lines: Queue<Frozen<List<u8>>> = Queue(),
+  size: Int = 0,            // what counts toward dropping the client
+  from_strangers: Int = 0,  // what doesn't, because the client is a judge
+  status: Status = :open,
+}
 
 fn Outbox.offer(edit self, line: Frozen<List<u8>>) {
   if @size + line.size > max_outbox_size {
@@ -29,7 +40,24 @@ fn Outbox.offer(edit self, line: Frozen<List<u8>>) {
   }
 }
 
-pub type Hub { pub readonly chat: Chat, outboxes: Table<ClientId, Outbox> = Table() }
+// This needs no limit. Once a judge is behind, all that a stranger can still tell them is a QUIT,
+// and no new stranger can join their rooms to do that.
+fn Outbox.add_from_stranger(edit self, line: Frozen<List<u8>>) {
+  @from_strangers += line.size
+  @lines.push_back(line)
+}
+
+// A stranger's command would reach this judge, who is behind.
+pub data MustWait { judge: ClientId }
+
+type Wait { judge: ClientId, place_in_line: Int }
+
+pub type Hub {
+  pub readonly chat: Chat,
+  outboxes: Table<ClientId, Outbox> = Table(),
+  waits: Table<ClientId, Wait> = Table(),  // for each stranger whose command is waiting
+  next_place_in_line: Int = 0,
+}
 
 pub fn Hub.new(started: Moment, draw: Draw = Draw()) -> Hub { Hub { chat: Chat(started, draw) } }
 
@@ -40,11 +68,12 @@ pub fn new(started: Moment, draw: Draw) -> SharedState<Hub> {
 fn Hub.visit_tables(edit self, edit visitor: Visitor) {
   @chat.visit_tables(edit visitor)
   @outboxes.visit_with_rows(edit visitor, Outbox.visit_tables)
+  @waits.visit(edit visitor)
 }
 
 fn Outbox.visit_tables(edit self, edit visitor: Visitor) { @lines.visit(edit visitor) }
 
-// This is woken when there's more to send to the client.
+// This is woken when there's more to send to the client, or the judge that it waits for catches up.
 pub fn output_for(id: ClientId) -> tasks.Notify { output_added.derive(Int(id)) }
 
 pub fn Hub.connect(edit self, host: Str) -> ClientId {
@@ -56,14 +85,17 @@ pub fn Hub.connect(edit self, host: Str) -> ClientId {
 // This is safe to repeat.
 pub fn Hub.disconnect(edit self, edit tx: Tx, id: ClientId, reason: Str) {
   if not @outboxes.has(id) { return }
-  @handle(edit tx, id, :quit(copy reason.bytes))
+  @handle(edit tx, id, :quit(copy reason.bytes)) catch _ { panic("a QUIT never waits") }
   @outboxes.remove(id)
 }
 
-pub fn Hub.handle(edit self, edit tx: Tx, sender: ClientId, command: Command) {
+// Whom a command reaches is found by carrying it out. So a failure must be let out of the change,
+// which undoes that.
+pub fn Hub.handle(edit self, edit tx: Tx, sender: ClientId, command: Command) fails MustWait {
   // Nothing that's sent without a password disconnects a judge, however far behind they are.
   claim if (old @chat).gave_no_judges_password(sender) { @has_same_judges(old self) }
 
+  @waits.remove(sender)
   if @outboxes.at(sender).status is :ending { return }
   var overflowed = List<ClientId>()
   for step in @chat.steps(sender, command) {
@@ -76,50 +108,111 @@ pub fn Hub.handle(edit self, edit tx: Tx, sender: ClientId, command: Command) {
 // This is one change, so no command sees part of the old draw and part of the new.
 pub fn Hub.redraw(edit self, edit tx: Tx, draw: Draw) {
   var overflowed = List<ClientId>()
-  for id in @chat.displaced_by(draw) { overflowed.append(@run(edit tx, id, :quit("Draw changed"))) }
-  for post in @chat.redraw(draw) { @deliver(edit tx, post, edit overflowed) }
+  for id in @chat.displaced_by(draw) { overflowed.append(@quit(edit tx, id, "Draw changed")) }
+  posts = @chat.redraw(draw)
+  overflowed.append(@deliver_all(edit tx, posts, is_from_stranger: false))
   @drop_overflowed(edit tx, overflowed)
 }
 
 // Anyone whose outbox overflows is made to quit, so nobody stays on with a gap in what they've
 // heard.
 fn Hub.drop_overflowed(edit self, edit tx: Tx, take overflowed: List<ClientId>) {
-  while overflowed.pop() is some(id) {
-    overflowed.append(@run(edit tx, id, :quit("Too far behind")))
-  }
+  while overflowed.pop() is some(id) { overflowed.append(@quit(edit tx, id, "Too far behind")) }
 }
 
 // Returns the clients whose outboxes this made overflow.
-fn Hub.run(edit self, edit tx: Tx, sender: ClientId, command: Command) -> List<ClientId> {
+fn Hub.run(edit self, edit tx: Tx, sender: ClientId, command: Command) -> List<ClientId>
+    fails MustWait {
   claim every id: ClientId {
     id == sender or is_audience(old @chat, sender, command, id) or @has_same_outbox(old self, id)
   }
 
-  var overflowed = List<ClientId>()
-  if @outboxes.at(sender).status is :ending { return overflowed }
-  for post in @chat.handle(sender, command) { @deliver(edit tx, post, edit overflowed) }
+  if command is :quit(reason) { return @quit(edit tx, sender, reason) }
+  is_from_stranger = not @chat.is_judge(sender)
+  posts = @chat.handle(sender, command)
+  if is_from_stranger and @first_behind(posts) is some(judge) { fail MustWait { judge } }
+  @deliver_all(edit tx, posts, is_from_stranger)
+}
 
-  if command is :quit(reason) {
-    edit outbox = @outboxes.at_to_edit(sender)
-    outbox.lines.push_back(Frozen.of(Line.farewell(reason).with_ending()))
-    outbox.status = :ending
-    tx.wake_all(output_for(sender))
+// A QUIT never waits, since a hang-up does as much and can't.
+fn Hub.quit(edit self, edit tx: Tx, sender: ClientId, reason: [u8]) -> List<ClientId> {
+  claim every id: ClientId {
+    id == sender
+      or is_audience(old @chat, sender, :quit(reason), id)
+      or @has_same_outbox(old self, id)
   }
 
+  if @outboxes.at(sender).status is :ending { return [] }
+  is_from_stranger = not @chat.is_judge(sender)
+  posts = @chat.handle(sender, :quit(reason))
+  overflowed = @deliver_all(edit tx, posts, is_from_stranger)
+
+  @wake_those_waiting_for(edit tx, sender)
+  edit outbox = @outboxes.at_to_edit(sender)
+  outbox.lines.push_back(Frozen.of(Line.farewell(reason).with_ending()))
+  outbox.status = :ending
+  tx.wake_all(output_for(sender))
   overflowed
 }
 
-fn Hub.deliver(edit self, edit tx: Tx, post: Post, edit overflowed: List<ClientId>) {
+fn Hub.deliver_all(
+  edit self,
+  edit tx: Tx,
+  posts: [Post],
+  is_from_stranger: Bool,
+) -> List<ClientId> {
+  var overflowed = List<ClientId>()
+  for post in posts { @deliver(edit tx, post, is_from_stranger, edit overflowed) }
+  overflowed
+}
+
+fn Hub.deliver(
+  edit self,
+  edit tx: Tx,
+  post: Post,
+  is_from_stranger: Bool,
+  edit overflowed: List<ClientId>,
+) {
   claim every id: ClientId { post.to.has(id) or @has_same_outbox(old self, id) }
 
   line = Frozen.of(post.line.with_ending())
   for id in post.to {
     edit outbox = @outboxes.at_to_edit(id)
     if outbox.status is not :open { continue }
-    outbox.offer(line)
+    if is_from_stranger and @chat.is_judge(id) {
+      outbox.add_from_stranger(line)
+    } else {
+      outbox.offer(line)
+    }
+
     if outbox.status is :overflowed { overflowed.push(id) }
     tx.wake_all(output_for(id))
   }
+}
+
+pub fn Hub.is_judge_behind(self, id: ClientId) -> Bool {
+  @chat.is_judge(id) and @outboxes.at(id).from_strangers >= behind_size
+}
+
+fn Hub.first_behind(self, posts: [Post]) -> ClientId? {
+  for post in posts {
+    if post.to.first_where(id => @is_judge_behind(id)) is some(judge) { return judge }
+  }
+
+  none
+}
+
+// Has `id` woken when the judge catches up. It keeps its place until its command is carried out.
+pub fn Hub.wait_for(edit self, id: ClientId, judge: ClientId) {
+  place_in_line = @waits.get(id)?.place_in_line else @next_place_in_line
+  @waits.put(id, Wait { judge, place_in_line })
+  @next_place_in_line += 1
+}
+
+// The first few will put the judge behind again, so those who have waited longest are woken first.
+fn Hub.wake_those_waiting_for(self, edit tx: Tx, judge: ClientId) {
+  waiting = @waits.keys_where((_, wait) => wait.judge == judge)
+  for id in waiting.sorted_by(id => @waits.at(id).place_in_line) { tx.wake_all(output_for(id)) }
 }
 
 spec fn Hub.has_same_judges(self, before: Hub) -> Bool {
@@ -132,12 +225,14 @@ spec fn Hub.has_same_outbox(self, before: Hub, id: ClientId) -> Bool {
 
 pub fn Hub.has_output(self, id: ClientId) -> Bool { not @outboxes.at(id).lines.is_empty() }
 
-pub data Output { bytes: List<u8>, is_last: Bool }
+pub data Output { bytes: List<u8>, is_last: Bool, was_judge_behind: Bool }
 
-pub fn Hub.take_output(edit self, id: ClientId) -> Output {
+pub fn Hub.take_output(edit self, edit tx: Tx, id: ClientId) -> Output {
+  was_judge_behind = @is_judge_behind(id)
+  if was_judge_behind { @wake_those_waiting_for(edit tx, id) }
   edit outbox = @outboxes.at_to_edit(id)
   var bytes = List<u8>()
   while outbox.lines.pop_front() is some(line) { bytes.extend(line.value) }
-  outbox.size = 0
-  Output { bytes, is_last: outbox.status is :ending }
+  (outbox.size, outbox.from_strangers) = (0, 0)
+  Output { bytes, is_last: outbox.status is :ending, was_judge_behind }
 }

@@ -1,5 +1,6 @@
 // Handles one connection: it passes the client's commands to the hub, and sends its outbox. Only
-// this task writes to the socket, so nobody else ever waits for this client.
+// this task writes to the socket, so nobody else waits for this client, unless it's a judge whom
+// strangers have put behind.
 import addr
 import net
 import rate_limit { Bucket, BucketLimit }
@@ -18,6 +19,13 @@ const pace = BucketLimit { n: 20, per: 1s, burst: 200 }
 
 // A client that's silent for this long is sent a PING, and then has as long again to answer.
 const ping_after = 90s
+
+// A waiting command is tried again this often, as it may no longer reach the judge who's behind.
+const retry_after = 1s
+
+// A waiting client is sent a PING this often, and much sooner once it seems to have hung up.
+const longest_probe_gap = 10s
+const shortest_probe_gap = 50ms
 
 pub const options: listener.Options = listener.Options {
   max_connections: 1000,
@@ -41,20 +49,80 @@ pub fn handle_connection(edit connection: listener.Connection) {
   host = host_name(connection.address() else fail listener.EndReason.closed)
   seat = Seat { id: shared_state.change(Shared, (state, _) => state.connect(host)) }
   var pending = Deque<Command>(), allowance = Bucket.full(pace, Clock.monotonic())
-  var reader = Reader {}
+  var reader = Reader {}, waiting: Waiting? = none, prober = Prober {}
   loop {
-    output = shared_state.change(Shared, (state, _) => state.take_output(seat.id))
+    output = shared_state.change(Shared, (state, tx) => state.take_output(edit tx, seat.id))
     connection.send(output.bytes)
     if output.is_last { return }
+    if output.was_judge_behind { reader.restart_time_to_answer() }
 
     connection.mark_idle()
-    if pending.pop_front() is some(next) {
+    if waiting is some(current) {
+      current.pause(edit connection, edit prober, seat.id)
+      if current.is_due() { waiting = attempt(seat.id, current.command) }
+    } else if pending.pop_front() is some(next) {
       wait_for_turn(edit connection, edit allowance)
-      shared_state.change(Shared, (state, tx) => state.handle(edit tx, seat.id, next))
+      waiting = attempt(seat.id, next)
     } else {
       for each in reader.read_commands(edit connection, seat.id) { pending.push_back(each) }
     }
   }
+}
+
+// A command that's waiting for a judge to catch up.
+type Waiting { command: Command, judge: ClientId, retry_at: MonotonicTime }
+
+// Returns none if the command was carried out.
+fn attempt(id: ClientId, next: Command) -> Waiting? {
+  shared_state.change(Shared, (state, tx) => state.handle(edit tx, id, next)) catch wait {
+    shared_state.change(Shared, (state, _) => state.wait_for(id, wait.judge))
+    return Waiting { command: next, judge: wait.judge, retry_at: Clock.monotonic() + retry_after }
+  }
+
+  none
+}
+
+// Returns early if there's something to send, so that the client keeps hearing.
+fn Waiting.pause(self, edit connection: listener.Connection, edit prober: Prober, id: ClientId) {
+  connection.flush()
+  began = Clock.monotonic()
+  outcome = connection.wait_for(
+    hub.output_for(id),
+    min(@retry_at - began, prober.gap - prober.waited),
+    () => shared_state.read(
+      Shared,
+      state => state.has_output(id) or not state.is_judge_behind(@judge),
+    ),
+  )
+  if listener.is_draining() { fail listener.EndReason.draining }
+  prober.note_wait(edit connection, Clock.monotonic() - began, outcome)
+}
+
+fn Waiting.is_due(self) -> Bool {
+  Clock.monotonic() >= @retry_at
+    or not shared_state.read(Shared, state => state.is_judge_behind(@judge))
+}
+
+// Only a write that fails can show that a waiting client has hung up. Its close may be stuck behind
+// commands that haven't been read, and one that has closed its sending side may still be reading.
+type Prober { gap: Duration = longest_probe_gap, waited: Duration = 0s }
+
+fn Prober.note_wait(
+  edit self,
+  edit connection: listener.Connection,
+  time: Duration,
+  outcome: listener.WaitResult,
+) {
+  @waited += time
+  if outcome is not :peer_closed and @waited < @gap { return }
+  ping(edit connection)
+  @gap = if outcome is :peer_closed { shortest_probe_gap } else { min(@gap * 2, longest_probe_gap) }
+  @waited = 0s
+}
+
+fn ping(edit connection: listener.Connection) {
+  connection.send("PING :{server_name}\r\n")
+  connection.flush()
 }
 
 // Even in a burst, other connections run between any two commands. One line can hold a hundred, and
@@ -110,13 +178,17 @@ fn Reader.handle_silence(edit self, edit connection: listener.Connection) -> Lis
     if time_left <= 0s { return [:quit("Ping timeout")] }
     connection.idle_timeout += time_left
   } else {
-    connection.send("PING :{server_name}\r\n")
-    connection.flush()
+    ping(edit connection)
     @pinged_at = Clock.monotonic()
     connection.idle_timeout += ping_after
   }
 
   []
+}
+
+// A judge who's still taking in a flood may not have come to the PING yet.
+fn Reader.restart_time_to_answer(edit self) {
+  if @pinged_at is not none { @pinged_at = Clock.monotonic() }
 }
 
 // A word of a reply can't begin with a colon, as "::1" does.
