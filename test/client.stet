@@ -12,9 +12,16 @@ pub fn Client.new(port: net.Port) -> Client {
 }
 
 // Its receive buffer is 32 KB, so the server soon feels it when this client is slow to read.
-pub fn Client.with_small_buffer(port: net.Port) -> Client {
+pub fn Client.with_small_buffer(port: net.Port, segment_size: Int? = none) -> Client {
   :ok(socket) = Sockets.open(:ipv4) else panic("there's no socket to be had")
   insist(Sockets.set_option(socket, :receive_buffer, :number(32 << 10)) is :done, "it's resized")
+  if segment_size is some(size) {
+    insist(
+      Sockets.set_option(socket, :segment_size, :number(size)) is :done,
+      "its segments are set",
+    )
+  }
+
   insist(Sockets.connect(socket, "127.0.0.1", port) is :connected, "it connects")
   connection = listener.wrap_outgoing(socket.id(), 60s)
   Client { socket, connection }
