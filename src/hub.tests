@@ -1,3 +1,4 @@
+import random
 import ./command
 import ./draw
 
@@ -165,4 +166,53 @@ test "a judge who doesn't read is still dropped for what other judges send" {
   for _ in 0..2049 { hub.send(bob, "PRIVMSG ann :{"x".repeat(490)}") }
   expect hub.read_lines(bob) == [":ann!u@host QUIT :Too far behind"]
     and not hub.is_judge_behind(ann)
+}
+
+// Each room's members, in the order that they joined. The first chairs it.
+fn Hub.fill_rooms(edit self, ids: [ClientId], edit rng: random.Rng) -> Map<Text, List<Int>> {
+  var members: Map<Text, List<Int>> = Map.of_pairs([("#a", List.filled_by(ids.size, i => i))])
+  for room in ["#b", "#c", "#d"] {
+    var order = List.filled_by(ids.size, i => i)
+    rng.shuffle(edit order)
+    members[room] = order.first_items(rng.below(ids.size + 1))
+    for i in members[room] { @send(ids[i], "JOIN {room}") }
+  }
+
+  members
+}
+
+// So the lines that one command queues can't grow with clients × rooms × members. Some of the slow
+// have room for a few lines, so they overflow one after another.
+test "however many overflow, the rest get just a QUIT for each, and a MODE for each room's new chair" {
+  var rng = random.new(each(0..200)), hub = Hub(Moment.epoch())
+  ids = List.filled_by(12, i => hub.seat("c{i}"))
+  members = hub.fill_rooms(ids, edit rng)
+  ann = hub.seat("ann")
+  for id in ids { _ = hub.drain(id) }
+  spare_bytes = ids.map(_ => [0, 0, rng.below(400), max_outbox_size][rng.below(4)])
+  for i, id in ids {
+    hub.outboxes.at_to_edit(id).size = max_outbox_size - spare_bytes[i]
+  }
+
+  command = each("PRIVMSG #a :hi", "TOPIC #a :hi", "NICK :anna", "QUIT")
+  hub.send(ann, command)
+  outputs = ids.map(id => hub.drain(id))
+  dropped = List.filled_by(ids.size, i => i).filter(i => outputs[i].is_last)
+  for i, output in outputs {
+    if output.is_last {
+      expect spare_bytes[i] < max_outbox_size
+      expect hub.read_lines(hub.seat("c{i}"))[0].starts_with(":judge.room 001 ")
+      continue
+    }
+
+    var news = dropped.map(gone => ":c{gone}!u@host QUIT :Too far behind")
+    for room, joined in members {
+      if not joined.has(i) or not dropped.has(joined[0]) { continue }
+      news.push(":judge.room MODE {room} +o c{joined.filter(each => not dropped.has(each))[0]}")
+    }
+
+    heard = output.bytes.utf8_lossy().lines().map(line => copy line)
+    expect spare_bytes[i] > 0 and heard[0].starts_with(":ann!u@host {command}")
+    expect heard[1..].sorted() == news.sorted()
+  }
 }
