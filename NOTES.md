@@ -30,6 +30,8 @@ None.
 15. A message that's sent just as I join reaches me once, either among the recent ones or as it's said.
 16. While I'm signed in and reading, no flood from people without a password disconnects me or makes me
     miss a line.
+17. Whatever others have done, I can sign in unless the server is full, and once my connection ends I hold
+    no nickname and am in no room.
 
 ## Other rules
 Names and accounts
@@ -131,6 +133,8 @@ What outsiders see
 Slow, noisy and silent clients
 - A client that has more than 1 MiB waiting, or reads nothing that it's sent for 60 s, is dropped. What a
   judge is sent by strangers, meaning those who aren't signed in, doesn't count toward the 1 MiB.
+- Those who pass the 1 MiB on one command are dropped after it takes effect, in any order, as is anyone who
+  passes it on their QUITs. Then each room is told of the chair that it ends up with, which drops nobody.
 - A judge is behind once 16 KiB from strangers is waiting, beyond what the system buffers. A stranger's
   command that would send that judge a line then waits, with their later ones. A QUIT waits only behind
   their earlier commands.

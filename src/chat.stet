@@ -14,7 +14,11 @@ import ./wire { Line, server_name }
 
 const version = "judge-room-1"
 
-pub data Post { to: List<ClientId>, line: Line }
+pub data Post {
+  to: List<ClientId>,
+  line: Line,
+  new_chair_of: List<u8>? = none,  // the room, if this says who has taken it over
+}
 
 pub type Chat { people: People, rooms: Rooms, started: Moment }
   // Nobody is in a room before registering, so nobody becomes a judge while they're in one.

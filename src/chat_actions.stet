@@ -33,7 +33,7 @@ fn Chat.announce(
 fn Chat.announce_successor(self, outcome: Outcome, mover: ClientId) -> List<Post> {
   successor = outcome.successor else return []
   line = Line(server_name, "MODE", [outcome.room_name, "+o", @people.at(successor).name()])
-  [Post { to: outcome.witnesses.filter(id => id != mover), line }]
+  [Post { to: outcome.witnesses.filter(id => id != mover), line, new_chair_of: outcome.room_name }]
 }
 
 fn Chat.join(edit self, sender: ClientId, room: [u8]) -> List<Post> fails Refusal {

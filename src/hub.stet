@@ -11,8 +11,9 @@ import ./wire { Line }
 
 const max_outbox_size = 1 << 20  // The largest reply, a LIST of every room, is about 840 KB.
 
-// A judge is behind once this much from strangers is waiting, beyond what the system has buffered.
-// It's small, because a judge's outbox is sent before each of their own commands is carried out.
+// A judge is behind once this much that spares them is waiting, beyond what the system has
+// buffered. It's small, because a judge's outbox is sent before each of their own commands is
+// carried out.
 const behind_size = 16 << 10
 
 const output_added = tasks.Notify.new()
@@ -22,14 +23,17 @@ pub shared port Shared = SharedState<Hub>
 // With `ending`, the client has left the chat, and the last line in its outbox says why.
 type Status = open | overflowed | ending
 
-// What a client has yet to be sent. The sizes count bytes. A stranger is anyone who isn't signed
-// in.
+// What a client has yet to be sent. The sizes are in bytes.
 type Outbox {
   lines: Queue<Frozen<List<u8>>> = Queue(),
-  size: Int = 0,            // what counts toward dropping the client
-  from_strangers: Int = 0,  // what doesn't, because the client is a judge
+  size: Int = 0,       // what counts toward dropping the client
+  uncounted: Int = 0,  // the lines that spare them
   status: Status = :open,
 }
+
+// Whom a line can't get dropped, however far behind they are. A stranger, meaning anyone who isn't
+// signed in, always spares judges.
+type Spared = nobody | judges | everyone
 
 fn Outbox.offer(edit self, line: Frozen<List<u8>>) {
   if @size + line.size > max_outbox_size {
@@ -40,10 +44,10 @@ fn Outbox.offer(edit self, line: Frozen<List<u8>>) {
   }
 }
 
-// This needs no limit. Once a judge is behind, all that a stranger can still tell them is a QUIT,
-// and no new stranger can join their rooms to do that.
-fn Outbox.add_from_stranger(edit self, line: Frozen<List<u8>>) {
-  @from_strangers += line.size
+// This needs no limit. Once a client is behind, such lines only tell them of people leaving their
+// rooms, and whoever joins those rooms either has to wait or is counted.
+fn Outbox.add_uncounted(edit self, line: Frozen<List<u8>>) {
+  @uncounted += line.size
   @lines.push_back(line)
 }
 
@@ -110,14 +114,27 @@ pub fn Hub.redraw(edit self, edit tx: Tx, draw: Draw) {
   var overflowed = List<ClientId>()
   for id in @chat.displaced_by(draw) { overflowed.append(@quit(edit tx, id, "Draw changed")) }
   posts = @chat.redraw(draw)
-  overflowed.append(@deliver_all(edit tx, posts, is_from_stranger: false))
+  overflowed.append(@deliver(edit tx, posts, :nobody))
   @drop_overflowed(edit tx, overflowed)
 }
 
 // Anyone whose outbox overflows is made to quit, so nobody stays on with a gap in what they've
-// heard.
+// heard. A room's chair may pass through hundreds of them, so it's told only of the last. That line
+// drops nobody, or it could start this all over again.
 fn Hub.drop_overflowed(edit self, edit tx: Tx, take overflowed: List<ClientId>) {
-  while overflowed.pop() is some(id) { overflowed.append(@quit(edit tx, id, "Too far behind")) }
+  var handovers = Map<List<u8>, Post>()
+  while overflowed.pop() is some(id) {
+    spared = @spared_by(id)
+    for post in @dismiss(edit tx, id, "Too far behind") {
+      if post.new_chair_of is some(room) {
+        handovers[room] = post
+      } else {
+        overflowed.append(@deliver(edit tx, [post], spared))
+      }
+    }
+  }
+
+  _ = @deliver(edit tx, handovers.values(), :everyone)
 }
 
 // Returns the clients whose outboxes this made overflow.
@@ -128,10 +145,10 @@ fn Hub.run(edit self, edit tx: Tx, sender: ClientId, command: Command) -> List<C
   }
 
   if command is :quit(reason) { return @quit(edit tx, sender, reason) }
-  is_from_stranger = not @chat.is_judge(sender)
+  spared = @spared_by(sender)
   posts = @chat.handle(sender, command)
-  if is_from_stranger and @first_behind(posts) is some(judge) { fail MustWait { judge } }
-  @deliver_all(edit tx, posts, is_from_stranger)
+  if spared is :judges and @first_behind(posts) is some(judge) { fail MustWait { judge } }
+  @deliver(edit tx, posts, spared)
 }
 
 // A QUIT never waits, since a hang-up does as much and can't.
@@ -142,35 +159,38 @@ fn Hub.quit(edit self, edit tx: Tx, sender: ClientId, reason: [u8]) -> List<Clie
       or @has_same_outbox(old self, id)
   }
 
-  if @outboxes.at(sender).status is :ending { return [] }
-  is_from_stranger = not @chat.is_judge(sender)
-  posts = @chat.handle(sender, :quit(reason))
-  overflowed = @deliver_all(edit tx, posts, is_from_stranger)
+  spared = @spared_by(sender)
+  posts = @dismiss(edit tx, sender, reason)
+  @deliver(edit tx, posts, spared)
+}
 
-  @wake_those_waiting_for(edit tx, sender)
-  edit outbox = @outboxes.at_to_edit(sender)
+// Takes a client out of the chat and tells them why. Returns what the others are to be told.
+fn Hub.dismiss(edit self, edit tx: Tx, id: ClientId, reason: [u8]) -> List<Post> {
+  edit outbox = @outboxes.at_to_edit(id)
+  if outbox.status is :ending { return [] }
   outbox.lines.push_back(Frozen.of(Line.farewell(reason).with_ending()))
   outbox.status = :ending
-  tx.wake_all(output_for(sender))
-  overflowed
+  tx.wake_all(output_for(id))
+  @wake_those_waiting_for(edit tx, id)
+  @chat.handle(id, :quit(reason))
 }
 
-fn Hub.deliver_all(
-  edit self,
-  edit tx: Tx,
-  posts: [Post],
-  is_from_stranger: Bool,
-) -> List<ClientId> {
+fn Hub.spared_by(self, sender: ClientId) -> Spared {
+  if @chat.is_judge(sender) { :nobody } else { :judges }
+}
+
+// Returns the clients whose outboxes this made overflow.
+fn Hub.deliver(edit self, edit tx: Tx, posts: [Post], spared: Spared) -> List<ClientId> {
   var overflowed = List<ClientId>()
-  for post in posts { @deliver(edit tx, post, is_from_stranger, edit overflowed) }
+  for post in posts { @deliver_one(edit tx, post, spared, edit overflowed) }
   overflowed
 }
 
-fn Hub.deliver(
+fn Hub.deliver_one(
   edit self,
   edit tx: Tx,
   post: Post,
-  is_from_stranger: Bool,
+  spared: Spared,
   edit overflowed: List<ClientId>,
 ) {
   claim every id: ClientId { post.to.has(id) or @has_same_outbox(old self, id) }
@@ -179,8 +199,8 @@ fn Hub.deliver(
   for id in post.to {
     edit outbox = @outboxes.at_to_edit(id)
     if outbox.status is not :open { continue }
-    if is_from_stranger and @chat.is_judge(id) {
-      outbox.add_from_stranger(line)
+    if spared is :everyone or (spared is :judges and @chat.is_judge(id)) {
+      outbox.add_uncounted(line)
     } else {
       outbox.offer(line)
     }
@@ -191,7 +211,7 @@ fn Hub.deliver(
 }
 
 pub fn Hub.is_judge_behind(self, id: ClientId) -> Bool {
-  @chat.is_judge(id) and @outboxes.at(id).from_strangers >= behind_size
+  @chat.is_judge(id) and @outboxes.at(id).uncounted >= behind_size
 }
 
 fn Hub.first_behind(self, posts: [Post]) -> ClientId? {
@@ -233,6 +253,6 @@ pub fn Hub.take_output(edit self, edit tx: Tx, id: ClientId) -> Output {
   edit outbox = @outboxes.at_to_edit(id)
   var bytes = List<u8>()
   while outbox.lines.pop_front() is some(line) { bytes.extend(line.value) }
-  (outbox.size, outbox.from_strangers) = (0, 0)
+  (outbox.size, outbox.uncounted) = (0, 0)
   Output { bytes, is_last: outbox.status is :ending, was_judge_behind }
 }

@@ -31,8 +31,9 @@ pub const options: listener.Options = listener.Options {
   max_connections: 1000,
   idle_timeout: ping_after,
   shutdown_timeout: 4s,
-  // Clearing a room of 1000 queues half a million lines in one change, which takes 32 to 48 MB.
-  limits: tasks.Limits { cpu: :per_slice(10s), memory: 128 << 20 },
+  // The largest change clears a room of 1000, and then drops them one by one as too far behind.
+  // That queues a million lines, which takes about 110 MB.
+  limits: tasks.Limits { cpu: :per_slice(10s), memory: 256 << 20 },
   files_per_connection: 0,
   memory_per_connection: 2 << 20,  // a full outbox, and the one before it that's being sent
 }

@@ -9,17 +9,21 @@ const rooms = 49
 const talkers = 12
 const lines_to_fill = 2048  // At 512 bytes each, that's just 1 MiB.
 
-// Each joins every room in turn, so the first to come is next in line for each room's chair.
+// Each joins every room, so the first to come is next in line for each room's chair. One starts as
+// soon as the last is in the first room, which lets the server send many lines in each write.
 fn crowd_the_rooms(edit crowd: List<Client>) {
   names = List.filled_by(rooms, i => "#h{i}").join(",")
   for at in 0..crowd.size {
-    _ = crowd[at].ask("JOIN {names}")
-    if at % 100 == 99 {
-      tasks.each(edit crowd[..at], (_, earlier) => _ = earlier.ask("PONG x"))
-    }
+    crowd[at].send("JOIN {names}")
+    _ = crowd[at].read_until(" 366 ")
+    if at % 200 == 199 { catch_up(edit crowd) }
   }
 
-  tasks.each(edit crowd, (_, each) => _ = each.ask("PONG x"))
+  for _ in 0..2 { catch_up(edit crowd) }
+}
+
+fn catch_up(edit clients: List<Client>) {
+  tasks.each(edit clients, (_, each) => _ = each.ask("PONG x"))
 }
 
 // Their sockets fill up with replies. Each of the bystander's round trips gives them all a turn.
@@ -42,7 +46,7 @@ fn fill_the_outboxes(edit readers: List<Client>) {
 fn count_dropped(heard: [Text]) -> Int { heard.count(line => line.ends_with(" :Too far behind")) }
 
 // There are `count` clients who stop reading, and as many more who share their rooms.
-fn pile_up(count: Int) {
+pub fn pile_up(count: Int) {
   (server, port) = tournament.start()
   var bob = seat(Client(port), "bob", "berry-456")
   var readers = List.filled_by(talkers, i => register(Client(port), "f{i.zero_pad(2)}"))
@@ -87,6 +91,4 @@ fn pile_up(count: Int) {
   insist(exec.stop(server, :term, 10s) is :exited(0), "it stops cleanly")
 }
 
-fn main() {
-  for count in [200, 490] { pile_up(count) }
-}
+fn main() { pile_up(200) }
