@@ -106,3 +106,42 @@ test "someone who is partway through signing in goes by the new draw" {
   expect venue.heard("di") == []
   expect venue.send("di", "USER u 0 * :Judge")[6..] == ["NOTICE di :You are drawn in #t"]
 }
+
+test "a chair's new password puts out all but the panel, and the rest of the room stays" {
+  var venue = first_round()
+  venue.play(["ann: PRIVMSG #r[1] :one", "eve: JOIN #r[1]", "ann: INVITE di #r[1]"])
+  venue.play(["di: JOIN #r[1]", "bob: NICK robert"])
+  venue.redraw(sample_draw.replace("apple", "apricot") + "\npanel #t bob")
+  news: List<Text> = [":ann QUIT :Draw changed"]
+    + ["tim", "eve", "di"].map(nick => "KICK #r[1] {nick} :Draw changed")
+  expect venue.heard("bob") == news + ["NOTICE robert :You are drawn in #t"]
+  expect ["tim", "eve", "di"].map(label => venue.heard(label))
+    == [news[..2], news[..3], news[..4]].map(lines => copy lines)
+
+  _ = venue.send("bob", "PRIVMSG #r[1] :two")
+  for label in ["tim", "eve", "di"] {
+    expect venue.heard(label) == [] and venue.codes(label, "JOIN #r[1]") == ["473"]
+  }
+
+  expect venue.heard("ann") == closed
+  _ = venue.register("ann", "ann", "apricot-123")
+  expect venue.send("ann", "JOIN #r[1]")[1..] == [
+    "332 ann #r[1] :2-1 for the motion",
+    "353 ann = #r[1] :robert @ann",
+    "366 ann #r[1] :End of NAMES list",
+    "NOTICE #r[1] :<ann> one",
+    "NOTICE #r[1] :<robert> two",
+  ]
+  expect venue.send("ann", "MODE #r[1]") == ["324 ann #r[1] +int"]
+}
+
+test "a guest is put out even if the chair has gone, but not for another panelist's password" {
+  var venue = first_round()
+  venue.play(["ann: QUIT"])
+  second = sample_draw.replace("berry", "beet")
+  venue.redraw(second)
+  expect venue.heard("tim") == [":bob QUIT :Draw changed"]
+  expect venue.names("tim", "NAMES #r[1]") == "tim"
+  venue.redraw(second.replace("apple", "apricot"))
+  expect venue.heard("tim") == ["KICK #r[1] tim :Draw changed"]
+}
