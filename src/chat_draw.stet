@@ -11,6 +11,15 @@ pub fn Chat.redraw(edit self, draw: Draw) -> List<Post> {
   claim @people.passwords.value == draw.passwords
   claim identical(@people.signed_in, old @people.signed_in)
 
+  // Nothing that was done with a chair's old password leaves anyone in their room, or a way in.
+  claim every key: Folded {
+    if @rooms.has_new_chair_password(key, (old @people).passwords.value, draw) {
+      every id: ClientId {
+        not @rooms.is_guest(key, id) and (@is_panelist(key, id) or not @rooms.is_member(key, id))
+      }
+    }
+  }
+
   // allow(slow-guard): it looks once at each connection, for each new draw.
   @people.set_passwords(draw.passwords)
   redrawn = @rooms.redraw(draw)

@@ -6,6 +6,7 @@ part rooms_lemmas
 import shared_state { Table, Visitor }
 import ./draw { Draw, Panel, is_same_panel }
 import ./names { Folded, fold }
+import ./password { Password }
 import ./people { ClientId, SignedIn }
 import ./refusal { Problem }
 
@@ -403,6 +404,15 @@ spec fn Rooms.has_drawn_panel(self, key: Folded, draw: Draw) -> Bool {
   } else {
     @panel(key) is none
   }
+}
+
+pub spec fn Rooms.has_new_chair_password(
+  self,
+  key: Folded,
+  old_passwords: Map<Folded, Password>,
+  draw: Draw,
+) -> Bool {
+  @panel(key) is some(panel) and draw.passwords.get(panel.chair) != old_passwords.get(panel.chair)
 }
 
 // If it's drawn, the room has that panel and nothing else. If not, there's no such room.
