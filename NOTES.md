@@ -32,6 +32,7 @@ None.
     miss a line.
 17. Whatever others have done, I can sign in unless the server is full, and once my connection ends I hold
     no nickname and am in no room.
+18. Once my password has been changed, nobody is in my panel room on an invitation given with the old one.
 
 ## Other rules
 Names and accounts
@@ -72,6 +73,9 @@ The next round
   newest connection goes first.
 - Next, each room whose panel is new, changed or gone is emptied, even an ordinary room of that name.
   Each member gets just their own KICK, from the server. Its topic, `+t`, invitations and messages end.
+- Then, where a panel is the same but its chair has a new password, every member who isn't on it is put
+  out, whether or not the chair was connected. They go in the order that they joined, and each KICK goes
+  to all who are still there. The topic, `+t` and messages stay. Another panelist's password does nothing.
 - Last, judges get the NOTICE for each new or changed panel of theirs, or after the welcome if that's
   still to come.
 - Respelling names or reordering the other panelists is no change, so the room keeps its old spelling.
@@ -132,10 +136,11 @@ What outsiders see
 
 Slow, noisy and silent clients
 - A client that has more than 1 MiB waiting, or reads nothing that it's sent for 60 s, is dropped. What a
-  judge is sent by strangers, meaning those who aren't signed in, doesn't count toward the 1 MiB.
+  judge is sent by strangers, meaning those who aren't signed in, doesn't count toward the 1 MiB. Nor do a
+  new draw's KICKs and NOTICEs.
 - Those who pass the 1 MiB on one command are dropped after it takes effect, in any order, as is anyone who
   passes it on their QUITs. Then each room is told of the chair that it ends up with, which drops nobody.
-- A judge is behind once 16 KiB from strangers is waiting, beyond what the system buffers. A stranger's
+- A judge is behind once 16 KiB of such lines is waiting, beyond what the system buffers. A stranger's
   command that would send that judge a line then waits, with their later ones. A QUIT waits only behind
   their earlier commands.
 - Those who wait for a judge take turns, and keep hearing. They're sent a PING for each 10 s of waiting,

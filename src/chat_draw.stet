@@ -7,7 +7,13 @@ pub fn Chat.displaced_by(self, draw: Draw) -> List<ClientId> {
 }
 
 pub fn Chat.redraw(edit self, draw: Draw) -> List<Post> {
-  claim rooms.follows_draw(old @rooms, @rooms, draw)
+  claim rooms.follows_draw(
+    old @rooms,
+    @rooms,
+    (old @people).passwords.value,
+    draw,
+    @people.signed_in,
+  )
   claim @people.passwords.value == draw.passwords
   claim identical(@people.signed_in, old @people.signed_in)
 
@@ -20,18 +26,35 @@ pub fn Chat.redraw(edit self, draw: Draw) -> List<Post> {
     }
   }
 
+  old_passwords = @people.passwords
+
   // allow(slow-guard): it looks once at each connection, for each new draw.
   @people.set_passwords(draw.passwords)
   redrawn = @rooms.redraw(draw)
-  redrawn.ended.flat_map(room => @put_out_of(room)) + @announce_panels(redrawn.begun)
+  cleared = @rooms.clear_for_new_passwords(old_passwords.value, draw, @people.signed_in)
+  redrawn.ended.flat_map(room => @put_out_of(room))
+    + cleared.flat_map(outcome => @put_guests_out(outcome))
+    + @announce_panels(redrawn.begun)
 }
 
 // Each member gets just their own KICK.
 fn Chat.put_out_of(self, room: Room) -> List<Post> {
-  room.members.map(id => {
-    line = Line(server_name, "KICK", [room.name, @people.at(id).name()], "Draw changed")
-    Post { to: [id], line }
-  })
+  room.members.map(id => Post { to: [id], line: @kick_line(room.name, id) })
+}
+
+// Each KICK goes to all who are still in the room.
+fn Chat.put_guests_out(self, outcome: Outcome) -> List<Post> {
+  var posts = List<Post>(), remaining = outcome.witnesses
+  for guest in outcome.cleared_members {
+    posts.push(Post { to: remaining, line: @kick_line(outcome.room_name, guest) })
+    remaining.retain(id => id != guest)
+  }
+
+  posts
+}
+
+fn Chat.kick_line(self, room: [u8], id: ClientId) -> Line {
+  Line(server_name, "KICK", [room, @people.at(id).name()], "Draw changed")
 }
 
 // A judge who hasn't registered yet will be told after the welcome.

@@ -113,8 +113,10 @@ pub fn Hub.handle(edit self, edit tx: Tx, sender: ClientId, command: Command) fa
 pub fn Hub.redraw(edit self, edit tx: Tx, draw: Draw) {
   var overflowed = List<ClientId>()
   for id in @chat.displaced_by(draw) { overflowed.append(@quit(edit tx, id, "Draw changed")) }
+
+  // A thief may have let in so many guests that their KICKs alone would drop the panel.
   posts = @chat.redraw(draw)
-  overflowed.append(@deliver(edit tx, posts, :nobody))
+  overflowed.append(@deliver(edit tx, posts, :judges))
   @drop_overflowed(edit tx, overflowed)
 }
 

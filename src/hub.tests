@@ -216,3 +216,16 @@ test "however many overflow, the rest get just a QUIT for each, and a MODE for e
     expect heard[1..].sorted() == news.sorted()
   }
 }
+
+test "a panelist isn't dropped for the KICKs of a thief's guests, however little room is left" {
+  file = "judge ann password\njudge bob password\npanel #a ann bob"
+  var hub = Hub(Moment.epoch(), draw.parse(file)), tx = Tx.for_test()
+  (thief, bob, eve) = (hub.seat("ann"), hub.seat("bob"), hub.seat("eve"))
+  hub.send(thief, "INVITE eve #a")
+  hub.send(eve, "JOIN #a")
+  hub.send(thief, "QUIT")
+  _ = hub.drain(bob)
+  hub.outboxes.at_to_edit(bob).size = max_outbox_size
+  hub.redraw(edit tx, draw.parse(file.replace("ann password", "ann another-1")))
+  expect hub.read_lines(bob) == [":judge.room KICK #a eve :Draw changed"]
+}

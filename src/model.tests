@@ -122,7 +122,7 @@ fn Model.connect(edit self, judge: Int, nick: Int) {
 }
 
 fn Model.redraw(edit self, draw: ModelDraw, spelling: Int) -> List<Told> {
-  var told = List<Told>(), notices = List<Told>()
+  var told = List<Told>(), guests_kicks = List<Told>(), notices = List<Told>()
   for judge in @connected.reversed() {
     is_revoked =
       @signed_in.get(judge) is some(row) and draw.passwords.get(row) != @passwords.get(row)
@@ -130,10 +130,21 @@ fn Model.redraw(edit self, draw: ModelDraw, spelling: Int) -> List<Told> {
     if is_revoked or has_new_nick { told.append(@quit(judge, "Draw changed")) }
   }
 
-  @passwords = draw.passwords
+  old_passwords = replace(edit @passwords, draw.passwords)
   for at, panel in draw.panels {
     room = copy @rooms[at]
-    if panel.first() == room.panel.first() and panel.sorted() == room.panel.sorted() { continue }
+    if panel.first() == room.panel.first() and panel.sorted() == room.panel.sorted() {
+      if panel.is_empty() or @passwords[panel[0]] == old_passwords[panel[0]] { continue }
+      for judge in room.members {
+        if @signed_in.get(judge) is some(row) and panel.has(row) { continue }
+        line = "KICK {room.name} {@nick_of(judge)} :Draw changed"
+        guests_kicks.push(Told { to: @rooms[at].members, line })
+        @rooms[at].members.retain(each => each != judge)
+      }
+
+      continue
+    }
+
     for judge in room.members {
       told.push(Told { to: [judge], line: "KICK {room.name} {@nick_of(judge)} :Draw changed" })
     }
@@ -151,7 +162,7 @@ fn Model.redraw(edit self, draw: ModelDraw, spelling: Int) -> List<Told> {
     }
   }
 
-  told + notices
+  told + guests_kicks + notices
 }
 
 fn Model.play(edit self, step: Step) -> List<Told> {

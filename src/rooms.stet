@@ -169,14 +169,7 @@ fn Room.apply(edit self, actor: ClientId, action: Action, signed_in: SignedIn) -
     :decline => @invited.swap_remove(actor)
     :uninvite(target) => @invited.swap_remove(target)
     :kick(target) => outcome.successor = @remove(target)
-    :clear => {
-      var staying = copy @members
-      staying.retain(id => @chairs.has(id) or @is_panelist(id, signed_in))
-      outcome.cleared_members = outcome.witnesses.filter(id => not staying.has(id))
-      outcome.cleared_guests = @invited.keys()
-      @members = staying
-      @invited.clear()
-    }
+    :clear => outcome = @clear(signed_in)
     :set_topic(topic) => {
       @topic = topic
       @is_topic_secret = @is_closed
@@ -192,6 +185,17 @@ fn Room.apply(edit self, actor: ClientId, action: Action, signed_in: SignedIn) -
   }
 
   outcome
+}
+
+fn Room.clear(edit self, signed_in: SignedIn) -> Outcome {
+  witnesses = @members.keys()
+  var staying = copy @members
+  staying.retain(id => @chairs.has(id) or @is_panelist(id, signed_in))
+  cleared_members = witnesses.filter(id => not staying.has(id))
+  cleared_guests = @invited.keys()
+  @members = staying
+  @invited.clear()
+  Outcome { room_name: @name, witnesses, cleared_members, cleared_guests }
 }
 
 // Nothing of a deliberation outlasts it: neither its invitations, nor its messages, nor a topic
@@ -386,16 +390,42 @@ pub spec fn look_alike(a: Rooms, b: Rooms, id: ClientId, signed_in: SignedIn) ->
   }
 }
 
-// A room stays just as it was if it's ordinary and isn't drawn, or its chair and its other
-// panelists are the same. Any other starts afresh.
-pub spec fn follows_draw(before: Rooms, after: Rooms, draw: Draw) -> Bool {
+// A room starts afresh unless it's ordinary and isn't drawn, or its chair and its other panelists
+// are the same. Then it stays just as it was, but is cleared if its chair has a new password.
+pub spec fn follows_draw(
+  before: Rooms,
+  after: Rooms,
+  old_passwords: Map<Folded, Password>,
+  draw: Draw,
+  signed_in: SignedIn,
+) -> Bool {
   every key: Folded {
-    if before.has_drawn_panel(key, draw) {
-      identical(after.by_name.get(key), before.by_name.get(key))
-    } else {
+    if not before.has_drawn_panel(key, draw) {
       after.is_fresh(key, draw)
+    } else if before.has_new_chair_password(key, old_passwords, draw) {
+      was_cleared(before, after, key, signed_in)
+    } else {
+      identical(after.by_name.get(key), before.by_name.get(key))
     }
   }
+}
+
+// It has lost its invitations and those who are neither chairs nor panelists, and nothing else.
+spec fn was_cleared(before: Rooms, after: Rooms, key: Folded, signed_in: SignedIn) -> Bool {
+  before.by_name.get(key) is some(earlier)
+    and after.by_name.get(key) is some(room)
+    and room.name == earlier.name
+    and identical(room.panel, earlier.panel)
+    and identical(room.chairs, earlier.chairs)
+    and identical(room.messages, earlier.messages)
+    and room.topic == earlier.topic
+    and room.is_topic_locked == earlier.is_topic_locked
+    and room.invited.is_empty()
+    and every id: ClientId {
+      room.members.has(id)
+        == (earlier.members.has(id)
+          and (earlier.chairs.has(id) or before.is_panelist(key, id, signed_in)))
+    }
 }
 
 spec fn Rooms.has_drawn_panel(self, key: Folded, draw: Draw) -> Bool {
@@ -568,7 +598,13 @@ pub data Redrawn { ended: List<Room>, begun: List<Frozen<Panel>> }
 
 // A room whose panel is new, changed or gone ends, and each panel with no room gets an empty one.
 pub fn Rooms.redraw(edit self, draw: Draw) -> Redrawn {
-  claim follows_draw(old self, self, draw)
+  claim every key: Folded {
+    if (old self).has_drawn_panel(key, draw) {
+      identical(@by_name.get(key), (old @by_name).get(key))
+    } else {
+      @is_fresh(key, draw)
+    }
+  }
 
   ended = @end_outdated(draw)
   Redrawn { ended, begun: @begin_missing(draw) }
@@ -630,6 +666,35 @@ fn Rooms.begin_missing(edit self, draw: Draw) -> List<Frozen<Panel>> {
   }
 
   begun
+}
+
+// Clears each room whose chair has a new password, since its guests may have come by the old one.
+pub fn Rooms.clear_for_new_passwords(
+  edit self,
+  old_passwords: Map<Folded, Password>,
+  draw: Draw,
+  signed_in: SignedIn,
+) -> List<Outcome> {
+  claim every key: Folded {
+    if (old self).has_new_chair_password(key, old_passwords, draw) {
+      was_cleared(old self, self, key, signed_in)
+    } else {
+      identical(@by_name.get(key), (old @by_name).get(key))
+    }
+  }
+
+  exposed = @names_where(room => {
+    room.panel is some(panel) and draw.passwords.get(panel.chair) != old_passwords.get(panel.chair)
+  })
+
+  var outcomes = List<Outcome>()
+  for name in exposed {
+    var room = copy @by_name.at(fold(name))
+    outcomes.push(room.clear(signed_in))
+    @by_name.put(fold(name), room)
+  }
+
+  outcomes
 }
 
 // The only way for anyone but a chair to look at a room. To an outsider, a closed one looks as if
