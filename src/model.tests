@@ -423,6 +423,16 @@ fn Model.next_draw(self, edit rng: random.Rng) -> ModelDraw {
   ModelDraw { passwords, panels }
 }
 
+// The judges and the panels stay, and about half of the passwords change.
+fn Model.draw_with_new_passwords(self, edit rng: random.Rng) -> ModelDraw {
+  var passwords = copy @passwords
+  for row in @passwords.keys() {
+    if rng.below(2) == 0 { passwords[row] = "password-{rng.below(1000)}" }
+  }
+
+  ModelDraw { passwords, panels: @rooms.map(room => copy room.panel) }
+}
+
 fn ModelDraw.file(self, spelling: Int) -> Text {
   var file = ""
   for at, panel in @panels {
@@ -464,7 +474,12 @@ fn expect_agreement(edit venue: Venue, edit model: Model, told: [Told], actor: I
   for judge in 0..judges { expect_same_view(edit venue, model, judge) }
 }
 
-fn play_a_session(seed: Int, has_draws: Bool, extra_moves: [Move] = []) {
+fn play_a_session(
+  seed: Int,
+  has_draws: Bool,
+  extra_moves: [Move] = [],
+  keeps_panels: Bool = false,
+) {
   var rng = random.new(seed)
   var model = Model { nicks: [0, 1, 2, 3], rooms: [ModelRoom {}, ModelRoom {}] }, venue = Venue([])
   connect_the_rest(edit venue, edit model)
@@ -474,7 +489,13 @@ fn play_a_session(seed: Int, has_draws: Bool, extra_moves: [Move] = []) {
     List.filled(6, Move.join) + [:invite, :invite, :invite, :close] + Move.all + extra_moves
   for turn in 0..400 {
     if has_draws and turn % 50 == 0 {
-      (draw, spelling) = (model.next_draw(edit rng), rng.below(2))
+      draw = if keeps_panels and turn > 0 {
+        model.draw_with_new_passwords(edit rng)
+      } else {
+        model.next_draw(edit rng)
+      }
+
+      spelling = rng.below(2)
       venue.redraw(draw.file(spelling))
       told = model.redraw(draw, spelling)
       expect_agreement(edit venue, edit model, told, none)
@@ -521,4 +542,10 @@ test "the chat agrees with a plain model when much is said" {
   set_time_limit(120s)
   talk = List.filled(30, Move.say) + [:part, :part, :close, :open, :open]
   play_a_session(each(0..10), has_draws: each(false, true), extra_moves: talk)
+}
+
+test "the chat agrees with a plain model when passwords change while guests are in panel rooms" {
+  set_time_limit(120s)
+  visits = List.filled(60, Move.join) + List.filled(120, Move.invite)
+  play_a_session(each(0..30), has_draws: true, extra_moves: visits, keeps_panels: true)
 }
