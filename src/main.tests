@@ -589,6 +589,30 @@ test "each SIGHUP puts the file into effect, even an empty one" with scenarios {
   })
 }
 
+test "an empty draw is refused at SIGHUP, and changes nothing" with scenarios {
+  file = each("", "\n\n", " \t\r\n")
+  with_draw(() => {
+    _ = sign_in("di", "di", "damson-000")
+    _ = send("di", "JOIN #s\r\n")
+    register("eve")
+    since = checkpoint()
+    expect reload(file) == "" and receive("di") == ""
+    expect since.was_logged("the old draw still holds: the draw has no judges")
+    expect send("eve", "NICK ann\r\nJOIN #s\r\n").lines().map(line => copy line.words().list()[1])
+      == ["433", "473"]
+    expect reload("judge eve elder-111") == "draw reloaded\n"
+    expect receive("di") == "ERROR :Closing link: Draw changed\r\n"
+  })
+}
+
+test "a server may start with an empty draw, and get its judges later" with scenarios {
+  scenarios.run(main, settings: draw_options, files: [("draw.txt", "")], () => {
+    register("ann")
+    expect reload(sample_draw) == "draw reloaded\n"
+    expect receive("ann") == "ERROR :Closing link: Draw changed\r\n"
+  })
+}
+
 test "a bad draw is reported at SIGHUP, and changes nothing" with scenarios {
   with_draw(() => {
     _ = sign_in("di", "di", "damson-000")
