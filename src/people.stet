@@ -79,6 +79,9 @@ pub type People {
     }
   }
 
+  // A server that has judges is never left with none, which would protect no nickname or room.
+  claim every method { (old @passwords).is_empty() or not @passwords.is_empty() }
+
 // Whether anyone has ever had this id, even if they've since left.
 pub spec fn People.has_issued(self, id: ClientId) -> Bool { Int(id) < @next_id }
 
