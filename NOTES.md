@@ -47,7 +47,7 @@ The draw's file
   who's unknown or repeated on one line. A panelist may be spelled in any case, so `ann~` finds `ann^`.
 - One mistake is reported, by its line number and with none of its words. A repeat is reported at the
   later line, and an unknown panelist only if nothing else is wrong.
-- An empty file is a good draw, with no judges or panels.
+- A file with no lines, or only blank ones, is a good draw at the start, but is refused at SIGHUP.
 
 Signing in
 - A judge is signed in from the moment of NICK, even before USER. The last PASS before it counts.

@@ -7,6 +7,7 @@ pub fn Chat.displaced_by(self, draw: Draw) -> List<ClientId> {
 }
 
 pub fn Chat.redraw(edit self, draw: Draw) -> List<Post> {
+  proved require not draw.passwords.is_empty()
   claim rooms.follows_draw(
     old @rooms,
     @rooms,

@@ -109,8 +109,15 @@ pub fn Hub.handle(edit self, edit tx: Tx, sender: ClientId, command: Command) fa
   @drop_overflowed(edit tx, overflowed)
 }
 
+pub data EmptyDraw {}
+
+EmptyDraw is Shown {
+  fn text(self) -> LogLine { "the draw has no judges" }
+}
+
 // This is one change, so no command sees part of the old draw and part of the new.
-pub fn Hub.redraw(edit self, edit tx: Tx, draw: Draw) {
+pub fn Hub.redraw(edit self, edit tx: Tx, draw: Draw) fails EmptyDraw {
+  if draw.passwords.is_empty() { fail EmptyDraw {} }
   var overflowed = List<ClientId>()
   for id in @chat.displaced_by(draw) { overflowed.append(@quit(edit tx, id, "Draw changed")) }
 

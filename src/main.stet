@@ -41,7 +41,7 @@ fn main() {
 
 fn read_draw(file: cli.File) -> Draw { draw.parse(io.read(file.path())) }
 
-// `settings.on_reload` would refuse an emptied file, which is a good draw.
+// `settings.on_reload` would report an emptied or piped file in words of its own.
 fn reload_at_each_sighup(file: cli.File) {
   var seen = 0
   while Reload.wait(seen) is :again(total) {

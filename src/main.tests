@@ -576,14 +576,14 @@ fn reload(file: Str) -> Text {
   since.output()
 }
 
-test "each SIGHUP puts the file into effect, even an empty one" with scenarios {
+test "each SIGHUP puts the file into effect" with scenarios {
   with_draw(() => {
     _ = sign_in("di", "di", "damson-000")
     _ = send("di", "JOIN #s\r\n")
     expect reload(sample_draw.replace("#s", "#t")) == "draw reloaded\n"
     expect receive("di")
       == ":judge.room KICK #s di :Draw changed\r\n:judge.room NOTICE di :You are drawn in #t\r\n"
-    expect reload("") == "draw reloaded\n"
+    expect reload("judge fay fig-12345") == "draw reloaded\n"
     reply = write_bytes("di", "", 1s)
     expect reply.bytes() == "ERROR :Closing link: Draw changed\r\n" and reply.is_closed()
   })

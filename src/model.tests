@@ -3,6 +3,7 @@
 // what everyone can see of each room.
 import random
 import ./helpers { Venue, reply_text }
+import ./hub
 
 // The model knows a name by its row here, so it shares no case rule with the code.
 const nick_spellings: List<List<Text>> = [
@@ -496,8 +497,15 @@ fn play_a_session(
       }
 
       spelling = rng.below(2)
-      venue.redraw(draw.file(spelling))
-      told = model.redraw(draw, spelling)
+      is_taken = {
+        venue.redraw(draw.file(spelling))
+        true
+      } catch hub.EmptyDraw(_) {
+        false
+      }
+
+      expect is_taken == not draw.passwords.is_empty()
+      told = if is_taken { model.redraw(draw, spelling) } else { [] }
       expect_agreement(edit venue, edit model, told, none)
     }
 

@@ -156,7 +156,7 @@ fn move_every_judge(server: exec.Child, edit judges: List<Client>) {
 
 // Each QUIT is told to those who are left in the judge's three rooms.
 fn dismiss_every_judge(server: exec.Child, edit judges: List<Client>) {
-  io.save("draw.txt", "")
+  io.save("draw.txt", "judge newcomer password")
   reload(server)
   tasks.each(edit judges, (_, judge) => _ = judge.read_until("ERROR :Closing link: Draw changed"))
 }
@@ -232,7 +232,7 @@ fn run_two_rounds(port: net.Port) {
   join_drawn_rooms(edit judges, 0)
   timed("the next round", () => move_every_judge(server, edit judges))
   join_drawn_rooms(edit judges, 1)
-  timed("an empty draw", () => dismiss_every_judge(server, edit judges))
+  timed("dismissing every judge", () => dismiss_every_judge(server, edit judges))
   insist(exec.stop(server, :term, 10s) is :exited(0), "it stops cleanly")
 }
 
