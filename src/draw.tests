@@ -23,6 +23,7 @@ test "a mistake is reported by its line number" {
     ("judge CY\{ other-pass", Fault.repeated_judge),
     ("judge fay tiny-pw", :bad_password),
     ("judge fay {"x".repeat(101)}", :bad_password),
+    ("judge fay :colon-123", :bad_password),
     ("judge fay fig-12345 extra", :unknown_line),
     ("judge fay", :unknown_line),
     ("jugde fay fig-12345", :unknown_line),

@@ -411,6 +411,7 @@ fn sign_in(connection: Str, nick: Str, password: Str) -> Text {
 const bad_lines: List<Str> = [
   "judge CY\{ other-pass",
   "judge fay tiny-pw",
+  "judge fay :fig-12345",
   "judge fay fig-12345 extra",
   "jugde fay fig-12345",
   "panel #R\{1} di",
