@@ -78,3 +78,11 @@ test "signing in closes an earlier connection that never registered" {
   expect venue.register("new", "ann", "apple-123")[0].starts_with("001 ann ")
   expect venue.heard("half") == ["ERROR :Closing link: Signed in elsewhere"]
 }
+
+test "any password that the draw accepts signs its judge in, as it's written" {
+  size = each(8, 100)
+  at = each(0, 1, size - 1)
+  password = "{"x".repeat(at)}{Char(u8(each(0..=255)))}{"x".repeat(size - at - 1)}"
+  var venue = Venue.with_draw("judge ann {password}") catch _ { return }
+  expect venue.register("ann", "ann", password)[0].starts_with("001 ")
+}
