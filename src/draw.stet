@@ -29,7 +29,7 @@ pub fn Draw.new() -> Draw { Draw {} }
 pub table Fault     | text: LogLine {
   unknown_line      | "expected `judge NICKNAME PASSWORD` or `panel ROOM CHAIR OTHERS...`"
   bad_nick          | "the nickname isn't valid"
-  bad_password      | "a password has 8 to 100 visible ASCII characters"
+  bad_password      | "a password has 8 to 100 visible ASCII characters, and no colon at its start"
   bad_room_name     | "the room's name isn't valid"
   repeated_judge    | "an earlier line has this judge"
   repeated_room     | "an earlier line has this room"
@@ -79,12 +79,14 @@ fn split_words(line: [u8]) -> List<[u8]> {
   line.split_where(byte => byte is ' ' | '\t').filter(word => not word.is_empty())
 }
 
+// PASS would take a colon at the start for the protocol's own, and leave it out.
+fn is_password(word: [u8]) -> Bool {
+  8 <= word.size <= 100 and word.all(byte => byte is '!'..='~') and not word.starts_with(":")
+}
+
 fn Draw.add_judge(edit self, nick: [u8], password: [u8]) fails Fault {
   if not names.is_nick(nick) { fail Fault.bad_nick }
-  if not (8 <= password.size <= 100 and password.all(byte => byte is '!'..='~')) {
-    fail Fault.bad_password
-  }
-
+  if not is_password(password) { fail Fault.bad_password }
   if @passwords.has(fold(nick)) { fail Fault.repeated_judge }
   if @passwords.size == max_judges { fail Fault.too_many_judges }
   @passwords[fold(nick)] = Password(password)

@@ -84,5 +84,7 @@ test "any password that the draw accepts signs its judge in, as it's written" {
   at = each(0, 1, size - 1)
   password = "{"x".repeat(at)}{Char(u8(each(0..=255)))}{"x".repeat(size - at - 1)}"
   var venue = Venue.with_draw("judge ann {password}") catch _ { return }
-  expect venue.register("ann", "ann", password)[0].starts_with("001 ")
+
+  // White space at either end belongs to the file, and not to the password.
+  expect venue.register("ann", "ann", password.trim())[0].starts_with("001 ")
 }
