@@ -102,7 +102,19 @@ pub fn Hub.handle(edit self, edit tx: Tx, sender: ClientId, command: Command) fa
   @waits.remove(sender)
   if @outboxes.at(sender).status is :ending { return }
   var overflowed = List<ClientId>()
-  for step in @chat.steps(sender, command) {
+  steps = @chat.steps(sender, command)
+  spec is_stranger = @chat.gave_no_judges_password(sender)
+  prove if is_stranger { not @chat.is_judge(sender) }
+  prove if is_stranger {
+    every i in 0..steps.size {
+      steps[i].sender == sender and (i == 0 or steps[i].command is :quit(_))
+    }
+  }
+
+  for at, step in steps {
+    invariant at > 0 or identical(@chat, old @chat)
+    invariant if is_stranger { @has_same_judges(old self) and @has_no_judge(overflowed) }
+
     overflowed.append(@run(edit tx, step.sender, step.command))
   }
 
@@ -131,10 +143,17 @@ pub fn Hub.redraw(edit self, edit tx: Tx, draw: Draw) fails EmptyDraw {
 // heard. A room's chair may pass through hundreds of them, so it's told only of the last. That line
 // drops nobody, or it could start this all over again.
 fn Hub.drop_overflowed(edit self, edit tx: Tx, take overflowed: List<ClientId>) {
+  claim if (old self).has_no_judge(old overflowed) { @has_same_judges(old self) }
+
+  spec are_strangers = @has_no_judge(overflowed)
   var handovers = Map<List<u8>, Post>()
   while overflowed.pop() is some(id) {
+    invariant if are_strangers { @has_same_judges(old self) and @has_no_judge(overflowed) }
+
     spared = @spared_by(id)
     for post in @dismiss(edit tx, id, "Too far behind") {
+      invariant if are_strangers { @has_same_judges(old self) and @has_no_judge(overflowed) }
+
       if post.new_chair_of is some(room) {
         handovers[room] = post
       } else {
@@ -153,6 +172,12 @@ fn Hub.run(edit self, edit tx: Tx, sender: ClientId, command: Command) -> List<C
     id == sender or is_audience(old @chat, sender, command, id) or @has_same_outbox(old self, id)
   }
 
+  claim if succeeds
+      and not (old @chat).is_judge(sender)
+      and (command is :quit(_) or (old @chat).gave_no_judges_password(sender)) {
+    @has_same_judges(old self) and @has_no_judge(result)
+  }
+
   if command is :quit(reason) { return @quit(edit tx, sender, reason) }
   spared = @spared_by(sender)
   posts = @chat.handle(sender, command)
@@ -168,6 +193,8 @@ fn Hub.quit(edit self, edit tx: Tx, sender: ClientId, reason: [u8]) -> List<Clie
       or @has_same_outbox(old self, id)
   }
 
+  claim if not (old @chat).is_judge(sender) { @has_same_judges(old self) and @has_no_judge(result) }
+
   spared = @spared_by(sender)
   posts = @dismiss(edit tx, sender, reason)
   @deliver(edit tx, posts, spared)
@@ -175,6 +202,8 @@ fn Hub.quit(edit self, edit tx: Tx, sender: ClientId, reason: [u8]) -> List<Clie
 
 // Takes a client out of the chat and tells them why. Returns what the others are to be told.
 fn Hub.dismiss(edit self, edit tx: Tx, id: ClientId, reason: [u8]) -> List<Post> {
+  claim if not (old @chat).is_judge(id) { @has_same_judges(old self) }
+
   edit outbox = @outboxes.at_to_edit(id)
   if outbox.status is :ending { return [] }
   outbox.lines.push_back(Frozen.of(Line.farewell(reason).with_ending()))
@@ -190,6 +219,9 @@ fn Hub.spared_by(self, sender: ClientId) -> Spared {
 
 // Returns the clients whose outboxes this made overflow.
 fn Hub.deliver(edit self, edit tx: Tx, posts: [Post], spared: Spared) -> List<ClientId> {
+  claim identical(@chat, old @chat)
+  claim spared is :nobody or @has_no_judge(result)
+
   var overflowed = List<ClientId>()
   for post in posts { @deliver_one(edit tx, post, spared, edit overflowed) }
   overflowed
@@ -203,6 +235,9 @@ fn Hub.deliver_one(
   edit overflowed: List<ClientId>,
 ) {
   claim every id: ClientId { post.to.has(id) or @has_same_outbox(old self, id) }
+  claim if spared is not :nobody and (old self).has_no_judge(old overflowed) {
+    @has_no_judge(overflowed)
+  }
 
   line = Frozen.of(post.line.with_ending())
   for id in post.to {
@@ -246,6 +281,10 @@ fn Hub.wake_those_waiting_for(self, edit tx: Tx, judge: ClientId) {
 
 spec fn Hub.has_same_judges(self, before: Hub) -> Bool {
   every id: ClientId { @chat.is_judge(id) == before.chat.is_judge(id) }
+}
+
+spec fn Hub.has_no_judge(self, ids: [ClientId]) -> Bool {
+  every id in ids { not @chat.is_judge(id) }
 }
 
 spec fn Hub.has_same_outbox(self, before: Hub, id: ClientId) -> Bool {

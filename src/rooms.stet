@@ -421,6 +421,7 @@ spec fn was_cleared(before: Rooms, after: Rooms, key: Folded, signed_in: SignedI
     and room.topic == earlier.topic
     and room.is_topic_locked == earlier.is_topic_locked
     and room.invited.is_empty()
+    and room.members.size <= earlier.members.size
     and every id: ClientId {
       room.members.has(id)
         == (earlier.members.has(id)
@@ -687,8 +688,21 @@ pub fn Rooms.clear_for_new_passwords(
     room.panel is some(panel) and draw.passwords.get(panel.chair) != old_passwords.get(panel.chair)
   })
 
+  prove every name in exposed { @has_new_chair_password(fold(name), old_passwords, draw) }
+  prove every key: Folded {
+    if @has_new_chair_password(key, old_passwords, draw) { exposed.has(key.bytes) }
+  }
+
   var outcomes = List<Outcome>()
-  for name in exposed {
+  for at, name in exposed {
+    invariant every key: Folded {
+      if exposed[..at].has(key.bytes) {
+        was_cleared(old self, self, key, signed_in)
+      } else {
+        identical(@by_name.get(key), (old @by_name).get(key))
+      }
+    }
+
     var room = copy @by_name.at(fold(name))
     outcomes.push(room.clear(signed_in))
     @by_name.put(fold(name), room)
