@@ -268,6 +268,5 @@ pub fn People.set_passwords(edit self, passwords: Map<Folded, Password>) {
   proved require not passwords.is_empty()
   require @displaced_by(passwords).is_empty()
 
-  prove every id: ClientId { not @is_displaced_by(passwords, id) }
   @passwords = Frozen.of(passwords)
 }
