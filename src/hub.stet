@@ -11,9 +11,8 @@ import ./wire { Line }
 
 const max_outbox_size = 1 << 20  // The largest reply, a LIST of every room, is about 840 KB.
 
-// A judge is behind once this much that spares them is waiting, beyond what the system has
-// buffered. It's small, because a judge's outbox is sent before each of their own commands is
-// carried out.
+// A judge is behind once this much of their outbox is uncounted. It's small, because the outbox is
+// sent before each of the judge's own commands is carried out.
 const behind_size = 16 << 10
 
 const output_added = tasks.Notify.new()
@@ -88,6 +87,8 @@ pub fn Hub.connect(edit self, host: Str) -> ClientId {
 
 // This is safe to repeat.
 pub fn Hub.disconnect(edit self, edit tx: Tx, id: ClientId, reason: Str) {
+  claim if (old @chat).gave_no_judges_password(id) { @has_same_judges(old self) }
+
   if not @outboxes.has(id) { return }
   @handle(edit tx, id, :quit(copy reason.bytes)) catch _ { panic("a QUIT never waits") }
   @outboxes.remove(id)
