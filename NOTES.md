@@ -7,32 +7,25 @@ None.
 1. Names that differ only by case are the same name everywhere, and `{}|^` are the lowercase of
    `[]\~`. So no two people ever have the same nickname.
 2. Nobody gets into a closed room unless they're on its panel, or someone who chairs it now invited
-   them.
-3. Nobody outside a closed room hears what's said there, or sees its topic or who is in it.
+   them. Nobody is in a panel room unless the present draw seats them there, or its chair invited them
+   since that panel was drawn and since the chair's password last changed.
+3. Nobody outside a closed room hears what's said there, sees its topic, or learns who is in it or
+   invited to it, even by trying to clear it or list its guests.
 4. My invitation is mine. It follows me to a new nickname, and whoever takes my old one gets nothing.
 5. Only a chair can close, open or clear a room, kick someone or appoint a chair, and an ordinary room
    always has one. A panel room's only chair is the drawn one, and a new draw can empty a room.
 6. Nobody can make a line that I receive look as if it came from someone else.
-7. A slow or noisy client doesn't hold up anyone else, and I never miss a line while I stay connected.
-   The only exception is that someone who isn't signed in may wait for a judge who's behind.
+7. A slow or noisy client doesn't hold up anyone else, except that someone who isn't signed in may wait
+   for a judge who's behind. I never miss a line while I stay connected, and while I'm signed in and
+   reading, no flood from people without a password disconnects me.
 8. Once I've cleared a room that I chair, only its chairs and panelists are in it and nobody has an
    invitation to it, whatever anyone has done with their nickname.
 9. Only a room's chairs can list its guests, and the list is exactly those who hold an invitation.
-10. Trying to clear a closed room or list its guests tells an outsider nothing about who is in it or
-    invited to it.
-11. Nobody is in a panel room unless the present draw seats them there, or its chair invited them
-    since that panel was drawn.
-12. Nobody gets my drawn nickname or seats without my password, and the server never shows a password.
-13. Whatever other clients have done, once I've signed in again I can rejoin my room, and chair it if
-    I'm drawn to.
-14. Each message that I'm shown on joining was really said in that room, under that nickname, and in
-    that order.
-15. A message that's sent just as I join reaches me once, either among the recent ones or as it's said.
-16. While I'm signed in and reading, no flood from people without a password disconnects me or makes me
-    miss a line.
-17. Whatever others have done, I can sign in unless the server is full, and once my connection ends I hold
-    no nickname and am in no room.
-18. Once my password has been changed, nobody is in my panel room on an invitation given with the old one.
+10. Nobody gets my drawn nickname or seats without my password, and the server never shows a password.
+11. Whatever others have done, I can sign in unless the server is full, rejoin my room, and chair it if
+    I'm drawn to. Once my connection ends, I hold no nickname and am in no room.
+12. Each message that I'm shown on joining was really said in that room, under that nickname, and in
+    that order. One that's sent just as I join reaches me once, either among those or as it's said.
 
 ## Other rules
 Names and accounts
@@ -62,7 +55,7 @@ Panel rooms
 - Panelists can join uninvited, any number of times, and are outsiders until then. The chair's
   invitation to one is passed on, and records nothing.
 - The drawn chair chairs it whenever present. Those already there get `MODE #room +o` after the JOIN.
-- The chair invites and kicks others as in any room. A guest who has come in stays when the chair goes.
+- A guest who has come in stays when the chair goes.
 - `-i`, `+o`, `-o` and kicking a panelist get 482 from any member, even if nobody has that nickname now.
 
 The next round
@@ -75,13 +68,12 @@ The next round
   Each member gets just their own KICK, from the server. Its topic, `+t`, invitations and messages end.
 - Then, where a panel is the same but its chair has a new password, every member who isn't on it is put
   out, whether or not the chair was connected. They go in the order that they joined, and each KICK goes
-  to all who are still there. The topic, `+t` and messages stay. Another panelist's password does nothing.
+  to all who are still there.
 - Last, judges get the NOTICE for each new or changed panel of theirs, or after the welcome if that's
   still to come.
 - Respelling names or reordering the other panelists is no change, so the room keeps its old spelling.
 
 Rooms
-- `+i` by itself puts nobody out.
 - An ordinary room ends with its last member. Whoever joins that name next chairs a new, open room,
   with none of the old one's topic, invitations or messages.
 
@@ -98,15 +90,13 @@ Recent messages
 Chairs
 - The first to join an ordinary room chairs it, and a chair appoints or removes others with `+o` and `-o`.
 - When its last chair leaves, whoever has been there longest takes over. The last chair can't use `-o`.
-- One chair can't put out another without naming them.
 - Any member may set the topic, unless a chair has set `+t`. Only members can speak in a room.
 - In one MODE line, only the last setting of `i` or `t` counts, and an unknown flag refuses the line.
 - There are no bans, keys, voices, user modes or server operators.
 
 Clearing a room
 - KICK of a nickname means whoever has it now. `*` may stand wherever KICK takes a nickname, and clears
-  the room, open or closed, with nobody's command in between. Its chairs, panel, topic, modes and
-  messages stay.
+  the room, open or closed, with nobody's command in between.
 - Members go in the order that they joined. Each gets an ordinary KICK line, as do those still in the
   room. The reason is the chair's nickname if none is given.
 - That chair then gets a NOTICE for each guest, and guests are told nothing. If there's nobody to put
@@ -119,11 +109,10 @@ Invitations
   cleared or opened again. It doesn't end with time, and nobody is told when it lapses.
 - An invitation also ends when its giver stops chairing the room, so the next chair has to invite that
   guest again. If two chairs invite the same guest, the later invitation replaces the other.
-- A chair can't take back one invitation without naming its guest, but can clear the room.
 - A chair's invitation to an open room still counts once it closes. Another member's, or one to a
   room that doesn't exist, is passed on but lets nobody in.
 - `MODE #room I` or `+I` gets a 346 line for each guest, whichever chair invited them, with their
-  present nickname and in any order, and then 347. It changes nothing, and nobody else is told. It's
+  present nickname and in any order, and then 347. It's
   refused as clearing is, and a guest counts as outside. `-I`, or `I` with an argument, gets 472.
 - Reply 341 has the nickname before the room, as clients expect, although RFC 2812 prints it after.
 
@@ -146,7 +135,8 @@ Slow, noisy and silent clients
 - Those who wait for a judge take turns, and keep hearing. They're sent a PING for each 10 s of waiting,
   and more if they close their sending side. It needs no answer. If they hang up, what's waiting is lost.
 - After a burst of 200 commands, a client is slowed to 20 a second. Each target in a list counts as one,
-  and other clients' commands may come between two of them. PONG and ignored lines don't count.
+  and other clients' commands may come between two of them. But a LIST counts once, however many rooms
+  it names. PONG and ignored lines don't count.
 - A client that's silent for 90 s is sent a PING, and is dropped if it's silent for 90 s after that.
 - A listener who is silent and over 90 s behind may be dropped, as the PING waits behind earlier lines.
   But a judge's time to answer begins again whenever they catch up with strangers.
