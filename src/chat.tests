@@ -1,4 +1,4 @@
-import ./helpers { Venue }
+import ./helpers { Venue, panel_in_session }
 
 test "NICK and USER register a client, in either order" {
   var venue = Venue([])
@@ -50,6 +50,21 @@ test "a client that hasn't registered can neither act nor look" {
   )
   expect venue.send("half", line).map(reply => copy reply[..3]) == ["451"]
     and venue.heard("ann") == []
+}
+
+test "a verb with nothing after it gets one line" {
+  (verb, reply) = each(
+    ("PING", "409 tim :No origin specified"),
+    ("MOTD", "422 tim :MOTD File is missing"),
+    ("WHOIS", "431 tim :No nickname given"),
+    ("JOIN", "461 tim JOIN :Not enough parameters"),
+    ("PART", "461 tim PART :Not enough parameters"),
+    ("TOPIC", "461 tim TOPIC :Not enough parameters"),
+    ("NAMES", "366 tim * :End of NAMES list"),
+    ("WHO", "315 tim * :End of WHO list"),
+  )
+  var venue = panel_in_session()
+  expect venue.send("tim", verb) == [reply]
 }
 
 test "a user name keeps no byte that could pass for another part of a line" {

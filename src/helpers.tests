@@ -51,6 +51,25 @@ pub fn tournament() -> Venue {
   venue
 }
 
+pub const plain_draw = """
+  judge ann apple-123
+  judge bob berry-456
+  judge cy cherry-789
+  panel #r ann bob
+  panel #s cy
+  """
+
+// Under the plain draw and any further lines, Ann and Bob have signed in and joined #r, and Eve and
+// Tim have registered.
+pub fn panel_in_session(further_lines: Str = "") -> Venue {
+  var venue = Venue.with_draw("{plain_draw}\n{further_lines}")
+  _ = venue.register("ann", "ann", "apple-123")
+  _ = venue.register("bob", "bob", "berry-456")
+  for nick in ["eve", "tim"] { _ = venue.register(nick, nick) }
+  venue.play(["ann: JOIN #r", "bob: JOIN #r"])
+  venue
+}
+
 // Returns all that they're told. They send no USER if the connection has closed by then.
 pub fn Venue.register(edit self, label: Str, nick: Str, password: Str? = none) -> List<Text> {
   if password is some(given) { expect @send(label, "PASS {given}") == [] }

@@ -1,7 +1,7 @@
 // These tests run the real main on a simulated network and clock.
 import tasks
 import server/scenarios { checkpoint, close, send_sigterm, wait, write_bytes, write_bytes_until }
-import ./helpers { sample_draw }
+import ./helpers { plain_draw, sample_draw }
 
 fn with_server(scenario: fn()) {
   scenarios.run(main, settings: ["--listen", "127.0.0.1:8090"], scenario)
@@ -566,6 +566,30 @@ test "a judge's time to answer a PING runs from when a flood ends" with scenario
     expect receive("ann") == ""
     wait(5s)
     expect receive("ann") == "ERROR :Closing link: Ping timeout\r\n"
+  })
+}
+
+test "only those who share a room with a client are told that it was too far behind"
+    with scenarios {
+  set_time_limit(120s)
+  scenarios.run(main, settings: draw_options, files: [("draw.txt", plain_draw)], () => {
+    _ = sign_in("ann", "ann", "apple-123")
+    _ = sign_in("bob", "bob", "berry-456")
+    talkers = List.filled_by(16, i => "t{i}")
+    for nick in ["eve", "tim"] + talkers { register(nick) }
+    _ = send("ann", "JOIN #r\r\nINVITE tim #r\r\n")
+    for nick in ["bob", "tim"] { _ = send(nick, "JOIN #r\r\n") }
+    for nick in ["ann", "bob"] { _ = receive(nick) }
+
+    for nick in talkers {
+      _ = send(nick, "PRIVMSG tim :{"x".repeat(450)}\r\n".repeat(170))
+    }
+
+    for nick in ["ann", "bob"] {
+      expect receive(nick) == ":tim!u@127.0.0.1 QUIT :Too far behind\r\n"
+    }
+
+    expect receive("eve") == ""
   })
 }
 

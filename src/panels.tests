@@ -1,5 +1,5 @@
 // Panel rooms, under one draw.
-import ./helpers { Venue, sample_draw, tournament }
+import ./helpers { Venue, panel_in_session, sample_draw, tournament }
 
 test "a panel room exists and is closed before any judge connects" {
   var venue = Venue.with_draw(sample_draw)
@@ -122,4 +122,24 @@ test "panel rooms don't count toward the 2000, and can be joined when those are 
   }
 
   expect venue.codes("ann", "JOIN #new") == ["437"] and venue.names("ann", "JOIN #r[1]") == "@ann"
+}
+
+test "a judge can be in 50 rooms, however many they're drawn in" {
+  rooms = List.filled_by(50, i => "#p{i}")
+  var venue = panel_in_session(rooms.map(room => "panel {room} cy").join("\n"))
+  expect venue.register("cy", "cy", "cherry-789")[6..].sorted()
+    == (rooms + ["#s"]).map(room => "NOTICE cy :You are drawn in {room}").sorted()
+  for room in rooms { expect venue.names("cy", "JOIN {room}") == "@cy" }
+  expect venue.send("cy", "JOIN #s") == ["405 cy #s :You have joined too many channels"]
+  venue.play(["cy: PART #p0"])
+  expect venue.names("cy", "JOIN #s") == "@cy"
+}
+
+test "a judge who's a guest loses the invitation by signing in again" {
+  var venue = panel_in_session()
+  _ = venue.register("cy", "cy", "cherry-789")
+  venue.play(["ann: INVITE cy #r"])
+  _ = venue.register("new", "cy", "cherry-789")
+  expect venue.codes("new", "JOIN #r") == ["473"]
+  expect venue.send("ann", "MODE #r I") == ["347 ann #r :End of channel invite list"]
 }

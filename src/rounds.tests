@@ -1,5 +1,5 @@
 // What a new draw does to those who are connected.
-import ./helpers { Venue, sample_draw, tournament }
+import ./helpers { Venue, panel_in_session, plain_draw, sample_draw, tournament }
 
 const everyone: List<Str> = ["ann", "bob", "cy", "di", "eve", "tim"]
 const first_panel = "panel #r[1] ann bob CY\{"
@@ -144,4 +144,28 @@ test "a guest is put out even if the chair has gone, but not for another panelis
   expect venue.names("tim", "NAMES #r[1]") == "tim"
   venue.redraw(second.replace("apple", "apricot"))
   expect venue.heard("tim") == ["KICK #r[1] tim :Draw changed"]
+}
+
+test "a chair's new password clears each of their rooms, and ends invitations that weren't used" {
+  var venue = panel_in_session("panel #t ann")
+  venue.play(["ann: JOIN #t", "ann: INVITE eve #r", "ann: INVITE eve #t", "eve: JOIN #r,#t"])
+  venue.play(["ann: INVITE tim #t"])
+  venue.redraw("{plain_draw.replace("apple", "apricot")}\npanel #t ann")
+  news: List<Text> = [
+    ":ann QUIT :Draw changed",
+    "KICK #r eve :Draw changed",
+    "KICK #t eve :Draw changed",
+  ]
+  expect venue.heard("eve") == news and venue.heard("bob") == news[..2]
+  expect venue.heard("tim") == [] and venue.codes("tim", "JOIN #t") == ["473"]
+}
+
+test "when a chair's password and panel both change, each member gets just their own KICK, once" {
+  var venue = panel_in_session()
+  venue.play(["ann: INVITE tim #r", "tim: JOIN #r"])
+  venue.redraw(plain_draw.replace("apple", "apricot").replace("#r ann bob", "#r ann bob cy"))
+  quit = ":ann QUIT :Draw changed"
+  expect venue.heard("bob")
+    == [quit, "KICK #r bob :Draw changed", "NOTICE bob :You are drawn in #r"]
+  expect venue.heard("tim") == [quit, "KICK #r tim :Draw changed"]
 }
