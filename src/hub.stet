@@ -1,54 +1,21 @@
 // The state that all connections share: the chat, and an outbox for each client. A command and the
 // queuing of its lines are one change, so each line goes to those who were entitled to it at that
 // moment, and everyone sees events in the same order.
-import shared_state { Queue, SharedState, Table, Tx, Visitor }
+import shared_state { SharedState, Table, Tx, Visitor }
 import tasks
 import ./chat { Chat, Post, is_audience }
 import ./command { Command }
 import ./draw { Draw }
+import ./outbox { Outbox, Output }
 import ./people { ClientId }
-import ./wire { Line }
-
-const max_outbox_size = 1 << 20  // The largest reply, a LIST of every room, is about 840 KB.
-
-// A judge is behind once this much of their outbox is uncounted. It's small, because the outbox is
-// sent before each of the judge's own commands is carried out.
-const behind_size = 16 << 10
 
 const output_added = tasks.Notify.new()
 
 pub shared port Shared = SharedState<Hub>
 
-// With `ending`, the client has left the chat, and the last line in its outbox says why.
-type Status = open | overflowed | ending
-
-// What a client has yet to be sent. The sizes are in bytes.
-type Outbox {
-  lines: Queue<Frozen<List<u8>>> = Queue(),
-  size: Int = 0,       // what counts toward dropping the client
-  uncounted: Int = 0,  // the lines that spare them
-  status: Status = :open,
-}
-
 // Whom a line can't get dropped, however far behind they are. A stranger, meaning anyone who isn't
 // signed in, always spares judges.
 type Spared = nobody | judges | everyone
-
-fn Outbox.offer(edit self, line: Frozen<List<u8>>) {
-  if @size + line.size > max_outbox_size {
-    @status = :overflowed
-  } else {
-    @size += line.size
-    @lines.push_back(line)
-  }
-}
-
-// This needs no limit. Once a client is behind, such lines only tell them of people leaving their
-// rooms, and whoever joins those rooms either has to wait or is counted.
-fn Outbox.add_uncounted(edit self, line: Frozen<List<u8>>) {
-  @uncounted += line.size
-  @lines.push_back(line)
-}
 
 // A stranger's command would reach this judge, who is behind.
 pub data MustWait { judge: ClientId }
@@ -74,14 +41,12 @@ fn Hub.visit_tables(edit self, edit visitor: Visitor) {
   @waits.visit(edit visitor)
 }
 
-fn Outbox.visit_tables(edit self, edit visitor: Visitor) { @lines.visit(edit visitor) }
-
 // This is woken when there's more to send to the client, or the judge that it waits for catches up.
 pub fn output_for(id: ClientId) -> tasks.Notify { output_added.derive(Int(id)) }
 
 pub fn Hub.connect(edit self, host: Str) -> ClientId {
   id = @chat.connect(host)
-  @outboxes.put(id, Outbox {})
+  @outboxes.put(id, Outbox())
   id
 }
 
@@ -207,8 +172,7 @@ fn Hub.dismiss(edit self, edit tx: Tx, id: ClientId, reason: [u8]) -> List<Post>
 
   edit outbox = @outboxes.at_to_edit(id)
   if outbox.status is :ending { return [] }
-  outbox.lines.push_back(Frozen.of(Line.farewell(reason).with_ending()))
-  outbox.status = :ending
+  outbox.end(reason)
   tx.wake_all(output_for(id))
   @wake_those_waiting_for(edit tx, id)
   @chat.handle(id, :quit(reason))
@@ -247,7 +211,7 @@ fn Hub.deliver_one(
     if spared is :everyone or (spared is :judges and @chat.is_judge(id)) {
       outbox.add_uncounted(line)
     } else {
-      outbox.offer(line)
+      outbox.add_counted(line)
     }
 
     if outbox.status is :overflowed { overflowed.push(id) }
@@ -256,7 +220,7 @@ fn Hub.deliver_one(
 }
 
 pub fn Hub.is_judge_behind(self, id: ClientId) -> Bool {
-  @chat.is_judge(id) and @outboxes.at(id).uncounted >= behind_size
+  @chat.is_judge(id) and @outboxes.at(id).is_behind()
 }
 
 fn Hub.first_behind(self, posts: [Post]) -> ClientId? {
@@ -292,16 +256,9 @@ spec fn Hub.has_same_outbox(self, before: Hub, id: ClientId) -> Bool {
   identical(@outboxes.get(id), before.outboxes.get(id))
 }
 
-pub fn Hub.has_output(self, id: ClientId) -> Bool { not @outboxes.at(id).lines.is_empty() }
-
-pub data Output { bytes: List<u8>, is_last: Bool, was_judge_behind: Bool }
+pub fn Hub.has_output(self, id: ClientId) -> Bool { not @outboxes.at(id).is_empty() }
 
 pub fn Hub.take_output(edit self, edit tx: Tx, id: ClientId) -> Output {
-  was_judge_behind = @is_judge_behind(id)
-  if was_judge_behind { @wake_those_waiting_for(edit tx, id) }
-  edit outbox = @outboxes.at_to_edit(id)
-  var bytes = List<u8>()
-  while outbox.lines.pop_front() is some(line) { bytes.extend(line.value) }
-  (outbox.size, outbox.uncounted) = (0, 0)
-  Output { bytes, is_last: outbox.status is :ending, was_judge_behind }
+  if @is_judge_behind(id) { @wake_those_waiting_for(edit tx, id) }
+  @outboxes.at_to_edit(id).take_all()
 }

@@ -1,6 +1,7 @@
 import random
 import ./command
 import ./draw
+import ./outbox
 
 fn Hub.send(edit self, id: ClientId, line: Str) {
   var tx = Tx.for_test()
@@ -189,9 +190,9 @@ test "however many overflow, the rest get just a QUIT for each, and a MODE for e
   members = hub.fill_rooms(ids, edit rng)
   ann = hub.seat("ann")
   for id in ids { _ = hub.drain(id) }
-  spare_bytes = ids.map(_ => [0, 0, rng.below(400), max_outbox_size][rng.below(4)])
+  spare_bytes = ids.map(_ => [0, 0, rng.below(400), 1 << 20][rng.below(4)])
   for i, id in ids {
-    hub.outboxes.at_to_edit(id).size = max_outbox_size - spare_bytes[i]
+    outbox.leave_room(edit hub.outboxes.at_to_edit(id), spare_bytes[i])
   }
 
   command = each("PRIVMSG #a :hi", "TOPIC #a :hi", "NICK :anna", "QUIT")
@@ -200,7 +201,7 @@ test "however many overflow, the rest get just a QUIT for each, and a MODE for e
   dropped = List.filled_by(ids.size, i => i).filter(i => outputs[i].is_last)
   for i, output in outputs {
     if output.is_last {
-      expect spare_bytes[i] < max_outbox_size
+      expect spare_bytes[i] < 1 << 20
       expect hub.read_lines(hub.seat("c{i}"))[0].starts_with(":judge.room 001 ")
       continue
     }
@@ -225,7 +226,7 @@ test "a panelist isn't dropped for the KICKs of a thief's guests, however little
   hub.send(eve, "JOIN #a")
   hub.send(thief, "QUIT")
   _ = hub.drain(bob)
-  hub.outboxes.at_to_edit(bob).size = max_outbox_size
+  outbox.leave_room(edit hub.outboxes.at_to_edit(bob), 0)
   hub.redraw(edit tx, draw.parse(file.replace("ann password", "ann another-1")))
   expect hub.read_lines(bob) == [":judge.room KICK #a eve :Draw changed"]
 }

@@ -52,10 +52,12 @@ pub fn handle_connection(edit connection: listener.Connection) {
   var pending = Deque<Command>(), allowance = Bucket.full(pace, Clock.monotonic())
   var reader = Reader {}, waiting: Waiting? = none, prober = Prober {}
   loop {
+    is_ping_held_up = reader.pinged_at is not none
+      and shared_state.read(Shared, state => state.is_judge_behind(seat.id))
     output = shared_state.change(Shared, (state, tx) => state.take_output(edit tx, seat.id))
     connection.send(output.bytes)
     if output.is_last { return }
-    if output.was_judge_behind { reader.restart_time_to_answer() }
+    if is_ping_held_up { reader.restart_time_to_answer() }
 
     connection.mark_idle()
     if waiting is some(current) {
@@ -188,9 +190,7 @@ fn Reader.handle_silence(edit self, edit connection: listener.Connection) -> Lis
 }
 
 // A judge who's still taking in a flood may not have come to the PING yet.
-fn Reader.restart_time_to_answer(edit self) {
-  if @pinged_at is not none { @pinged_at = Clock.monotonic() }
-}
+fn Reader.restart_time_to_answer(edit self) { @pinged_at = Clock.monotonic() }
 
 // A word of a reply can't begin with a colon, as "::1" does.
 fn host_name(address: addr.Addr) -> Text {
