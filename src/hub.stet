@@ -8,6 +8,7 @@ import ./command { Command }
 import ./draw { Draw }
 import ./outbox { Outbox, Output }
 import ./people { ClientId }
+import ./waitlist { Waitlist }
 
 const output_added = tasks.Notify.new()
 
@@ -17,16 +18,13 @@ pub shared port Shared = SharedState<Hub>
 // signed in, always spares judges.
 type Spared = nobody | judges | everyone
 
-// A stranger's command would reach this judge, who is behind.
-pub data MustWait { judge: ClientId }
-
-type Wait { judge: ClientId, place_in_line: Int }
+// Why a stranger's command can't be carried out yet: it would reach this judge.
+pub data JudgeIsBehind { judge: ClientId }
 
 pub type Hub {
   pub readonly chat: Chat,
   outboxes: Table<ClientId, Outbox> = Table(),
-  waits: Table<ClientId, Wait> = Table(),  // for each stranger whose command is waiting
-  next_place_in_line: Int = 0,
+  waitlist: Waitlist = Waitlist(),
 }
 
 pub fn Hub.new(started: Moment, draw: Draw = Draw()) -> Hub { Hub { chat: Chat(started, draw) } }
@@ -38,7 +36,7 @@ pub fn new(started: Moment, draw: Draw) -> SharedState<Hub> {
 fn Hub.visit_tables(edit self, edit visitor: Visitor) {
   @chat.visit_tables(edit visitor)
   @outboxes.visit_with_rows(edit visitor, Outbox.visit_tables)
-  @waits.visit(edit visitor)
+  @waitlist.visit_tables(edit visitor)
 }
 
 // This is woken when there's more to send to the client, or the judge that it waits for catches up.
@@ -61,11 +59,11 @@ pub fn Hub.disconnect(edit self, edit tx: Tx, id: ClientId, reason: Str) {
 
 // Whom a command reaches is found by carrying it out. So a failure must be let out of the change,
 // which undoes that.
-pub fn Hub.handle(edit self, edit tx: Tx, sender: ClientId, command: Command) fails MustWait {
+pub fn Hub.handle(edit self, edit tx: Tx, sender: ClientId, command: Command) fails JudgeIsBehind {
   // Nothing that's sent without a password disconnects a judge, however far behind they are.
   claim if (old @chat).gave_no_judges_password(sender) { @has_same_judges(old self) }
 
-  @waits.remove(sender)
+  @waitlist.remove(sender)
   if @outboxes.at(sender).status is :ending { return }
   var overflowed = List<ClientId>()
   steps = @chat.steps(sender, command)
@@ -133,7 +131,7 @@ fn Hub.drop_overflowed(edit self, edit tx: Tx, take overflowed: List<ClientId>) 
 
 // Returns the clients whose outboxes this made overflow.
 fn Hub.run(edit self, edit tx: Tx, sender: ClientId, command: Command) -> List<ClientId>
-    fails MustWait {
+    fails JudgeIsBehind {
   claim every id: ClientId {
     id == sender or is_audience(old @chat, sender, command, id) or @has_same_outbox(old self, id)
   }
@@ -145,9 +143,10 @@ fn Hub.run(edit self, edit tx: Tx, sender: ClientId, command: Command) -> List<C
   }
 
   if command is :quit(reason) { return @quit(edit tx, sender, reason) }
+  is_stranger = not @chat.is_judge(sender)
   spared = @spared_by(sender)
   posts = @chat.handle(sender, command)
-  if spared is :judges and @first_behind(posts) is some(judge) { fail MustWait { judge } }
+  if is_stranger and @first_behind(posts) is some(judge) { fail JudgeIsBehind { judge } }
   @deliver(edit tx, posts, spared)
 }
 
@@ -232,16 +231,11 @@ fn Hub.first_behind(self, posts: [Post]) -> ClientId? {
 }
 
 // Has `id` woken when the judge catches up. It keeps its place until its command is carried out.
-pub fn Hub.wait_for(edit self, id: ClientId, judge: ClientId) {
-  place_in_line = @waits.get(id)?.place_in_line else @next_place_in_line
-  @waits.put(id, Wait { judge, place_in_line })
-  @next_place_in_line += 1
-}
+pub fn Hub.wait_for(edit self, id: ClientId, judge: ClientId) { @waitlist.add(id, judge) }
 
 // The first few will put the judge behind again, so those who have waited longest are woken first.
 fn Hub.wake_those_waiting_for(self, edit tx: Tx, judge: ClientId) {
-  waiting = @waits.keys_where((_, wait) => wait.judge == judge)
-  for id in waiting.sorted_by(id => @waits.at(id).place_in_line) { tx.wake_all(output_for(id)) }
+  for id in @waitlist.waiting_for(judge) { tx.wake_all(output_for(id)) }
 }
 
 spec fn Hub.has_same_judges(self, before: Hub) -> Bool {

@@ -117,7 +117,7 @@ test "a stranger's command waits if it would reach a judge who's behind, until s
   )
   (start, [eve, _, ann, _]) = hub_with_ann_behind()
   var behind = copy start, caught_up = copy start
-  expect behind.send(eve, line) fails MustWait { judge: ann }
+  expect behind.send(eve, line) fails JudgeIsBehind { judge: ann }
   _ = caught_up.drain(ann)
   caught_up.send(eve, line)
   expect caught_up.read_lines(ann)[0].starts_with(":eve!u@host ")
