@@ -43,6 +43,15 @@ pub spec fn is_audience(before: Chat, sender: ClientId, command: Command, id: Cl
   }
 }
 
+// Any two who share a room now did so before.
+pub spec fn Chat.has_no_new_neighbors(self, before: Chat) -> Bool {
+  every a: ClientId {
+    every b: ClientId {
+      before.rooms.share_a_room(a, b) or not @rooms.share_a_room(a, b)
+    }
+  }
+}
+
 // A server that said nothing would keep the rule above. A message goes to the nickname's holder, or
 // from a room's member to all the others.
 spec fn reached_its_audience(posts: [Post], before: Chat, sender: ClientId, target: [u8]) -> Bool {

@@ -1,6 +1,8 @@
 // The state that all connections share: the chat, and an outbox for each client. A command and the
 // queuing of its lines are one change, so each line goes to those who were entitled to it at that
 // moment, and everyone sees events in the same order.
+part hub_leaving, hub_rules
+
 import shared_state { SharedState, Table, Tx, Visitor }
 import tasks
 import ./chat { Chat, Post, is_audience }
@@ -95,38 +97,14 @@ EmptyDraw is Shown {
 pub fn Hub.redraw(edit self, edit tx: Tx, draw: Draw) fails EmptyDraw {
   if draw.passwords.is_empty() { fail EmptyDraw {} }
   var overflowed = List<ClientId>()
-  for id in @chat.displaced_by(draw) { overflowed.append(@quit(edit tx, id, "Draw changed")) }
+  for id in @chat.displaced_by(draw) {
+    overflowed.append(@quit(edit tx, id, "Draw changed", :tell).overflowed)
+  }
 
   // A thief may have let in so many guests that their KICKs alone would drop the panel.
   posts = @chat.redraw(draw)
   overflowed.append(@deliver(edit tx, posts, :judges))
   @drop_overflowed(edit tx, overflowed)
-}
-
-// Anyone whose outbox overflows is made to quit, so nobody stays on with a gap in what they've
-// heard. A room's chair may pass through hundreds of them, so it's told only of the last. That line
-// drops nobody, or it could start this all over again.
-fn Hub.drop_overflowed(edit self, edit tx: Tx, take overflowed: List<ClientId>) {
-  claim if (old self).has_no_judge(old overflowed) { @has_same_judges(old self) }
-
-  spec are_strangers = @has_no_judge(overflowed)
-  var handovers = Map<List<u8>, Post>()
-  while overflowed.pop() is some(id) {
-    invariant if are_strangers { @has_same_judges(old self) and @has_no_judge(overflowed) }
-
-    spared = @spared_by(id)
-    for post in @dismiss(edit tx, id, "Too far behind") {
-      invariant if are_strangers { @has_same_judges(old self) and @has_no_judge(overflowed) }
-
-      if post.new_chair_of is some(room) {
-        handovers[room] = post
-      } else {
-        overflowed.append(@deliver(edit tx, [post], spared))
-      }
-    }
-  }
-
-  _ = @deliver(edit tx, handovers.values(), :everyone)
 }
 
 // Returns the clients whose outboxes this made overflow.
@@ -142,39 +120,12 @@ fn Hub.run(edit self, edit tx: Tx, sender: ClientId, command: Command) -> List<C
     @has_same_judges(old self) and @has_no_judge(result)
   }
 
-  if command is :quit(reason) { return @quit(edit tx, sender, reason) }
+  if command is :quit(reason) { return @quit(edit tx, sender, reason, :tell).overflowed }
   is_stranger = not @chat.is_judge(sender)
   spared = @spared_by(sender)
   posts = @chat.handle(sender, command)
   if is_stranger and @first_behind(posts) is some(judge) { fail JudgeIsBehind { judge } }
   @deliver(edit tx, posts, spared)
-}
-
-// A QUIT never waits, since a hang-up does as much and can't.
-fn Hub.quit(edit self, edit tx: Tx, sender: ClientId, reason: [u8]) -> List<ClientId> {
-  claim every id: ClientId {
-    id == sender
-      or is_audience(old @chat, sender, :quit(reason), id)
-      or @has_same_outbox(old self, id)
-  }
-
-  claim if not (old @chat).is_judge(sender) { @has_same_judges(old self) and @has_no_judge(result) }
-
-  spared = @spared_by(sender)
-  posts = @dismiss(edit tx, sender, reason)
-  @deliver(edit tx, posts, spared)
-}
-
-// Takes a client out of the chat and tells them why. Returns what the others are to be told.
-fn Hub.dismiss(edit self, edit tx: Tx, id: ClientId, reason: [u8]) -> List<Post> {
-  claim if not (old @chat).is_judge(id) { @has_same_judges(old self) }
-
-  edit outbox = @outboxes.at_to_edit(id)
-  if outbox.status is :ending { return [] }
-  outbox.end(reason)
-  tx.wake_all(output_for(id))
-  @wake_those_waiting_for(edit tx, id)
-  @chat.handle(id, :quit(reason))
 }
 
 fn Hub.spared_by(self, sender: ClientId) -> Spared {
@@ -184,6 +135,11 @@ fn Hub.spared_by(self, sender: ClientId) -> Spared {
 // Returns the clients whose outboxes this made overflow.
 fn Hub.deliver(edit self, edit tx: Tx, posts: [Post], spared: Spared) -> List<ClientId> {
   claim identical(@chat, old @chat)
+  claim every id: ClientId { @has_left(id) == (old self).has_left(id) }
+  claim every id: ClientId {
+    @has_same_outbox(old self, id) or any post in posts { post.to.has(id) }
+  }
+
   claim spared is :nobody or @has_no_judge(result)
 
   var overflowed = List<ClientId>()
@@ -198,6 +154,7 @@ fn Hub.deliver_one(
   spared: Spared,
   edit overflowed: List<ClientId>,
 ) {
+  claim every id: ClientId { @has_left(id) == (old self).has_left(id) }
   claim every id: ClientId { post.to.has(id) or @has_same_outbox(old self, id) }
   claim if spared is not :nobody and (old self).has_no_judge(old overflowed) {
     @has_no_judge(overflowed)
@@ -236,18 +193,6 @@ pub fn Hub.wait_for(edit self, id: ClientId, judge: ClientId) { @waitlist.add(id
 // The first few will put the judge behind again, so those who have waited longest are woken first.
 fn Hub.wake_those_waiting_for(self, edit tx: Tx, judge: ClientId) {
   for id in @waitlist.waiting_for(judge) { tx.wake_all(output_for(id)) }
-}
-
-spec fn Hub.has_same_judges(self, before: Hub) -> Bool {
-  every id: ClientId { @chat.is_judge(id) == before.chat.is_judge(id) }
-}
-
-spec fn Hub.has_no_judge(self, ids: [ClientId]) -> Bool {
-  every id in ids { not @chat.is_judge(id) }
-}
-
-spec fn Hub.has_same_outbox(self, before: Hub, id: ClientId) -> Bool {
-  identical(@outboxes.get(id), before.outboxes.get(id))
 }
 
 pub fn Hub.has_output(self, id: ClientId) -> Bool { not @outboxes.at(id).is_empty() }
