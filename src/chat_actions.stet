@@ -201,22 +201,24 @@ fn Chat.clear(edit self, sender: ClientId, room: [u8], reason: [u8]?) -> List<Po
   }
 
   own_name = @people.at(sender).name()
-  @announce_cleared(sender, outcome, reason else own_name)
+  @announce_cleared(@people.at(sender).source(), outcome, reason else own_name)
     + outcome.cleared_guests.map(guest => @confirm_uninvited(sender, guest, outcome.room_name))
 }
 
-// The members go one after another, so none hears of those who go after them.
-fn Chat.announce_cleared(self, chair: ClientId, outcome: Outcome, reason: [u8]) -> List<Post> {
+// The members go one after another, so none hears of those who go after them. `source` is the chair
+// who cleared the room, or the server for a new draw.
+fn Chat.announce_cleared(self, source: [u8], outcome: Outcome, reason: [u8]) -> List<Post> {
   claim every post in result {
-    is_signed(post, @people, chair) and every id in post.to { outcome.witnesses.has(id) }
+    post.line.parts.source == source and every id in post.to { outcome.witnesses.has(id) }
   }
 
-  var posts = List<Post>(), remaining = outcome
+  var posts = List<Post>(), remaining = outcome.witnesses
   for member in outcome.cleared_members {
-    invariant every id in remaining.witnesses { outcome.witnesses.has(id) }
+    invariant every id in remaining { outcome.witnesses.has(id) }
 
-    posts.push(@announce(chair, remaining, "KICK", [@people.at(member).name()], reason))
-    remaining.witnesses.retain(id => id != member)
+    line = Line(source, "KICK", [outcome.room_name, @people.at(member).name()], reason)
+    posts.push(Post { to: remaining, line })
+    remaining.retain(id => id != member)
   }
 
   posts

@@ -1,6 +1,9 @@
 // Puts a new draw into effect.
 part of chat
 
+// The reason in each QUIT and KICK that a new draw causes.
+pub const draw_changed = "Draw changed"
+
 // Those who have to quit before `redraw`.
 pub fn Chat.displaced_by(self, draw: Draw) -> List<ClientId> {
   @people.displaced_by(draw.passwords)
@@ -27,35 +30,12 @@ pub fn Chat.redraw(edit self, draw: Draw) -> List<Post> {
     }
   }
 
-  old_passwords = @people.passwords
+  redrawn = @rooms.redraw(@people.passwords.value, draw, @people.signed_in)
 
   // allow(slow-guard): it looks once at each connection, for each new draw.
   @people.set_passwords(draw.passwords)
-  redrawn = @rooms.redraw(draw)
-  cleared = @rooms.clear_for_new_passwords(old_passwords.value, draw, @people.signed_in)
-  redrawn.ended.flat_map(room => @put_out_of(room))
-    + cleared.flat_map(outcome => @put_guests_out(outcome))
+  redrawn.clearings.flat_map(outcome => @announce_cleared(server_name, outcome, draw_changed))
     + @announce_panels(redrawn.begun)
-}
-
-// Each member gets just their own KICK.
-fn Chat.put_out_of(self, room: Room) -> List<Post> {
-  room.members.map(id => Post { to: [id], line: @kick_line(room.name, id) })
-}
-
-// Each KICK goes to all who are still in the room.
-fn Chat.put_guests_out(self, outcome: Outcome) -> List<Post> {
-  var posts = List<Post>(), remaining = outcome.witnesses
-  for guest in outcome.cleared_members {
-    posts.push(Post { to: remaining, line: @kick_line(outcome.room_name, guest) })
-    remaining.retain(id => id != guest)
-  }
-
-  posts
-}
-
-fn Chat.kick_line(self, room: [u8], id: ClientId) -> Line {
-  Line(server_name, "KICK", [room, @people.at(id).name()], "Draw changed")
 }
 
 // A judge who hasn't registered yet will be told after the welcome.

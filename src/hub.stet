@@ -98,7 +98,7 @@ pub fn Hub.redraw(edit self, edit tx: Tx, draw: Draw) fails EmptyDraw {
   if draw.passwords.is_empty() { fail EmptyDraw {} }
   var overflowed = List<ClientId>()
   for id in @chat.displaced_by(draw) {
-    overflowed.append(@quit(edit tx, id, "Draw changed", :tell).overflowed)
+    overflowed.append(@quit(edit tx, id, chat.draw_changed, :tell).overflowed)
   }
 
   // A thief may have let in so many guests that their KICKs alone would drop the panel.

@@ -1,6 +1,6 @@
 // The rooms, which change in two ways: someone acts in one through `Rooms.apply`, or a new draw
-// takes effect (rooms_draw). People are known here only by their ids and by which judge they've
-// signed in as, so a nickname never gives anyone a right.
+// takes effect through `Rooms.redraw`. People are known here only by their ids and by which judge
+// they've signed in as, so a nickname never gives anyone a right.
 part rooms_actions, rooms_draw, rooms_lemmas, rooms_queries, rooms_rules, rooms_terms
 
 import shared_state { Table, Visitor }
@@ -22,7 +22,7 @@ pub fn Rooms.new(draw: Draw) -> Rooms {
   claim every key: Folded { result.is_fresh(key, draw) }
 
   var rooms = Rooms {}
-  _ = rooms.redraw(draw)
+  _ = rooms.begin_missing(draw)
   rooms
 }
 

@@ -1,24 +1,25 @@
 // What a new draw does to the rooms.
 part of rooms
 
-// The rooms that a new draw ended, as they were, and the panels that are new or changed.
-pub data Redrawn { ended: List<Room>, begun: List<Frozen<Panel>> }
+// Who was put out of which room, in the order that they're told, and the panels that are new or
+// changed.
+pub data Redrawn { clearings: List<Outcome>, begun: List<Frozen<Panel>> }
 
-// A room whose panel is new, changed or gone ends, and each panel with no room gets an empty one.
-pub fn Rooms.redraw(edit self, draw: Draw) -> Redrawn {
-  claim every key: Folded {
-    if (old self).has_drawn_panel(key, draw) {
-      identical(@by_name.get(key), (old @by_name).get(key))
-    } else {
-      @is_fresh(key, draw)
-    }
-  }
+pub fn Rooms.redraw(
+  edit self,
+  old_passwords: Map<Folded, Password>,
+  draw: Draw,
+  signed_in: SignedIn,
+) -> Redrawn {
+  claim follows_draw(old self, self, old_passwords, draw, signed_in)
 
   ended = @end_outdated(draw)
-  Redrawn { ended, begun: @begin_missing(draw) }
+  cleared = @clear_for_new_passwords(old_passwords, draw, signed_in)
+  Redrawn { clearings: ended + cleared, begun: @begin_missing(draw) }
 }
 
-fn Rooms.end_outdated(edit self, draw: Draw) -> List<Room> {
+// Ends each room whose panel is new, changed or gone.
+fn Rooms.end_outdated(edit self, draw: Draw) -> List<Outcome> {
   claim every key: Folded {
     if (old self).has_drawn_panel(key, draw) {
       identical(@by_name.get(key), (old @by_name).get(key))
@@ -33,7 +34,7 @@ fn Rooms.end_outdated(edit self, draw: Draw) -> List<Room> {
     if @exists(key) and not @has_drawn_panel(key, draw) { outdated.has(key.bytes) }
   }
 
-  ended = outdated.map(name => copy @by_name.at(fold(name)))
+  outcomes = outdated.flat_map(name => @by_name.at(fold(name)).private_clearings())
   for at, name in outdated {
     invariant every key: Folded {
       if outdated[..at].has(key.bytes) {
@@ -46,38 +47,16 @@ fn Rooms.end_outdated(edit self, draw: Draw) -> List<Room> {
     @by_name.remove(fold(name))
   }
 
-  ended
+  outcomes
 }
 
-fn Rooms.begin_missing(edit self, draw: Draw) -> List<Frozen<Panel>> {
-  claim every key: Folded {
-    if (old self).exists(key) {
-      identical(@by_name.get(key), (old @by_name).get(key))
-    } else {
-      @is_fresh(key, draw)
-    }
-  }
-
-  var begun = List<Frozen<Panel>>()
-  for room, panel in draw.panels {
-    invariant every key: Folded {
-      if (old self).exists(key) or _rest.has(key) {
-        identical(@by_name.get(key), (old @by_name).get(key))
-      } else {
-        @is_fresh(key, draw)
-      }
-    }
-
-    if @by_name.has(room) { continue }
-    @by_name.put(room, Room.for_panel(panel))
-    begun.push(panel)
-  }
-
-  begun
+// Each member of a room that ends is the only witness of their own going.
+fn Room.private_clearings(self) -> List<Outcome> {
+  @members.map(id => Outcome { room_name: @name, witnesses: [id], cleared_members: [id] })
 }
 
 // Clears each room whose chair has a new password, since its guests may have come by the old one.
-pub fn Rooms.clear_for_new_passwords(
+fn Rooms.clear_for_new_passwords(
   edit self,
   old_passwords: Map<Folded, Password>,
   draw: Draw,
@@ -116,4 +95,32 @@ pub fn Rooms.clear_for_new_passwords(
   }
 
   outcomes
+}
+
+// Gives an empty room to each panel that has none.
+fn Rooms.begin_missing(edit self, draw: Draw) -> List<Frozen<Panel>> {
+  claim every key: Folded {
+    if (old self).exists(key) {
+      identical(@by_name.get(key), (old @by_name).get(key))
+    } else {
+      @is_fresh(key, draw)
+    }
+  }
+
+  var begun = List<Frozen<Panel>>()
+  for room, panel in draw.panels {
+    invariant every key: Folded {
+      if (old self).exists(key) or _rest.has(key) {
+        identical(@by_name.get(key), (old @by_name).get(key))
+      } else {
+        @is_fresh(key, draw)
+      }
+    }
+
+    if @by_name.has(room) { continue }
+    @by_name.put(room, Room.for_panel(panel))
+    begun.push(panel)
+  }
+
+  begun
 }
