@@ -38,31 +38,20 @@ pub fn Rooms.apply(
 ) -> Outcome fails Problem {
   claim nobody_intruded(old self, self, actor, signed_in)
   claim only_chairs_ruled(old self, self, actor, signed_in)
-  claim every other: Folded {
-    other == fold(name) or identical(@by_name.get(other), (old @by_name).get(other))
+  claim only_one_room_changed(old self, self, fold(name))
+  claim kept_to_the_panel(old self, self, fold(name), actor, action, signed_in, succeeds)
+  claim changed_as_asked(old self, self, fold(name), actor, action, succeeds)
+  claim took_effect(old self, self, fold(name), actor, action, signed_in, succeeds)
+  claim if succeeds {
+    is_about_just_this_room(result, old self, self, fold(name))
+  } else {
+    identical(self, old self)
   }
 
-  claim identical(@panel(fold(name)), (old self).panel(fold(name)))
-
-  // In a panel room, someone's coming in is all that decides whether they chair it.
-  claim every id: ClientId {
-    if @panel(fold(name)) is not none and @is_member(fold(name), id) {
-      @is_chair(fold(name), id)
-        == ((old self).is_chair(fold(name), id)
-          or (id == actor
-            and action is :join
-            and succeeds
-            and @is_drawn_chair(fold(name), id, signed_in)))
-    }
+  // A guest is never turned away as uninvited.
+  claim if action is :join and (old self).is_guest(fold(name), actor) {
+    fails :too_many_rooms or (succeeds and @is_member(fold(name), actor))
   }
-
-  claim if fails { identical(self, old self) }
-  claim if action is :leave | :decline { only_withdrew(old self, self, actor) }
-  claim if action is :leave {
-    succeeds == (old self).is_member(fold(name), actor) and not @is_member(fold(name), actor)
-  }
-
-  claim if action is :decline { not @is_guest(fold(name), actor) }
 
   // The reason that an outsider is given says nothing of who or what is inside.
   claim if (old self).shuts_out(fold(name), actor) {
@@ -74,65 +63,6 @@ pub fn Rooms.apply(
       :speak(_, _) => fails :cannot_send
       else => fails :not_in_room
     }
-  }
-
-  // Only `:set_closed` opens or closes a room, and in an ordinary room a chair's always does.
-  claim if action is :set_closed(wanted)
-      and (old self).is_chair(fold(name), actor)
-      and (old self).panel(fold(name)) is none {
-    succeeds and @is_closed(fold(name)) == wanted
-  } else if @exists(fold(name)) {
-    @is_closed(fold(name)) == (old self).is_closed(fold(name))
-  }
-
-  // Only a topic that's set in an open room becomes public.
-  claim @public_topic(fold(name)) == (old self).public_topic(fold(name))
-    or @public_topic(fold(name)).is_empty()
-    or (action is :set_topic(topic)
-      and not (old self).is_closed(fold(name))
-      and @public_topic(fold(name)) == topic)
-
-  claim if succeeds and @exists(fold(name)) {
-    follows_in_messages(
-      (old self).messages(fold(name)),
-      @messages(fold(name)),
-      action,
-      (old self).is_closed(fold(name)),
-    )
-  }
-
-  claim if succeeds { fold(result.room_name) == fold(name) }
-
-  // Only those who are in the room, or were until now, are told.
-  claim if succeeds {
-    every id in result.witnesses {
-      (old self).is_member(fold(name), id) or @is_member(fold(name), id)
-    }
-  }
-
-  // A chair's invitation is recorded, and its guest is never turned away as uninvited.
-  claim if succeeds and action is :invite(guest) and (old self).is_chair(fold(name), actor) {
-    @inviter(fold(name), guest) == actor or @is_panelist(fold(name), guest, signed_in)
-  }
-
-  claim every id: ClientId {
-    if @is_guest(fold(name), id)
-        and @inviter(fold(name), id) != (old self).inviter(fold(name), id) {
-      action == :invite(id) and @inviter(fold(name), id) == actor
-    }
-  }
-
-  claim if action is :join and (old self).is_guest(fold(name), actor) {
-    fails :too_many_rooms or (succeeds and @is_member(fold(name), actor))
-  }
-
-  claim if succeeds and action is :kick(target) {
-    not @is_member(fold(name), target) and not @is_guest(fold(name), target)
-  }
-
-  // Kicking a member is as if they had left.
-  claim if succeeds and action is :kick(target) {
-    (old self).is_chair(fold(name), actor) and only_withdrew(old self, self, target)
   }
 
   key = fold(name)

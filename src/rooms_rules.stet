@@ -138,6 +138,105 @@ spec fn has_same_standing(before: Rooms, after: Rooms, key: Folded, id: ClientId
     and after.inviter(key, id) == before.inviter(key, id)
 }
 
+spec fn only_one_room_changed(before: Rooms, after: Rooms, key: Folded) -> Bool {
+  every other: Folded {
+    other == key or identical(after.by_name.get(other), before.by_name.get(other))
+  }
+}
+
+// No action changes a panel. In a panel room, someone's coming in is all that decides whether they
+// chair it.
+spec fn kept_to_the_panel(
+  before: Rooms,
+  after: Rooms,
+  key: Folded,
+  actor: ClientId,
+  action: Action,
+  signed_in: SignedIn,
+  was_allowed: Bool,
+) -> Bool {
+  identical(after.panel(key), before.panel(key)) and every id: ClientId {
+    if after.panel(key) is not none and after.is_member(key, id) {
+      has_joined = id == actor and action is :join and was_allowed
+      after.is_chair(key, id)
+        == (before.is_chair(key, id) or (has_joined and after.is_drawn_chair(key, id, signed_in)))
+    }
+  }
+}
+
+// A room is opened or closed, and gets a public topic, a message or a guest, only by the action
+// that asks for that.
+spec fn changed_as_asked(
+  before: Rooms,
+  after: Rooms,
+  key: Folded,
+  actor: ClientId,
+  action: Action,
+  was_allowed: Bool,
+) -> Bool {
+  closing_is_right = not after.exists(key)
+    or after.is_closed(key) == before.is_closed(key)
+    or (action is :set_closed(_) and before.is_chair(key, actor) and before.panel(key) is none)
+
+  // Only a topic that's set in an open room becomes public.
+  topic_is_right = after.public_topic(key) == before.public_topic(key)
+    or after.public_topic(key).is_empty()
+    or (action is :set_topic(topic)
+      and not before.is_closed(key)
+      and after.public_topic(key) == topic)
+  messages_are_right = not (was_allowed and after.exists(key))
+    or follows_in_messages(before.messages(key), after.messages(key), action, before.is_closed(key))
+  guests_are_right = every id: ClientId {
+    if after.is_guest(key, id) and after.inviter(key, id) != before.inviter(key, id) {
+      action == :invite(id) and after.inviter(key, id) == actor
+    }
+  }
+
+  closing_is_right and topic_is_right and messages_are_right and guests_are_right
+}
+
+// What each of these actions is sure to do.
+spec fn took_effect(
+  before: Rooms,
+  after: Rooms,
+  key: Folded,
+  actor: ClientId,
+  action: Action,
+  signed_in: SignedIn,
+  was_allowed: Bool,
+) -> Bool {
+  is_chair = before.is_chair(key, actor)
+  match action {
+    :leave => was_allowed == before.is_member(key, actor)
+      and not after.is_member(key, actor)
+      and only_withdrew(before, after, actor)
+    :decline => not after.is_guest(key, actor) and only_withdrew(before, after, actor)
+    :invite(guest) if was_allowed and is_chair => {
+      after.inviter(key, guest) == actor or after.is_panelist(key, guest, signed_in)
+    }
+    // Kicking a member is as if they had left.
+    :kick(target) if was_allowed => is_chair
+      and not after.is_member(key, target)
+      and not after.is_guest(key, target)
+      and only_withdrew(before, after, target)
+    :set_closed(wanted) if is_chair and before.panel(key) is none => {
+      was_allowed and after.is_closed(key) == wanted
+    }
+    else => true
+  }
+}
+
+// It names the room, and only those who are in it, or were until now, are told.
+spec fn is_about_just_this_room(
+  outcome: Outcome,
+  before: Rooms,
+  after: Rooms,
+  key: Folded,
+) -> Bool {
+  fold(outcome.room_name) == key
+    and every id in outcome.witnesses { before.is_member(key, id) or after.is_member(key, id) }
+}
+
 // All that has happened is that `actor` has left some rooms, or given up some invitations.
 pub spec fn only_withdrew(before: Rooms, after: Rooms, actor: ClientId) -> Bool {
   every key: Folded {
