@@ -9,23 +9,17 @@ import tasks
 import server/listener
 import ./command { Command }
 import ./hub { Shared }
+import ./line_reader { LineReader }
 import ./people { ClientId }
-import ./refusal { Refusal }
-import ./wire { Line, max_line_size, server_name }
+import ./pinger { Pinger, ping_after }
+import ./wire { Line }
 
 // A client that sends commands faster than this is slowed down, and loses none of them. Otherwise
 // one flood could fill the outboxes of a whole room.
 const pace = BucketLimit { n: 20, per: 1s, burst: 200 }
 
-// A client that's silent for this long is sent a PING, and then has as long again to answer.
-const ping_after = 90s
-
-// A waiting command is tried again this often, as it may no longer reach the judge who's behind.
+// A held command is tried again this often, as it may no longer reach the judge who's behind.
 const retry_after = 1s
-
-// A waiting client is sent a PING this often, and much sooner once it seems to have hung up.
-const longest_probe_gap = 10s
-const shortest_probe_gap = 50ms
 
 pub const options: listener.Options = listener.Options {
   max_connections: 1000,
@@ -46,151 +40,113 @@ fn disconnect(id: ClientId, reason: Str) {
   shared_state.change(Shared, (state, tx) => state.disconnect(edit tx, id, reason))
 }
 
+// A stranger's command that can't be carried out until this judge catches up.
+type HeldCommand { command: Command, judge: ClientId, retry_at: MonotonicTime }
+
+type Session {
+  id: ClientId,
+  allowance: Bucket,
+  held: HeldCommand? = none,
+  pending: Deque<Command> = Deque(),  // the rest of the last line's commands
+  reader: LineReader = LineReader(),
+  pinger: Pinger = Pinger(),
+}
+
 pub fn handle_connection(edit connection: listener.Connection) {
   host = host_name(connection.address() else fail listener.EndReason.closed)
   seat = Seat { id: shared_state.change(Shared, (state, _) => state.connect(host)) }
-  var pending = Deque<Command>(), allowance = Bucket.full(pace, Clock.monotonic())
-  var reader = Reader {}, waiting: Waiting? = none, prober = Prober {}
-  loop {
-    is_ping_held_up = reader.pinged_at is not none
-      and shared_state.read(Shared, state => state.is_judge_behind(seat.id))
-    output = shared_state.change(Shared, (state, tx) => state.take_output(edit tx, seat.id))
-    connection.send(output.bytes)
-    if output.is_last { return }
-    if is_ping_held_up { reader.restart_time_to_answer() }
-
+  var session = Session { id: seat.id, allowance: Bucket.full(pace, Clock.monotonic()) }
+  while session.send_output(edit connection) {
     connection.mark_idle()
-    if waiting is some(current) {
-      current.pause(edit connection, edit prober, seat.id)
-      if current.is_due() { waiting = attempt(seat.id, current.command) }
-    } else if pending.pop_front() is some(next) {
-      wait_for_turn(edit connection, edit allowance)
-      waiting = attempt(seat.id, next)
-    } else {
-      for each in reader.read_commands(edit connection, seat.id) { pending.push_back(each) }
+    session.advance(edit connection)
+  }
+}
+
+// Returns false once the client has been sent its last line.
+fn Session.send_output(edit self, edit connection: listener.Connection) -> Bool {
+  // A judge who's still taking in a flood may not have come to the PING yet.
+  is_ping_delayed = @pinger.awaits_answer() and is_judge_behind(@id)
+  output = shared_state.change(Shared, (state, tx) => state.take_output(edit tx, @id))
+  connection.send(output.bytes)
+  if is_ping_delayed { @pinger.restart_time_to_answer() }
+  not output.is_last
+}
+
+// Takes one step with the client's commands. A wait for a line or a judge ends early if there's
+// something to send, so that the client keeps hearing.
+fn Session.advance(edit self, edit connection: listener.Connection) {
+  if @held.take() is some(held) {
+    @wait_for_judge(edit connection, held)
+    @held = if held.is_due() { attempt(@id, held.command) } else { held }
+  } else if @pending.pop_front() is some(next) {
+    @wait_for_turn(edit connection)
+    @held = attempt(@id, next)
+  } else {
+    for each in @read_commands(edit connection) { @pending.push_back(each) }
+  }
+}
+
+fn Session.read_commands(edit self, edit connection: listener.Connection) -> List<Command> {
+  id = @id
+  received = @reader.next_commands(
+    edit connection,
+    hub.output_for(id),
+    () => shared_state.read(Shared, state => state.has_output(id)),
+  ) catch :idle {
+    return match @pinger.note_silence(edit connection) {
+      :tolerated => []
+      :too_long => [:quit("Ping timeout")]
     }
   }
-}
 
-// A command that's waiting for a judge to catch up.
-type Waiting { command: Command, judge: ClientId, retry_at: MonotonicTime }
-
-// Returns none if the command was carried out.
-fn attempt(id: ClientId, next: Command) -> Waiting? {
-  shared_state.change(Shared, (state, tx) => state.handle(edit tx, id, next)) catch wait {
-    shared_state.change(Shared, (state, _) => state.wait_for(id, wait.judge))
-    return Waiting { command: next, judge: wait.judge, retry_at: Clock.monotonic() + retry_after }
-  }
-
-  none
-}
-
-// Returns early if there's something to send, so that the client keeps hearing.
-fn Waiting.pause(self, edit connection: listener.Connection, edit prober: Prober, id: ClientId) {
-  connection.flush()
-  began = Clock.monotonic()
-  outcome = connection.wait_for(
-    hub.output_for(id),
-    min(@retry_at - began, prober.gap - prober.waited),
-    () => shared_state.read(
-      Shared,
-      state => state.has_output(id) or not state.is_judge_behind(@judge),
-    ),
-  )
-  if listener.is_draining() { fail listener.EndReason.draining }
-  prober.note_wait(edit connection, Clock.monotonic() - began, outcome)
-}
-
-fn Waiting.is_due(self) -> Bool {
-  Clock.monotonic() >= @retry_at
-    or not shared_state.read(Shared, state => state.is_judge_behind(@judge))
-}
-
-// Only a write that fails can show that a waiting client has hung up. Its close may be stuck behind
-// commands that haven't been read, and one that has closed its sending side may still be reading.
-type Prober { gap: Duration = longest_probe_gap, waited: Duration = 0s }
-
-fn Prober.note_wait(
-  edit self,
-  edit connection: listener.Connection,
-  time: Duration,
-  outcome: listener.WaitResult,
-) {
-  @waited += time
-  if outcome is not :peer_closed and @waited < @gap { return }
-  ping(edit connection)
-  @gap = if outcome is :peer_closed { shortest_probe_gap } else { min(@gap * 2, longest_probe_gap) }
-  @waited = 0s
-}
-
-fn ping(edit connection: listener.Connection) {
-  connection.send("PING :{server_name}\r\n")
-  connection.flush()
+  commands = received else return []
+  @pinger.note_line(edit connection)
+  commands
 }
 
 // Even in a burst, other connections run between any two commands. One line can hold a hundred, and
 // if they ran together, a few such lines would overflow an outbox before its owner could empty it.
-fn wait_for_turn(edit connection: listener.Connection, edit allowance: Bucket) {
+fn Session.wait_for_turn(edit self, edit connection: listener.Connection) {
   if tasks.sleep(0s) is not :woke { fail listener.EndReason.draining }
-  while allowance.try_take(pace, Clock.monotonic()) is :wait(delay) {
+  while @allowance.try_take(pace, Clock.monotonic()) is :wait(delay) {
     connection.flush()
     if tasks.sleep(delay) is not :woke { fail listener.EndReason.draining }
   }
 }
 
-type Reader {
-  pinged_at: MonotonicTime? = none,  // when the client was sent a PING, if no line has come since
-  is_in_long_line: Bool = false,     // The start of the next line has been thrown away.
-}
-
-// Returns no commands if there's something to send before a whole line has arrived.
-fn Reader.read_commands(
-  edit self,
-  edit connection: listener.Connection,
-  id: ClientId,
-) -> List<Command> {
-  received = connection.read_line_or(
-    max_line_size,
-    hub.output_for(id),
-    () => shared_state.read(Shared, state => state.has_output(id)),
-  ) catch reason {
-    match reason {
-      // `skip_line` would wait for the line's end, and send nothing meanwhile.
-      :too_long => {
-        connection.skip(max_line_size)
-        @is_in_long_line = true
-        return []
-      }
-      :idle => return @handle_silence(edit connection)
-      else => fail reason
-    }
+// Returns none if the command was carried out.
+fn attempt(id: ClientId, next: Command) -> HeldCommand? {
+  shared_state.change(Shared, (state, tx) => state.handle(edit tx, id, next)) catch behind {
+    shared_state.change(Shared, (state, _) => state.wait_for(id, behind.judge))
+    retry_at = Clock.monotonic() + retry_after
+    return HeldCommand { command: next, judge: behind.judge, retry_at }
   }
 
-  line = received else return []
-  @pinged_at = none
-  connection.idle_timeout = ping_after
-  if replace(edit @is_in_long_line, false) { return [:refused(Refusal(:line_too_long))] }
-  command.parse(line)
+  none
 }
 
-// The listener's timeout counts from the client's last input, but a slow link can delay the PING.
-// So the timeout is extended until the client has had all its time to answer.
-fn Reader.handle_silence(edit self, edit connection: listener.Connection) -> List<Command> {
-  if @pinged_at is some(sent) {
-    time_left = ping_after - (Clock.monotonic() - sent)
-    if time_left <= 0s { return [:quit("Ping timeout")] }
-    connection.idle_timeout += time_left
-  } else {
-    ping(edit connection)
-    @pinged_at = Clock.monotonic()
-    connection.idle_timeout += ping_after
-  }
-
-  []
+fn Session.wait_for_judge(edit self, edit connection: listener.Connection, held: HeldCommand) {
+  connection.flush()
+  began = Clock.monotonic()
+  outcome = connection.wait_for(
+    hub.output_for(@id),
+    min(held.retry_at - began, @pinger.time_until_probe()),
+    () => shared_state.read(
+      Shared,
+      state => state.has_output(@id) or not state.is_judge_behind(held.judge),
+    ),
+  )
+  if listener.is_draining() { fail listener.EndReason.draining }
+  @pinger.note_hold(edit connection, Clock.monotonic() - began, outcome)
 }
 
-// A judge who's still taking in a flood may not have come to the PING yet.
-fn Reader.restart_time_to_answer(edit self) { @pinged_at = Clock.monotonic() }
+fn HeldCommand.is_due(self) -> Bool {
+  Clock.monotonic() >= @retry_at or not is_judge_behind(@judge)
+}
+
+fn is_judge_behind(id: ClientId) -> Bool {
+  shared_state.read(Shared, state => state.is_judge_behind(id))
+}
 
 // A word of a reply can't begin with a colon, as "::1" does.
 fn host_name(address: addr.Addr) -> Text {
