@@ -352,7 +352,7 @@ test "an invitation ends with its connection" {
   var venue = deliberation()
   venue.play(["ann: INVITE cy #r[1]"])
   cy = venue.hub.chat.people.find("cy") else panic("cy has registered")
-  venue.play(["cy: QUIT", "cy: NICK cy", "cy: USER u 0 * :Judge cy"])
+  venue.play(["cy: QUIT", "cy: NICK cy", "cy: USER u 0 * :Name cy"])
   expect not venue.gets_in("cy") and venue.hub.chat.rooms.invited_to(cy) == []
 }
 
@@ -617,20 +617,20 @@ test "LIST shows a closed room only to its members" {
 test "WHO shows a closed room's members only to each other" {
   var venue = deliberation()
   expect venue.send("bob", "WHO #R[1]") == [
-    "352 bob #r[1] u host judge.room ann H@ :0 Judge ann",
-    "352 bob #r[1] u host judge.room bob H :0 Judge bob",
+    "352 bob #r[1] u host judge.room ann H@ :0 Name ann",
+    "352 bob #r[1] u host judge.room bob H :0 Name bob",
     "315 bob #R[1] :End of WHO list",
   ]
   expect venue.send("eve", "WHO #R[1]") == ["315 eve #R[1] :End of WHO list"]
   expect venue.send("eve", "WHO ANN")
-    == ["352 eve * u host judge.room ann H :0 Judge ann", "315 eve ANN :End of WHO list"]
+    == ["352 eve * u host judge.room ann H :0 Name ann", "315 eve ANN :End of WHO list"]
 }
 
 test "WHOIS leaves out the closed rooms that the asker isn't in" {
   var venue = deliberation()
   venue.play(["ann: JOIN #Lobby"])
   expect venue.send("eve", each("WHOIS ANN", "WHOIS judge.room ANN"))
-    == ["311 eve ann u host * :Judge ann", "319 eve ann :@#Lobby", "318 eve ANN :End of WHOIS list"]
+    == ["311 eve ann u host * :Name ann", "319 eve ann :@#Lobby", "318 eve ANN :End of WHOIS list"]
   expect venue.send("bob", "WHOIS ann")[1] == "319 bob ann :@#Lobby @#r[1]"
   expect venue.send("bob", "WHOIS di")
     == ["401 bob di :No such nick/channel", "318 bob di :End of WHOIS list"]

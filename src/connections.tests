@@ -36,7 +36,7 @@ test "a carriage return can't be used to forge a second line" with scenarios {
   })
 }
 
-test "a judge still hears others while the rest of a long line is on its way" with scenarios {
+test "a client still hears others while the rest of a long line is on its way" with scenarios {
   with_server(() => {
     for nick in ["ann", "bob"] { register(nick) }
     _ = send("ann", "PRIVMSG bob :{"x".repeat(600)}")

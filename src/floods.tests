@@ -99,7 +99,7 @@ fn flood_ann(talkers: [Text], text_from: fn(Int) -> Text) -> Text {
   replies[0].bytes().utf8_lossy()
 }
 
-test "one line from each of many outsiders can't get a judge who keeps reading dropped"
+test "one line from each of many others can't get a client who keeps reading dropped"
     with scenarios {
   set_time_limit(120s)
   with_server(() => {
@@ -111,7 +111,7 @@ test "one line from each of many outsiders can't get a judge who keeps reading d
 }
 
 // Each talker sends 60 commands, so none is slowed, and together they send Ann about 2.5 MB.
-test "a judge who keeps reading hears all of a burst, however it's packed into lines"
+test "a client who keeps reading hears all of a burst, however it's packed into lines"
     with scenarios {
   set_time_limit(120s)
   verb = each("PRIVMSG", "NOTICE")

@@ -16,7 +16,7 @@ pub type Venue {
 pub fn Venue.new(labels: [Str]) -> Venue {
   var venue = Venue {}
   for label in labels {
-    venue.play(["{label}: NICK {label}", "{label}: USER u 0 * :Judge {label}"])
+    venue.play(["{label}: NICK {label}", "{label}: USER u 0 * :Name {label}"])
   }
 
   venue
@@ -74,7 +74,7 @@ pub fn panel_in_session(further_lines: Str = "") -> Venue {
 pub fn Venue.register(edit self, label: Str, nick: Str, password: Str? = none) -> List<Text> {
   if password is some(given) { expect @send(label, "PASS {given}") == [] }
   lines = @send(label, "NICK {nick}")
-  if @ids.has(label) { lines + @send(label, "USER u 0 * :Judge") } else { lines }
+  if @ids.has(label) { lines + @send(label, "USER u 0 * :Name") } else { lines }
 }
 
 // Sends a line, connecting first if need be, and returns all that the sender hasn't read yet.

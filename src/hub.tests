@@ -15,7 +15,7 @@ fn Hub.drain(edit self, id: ClientId) -> Output {
 
 fn Hub.seat(edit self, nick: Str) -> ClientId {
   id = @connect("host")
-  for line in ["PASS password", "NICK {nick}", "USER u 0 * :Judge", "JOIN #a"] { @send(id, line) }
+  for line in ["PASS password", "NICK {nick}", "USER u 0 * :Name", "JOIN #a"] { @send(id, line) }
   id
 }
 

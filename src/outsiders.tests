@@ -65,7 +65,7 @@ fn history(standing: Standing) -> List<Str> {
     :cleared_guest => [close, invite, "ann: KICK #r[ *"]
     :parted => [join, close, "eve: PART #r["]
     :parted_all => [close, invite, join, "eve: JOIN 0"]
-    :reconnected => [join, close, "eve: QUIT", "eve: NICK eve", "eve: USER u 0 * :Judge eve"]
+    :reconnected => [join, close, "eve: QUIT", "eve: NICK eve", "eve: USER u 0 * :Name eve"]
     :former_chair => [join, close, "ann: MODE #r[ +o eve", "eve: PART #r["]
     :namesake => [
       "eve: NICK evie",

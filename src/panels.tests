@@ -19,7 +19,7 @@ test "a judge is told of each of their rooms after the welcome" {
   expect venue.register("fay", "fay", "fig-12345").size == 6
 
   venue.play(["bob: PASS berry-456", "bob: NICK bob", "bob: NICK robert"])
-  expect venue.send("bob", "USER u 0 * :Judge")[6..] == ["NOTICE robert :You are drawn in #r[1]"]
+  expect venue.send("bob", "USER u 0 * :Name")[6..] == ["NOTICE robert :You are drawn in #r[1]"]
 }
 
 test "the drawn chair chairs the room whenever present, and nobody else does" {

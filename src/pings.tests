@@ -33,7 +33,7 @@ fn clog_ann() {
   _ = send("bob", "PRIVMSG ann :{"x".repeat(450)}\r\n".repeat(170))
 }
 
-test "a judge whose PING was held up by a slow link still has time to answer it" with scenarios {
+test "a client whose PING was held up by a slow link still has time to answer it" with scenarios {
   with_server(() => {
     for nick in ["ann", "bob"] { register(nick) }
     wait(80s)
@@ -45,7 +45,7 @@ test "a judge whose PING was held up by a slow link still has time to answer it"
   })
 }
 
-test "a silent judge is dropped 90 s after their PING, however late that was" with scenarios {
+test "a silent client is dropped 90 s after their PING, however late that was" with scenarios {
   clogged_at = each(40s, 60s, 85s)
   clogged_for = each(0s, 20s, 55s)
   with_server(() => {

@@ -8,7 +8,7 @@ test "of several who ask for one nickname at once, just one gets it" with scenar
   with_server(() => {
     nicks = ["ann[", "ANN\{", "Ann["]
     replies = simulate(only: [], () => {
-      tasks.map_index(3, i => send("client-{i}", "NICK {nicks[i]}\r\nUSER u 0 * :Judge\r\n"))
+      tasks.map_index(3, i => send("client-{i}", "NICK {nicks[i]}\r\nUSER u 0 * :Name\r\n"))
     })
 
     expect replies.map(reply => copy reply.words().list()[1]).sorted() == ["001", "433", "433"]

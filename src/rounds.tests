@@ -104,7 +104,7 @@ test "someone who is partway through signing in goes by the new draw" {
   venue.redraw(sample_draw.replace("apple", "apricot").replace("berry", "beet").replace("#s", "#t"))
   expect venue.codes("ann", "NICK ann")[0] == "464" and venue.heard("bob") == closed
   expect venue.heard("di") == []
-  expect venue.send("di", "USER u 0 * :Judge")[6..] == ["NOTICE di :You are drawn in #t"]
+  expect venue.send("di", "USER u 0 * :Name")[6..] == ["NOTICE di :You are drawn in #t"]
 }
 
 test "a chair's new password puts out all but the panel, and the rest of the room stays" {

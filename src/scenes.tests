@@ -29,11 +29,11 @@ pub fn receive(connection: Str) -> Text { send(connection, "") }
 
 // Registers with the connection's name as the nickname.
 pub fn register(nick: Str) {
-  expect send(nick, "NICK {nick}\r\nUSER u 0 * :Judge\r\n").starts_with(":judge.room 001 {nick} ")
+  expect send(nick, "NICK {nick}\r\nUSER u 0 * :Name\r\n").starts_with(":judge.room 001 {nick} ")
 }
 
 pub fn sign_in(connection: Str, nick: Str, password: Str) -> Text {
-  send(connection, "PASS {password}\r\nNICK {nick}\r\nUSER u 0 * :Judge\r\n")
+  send(connection, "PASS {password}\r\nNICK {nick}\r\nUSER u 0 * :Name\r\n")
 }
 
 // Replaces the draw and sends SIGHUP. Returns what the server printed.

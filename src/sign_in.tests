@@ -10,13 +10,13 @@ test "a judge's nickname with a wrong password or none closes the connection" {
   var venue = Venue.with_draw(sample_draw)
   password: Str? =
     each(none, "APPLE-123", "berry-456", "apple-12", "apple-1234", ":apple-123 ", ":")
-  if each(false, true) { venue.play(["new: USER u 0 * :Judge"]) }
+  if each(false, true) { venue.play(["new: USER u 0 * :Name"]) }
   expect venue.register("new", each("ann", "ANN"), password) == turned_away
 }
 
 test "a judge signs in under any spelling, wherever USER comes, and by their last PASS" {
   var venue = Venue.with_draw(sample_draw)
-  (pass, nick, user) = ("PASS cherry-789", "NICK Cy\{", "USER u 0 * :Judge")
+  (pass, nick, user) = ("PASS cherry-789", "NICK Cy\{", "USER u 0 * :Name")
   lines: List<Str> = each(
     [pass, nick, user],
     [user, pass, nick],

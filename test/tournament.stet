@@ -25,7 +25,7 @@ pub fn start() -> (exec.Child, net.Port) {
 }
 
 pub fn register(take client: Client, nick: Str, password: Str = "none") -> Client {
-  welcome = client.ask("PASS {password}\r\nNICK {nick}\r\nUSER u 0 * :Judge")
+  welcome = client.ask("PASS {password}\r\nNICK {nick}\r\nUSER u 0 * :Name")
   insist(welcome[0].contains(" 001 "), "{nick} is welcomed")
   client
 }
