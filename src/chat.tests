@@ -147,14 +147,8 @@ test "a long list of names takes several lines" {
 test "one person can be in 50 rooms, and the server can have 2000" {
   set_time_limit(120s)
   var venue = Venue(["late"])
-  for judge in 0..40 {
-    venue.play(["j{judge}: NICK j{judge}", "j{judge}: USER u 0 * :J"])
-    for room in 0..50 {
-      expect venue.send("j{judge}", "JOIN #{judge}-{room}").size == 3
-    }
-  }
-
-  expect venue.send("j0", "JOIN #1-0") == ["405 j0 #1-0 :You have joined too many channels"]
+  venue.use_up_the_rooms()
+  expect venue.send("s0", "JOIN #1-0") == ["405 s0 #1-0 :You have joined too many channels"]
   expect venue.send("late", "JOIN #new") == ["437 late #new :The server has too many channels"]
   expect venue.send("late", "JOIN #1-0")[0] == ":late JOIN #1-0"
 }

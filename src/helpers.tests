@@ -4,12 +4,13 @@ import shared_state { Tx }
 import ./command
 import ./draw
 import ./hub { Hub }
+import ./outbox { Output }
 import ./people { ClientId }
 
 pub type Venue {
-  hub: Hub = Hub(Moment.epoch()),
-  ids: Map<Text, ClientId> = Map(),  // for those who are connected
-  unread: Map<Text, List<Text>> = Map(),
+  pub hub: Hub = Hub(Moment.epoch()),
+  pub readonly ids: Map<Text, ClientId> = Map(),  // for those who are connected
+  unchecked: Map<Text, List<Text>> = Map(),  // what each has read, and the test hasn't asked for
 }
 
 // Registers each of these, with its label as its nickname.
@@ -77,33 +78,65 @@ pub fn Venue.register(edit self, label: Str, nick: Str, password: Str? = none) -
   if @ids.has(label) { lines + @send(label, "USER u 0 * :Name") } else { lines }
 }
 
-// Sends a line, connecting first if need be, and returns all that the sender hasn't read yet.
-pub fn Venue.send(edit self, label: Str, line: [u8]) -> List<Text> {
+// Sends a line, connecting first if need be. Nobody reads, so its effects wait in the outboxes.
+pub fn Venue.write(edit self, label: Str, line: [u8]) {
   if not @ids.has(label) { @ids[label] = @hub.connect("host") }
   var tx = Tx.for_test()
   for each in command.parse(line) { @hub.handle(edit tx, @ids[label], each) }
-  @collect_output()
+}
+
+// Ends the connection with no QUIT. The others are told that the reason is "gone".
+pub fn Venue.hang_up(edit self, label: Str) {
+  var tx = Tx.for_test()
+  @hub.disconnect(edit tx, @ids[label], "gone")
+  @ids.swap_remove(label)
+}
+
+// Empties a client's outbox. After its last line, the label is free for a new connection.
+pub fn Venue.take_output(edit self, label: Str) -> Output {
+  var tx = Tx.for_test()
+  output = @hub.take_output(edit tx, @ids[label])
+  if output.is_last { @ids.swap_remove(label) }
+  output
+}
+
+// Empties a client's outbox, and returns its lines in full.
+pub fn Venue.read(edit self, label: Str) -> List<Text> {
+  @take_output(label).bytes.utf8_lossy().lines().map(line => copy line)
+}
+
+// Sends a line, has everyone read, and returns all that the sender has heard, in shorthand.
+pub fn Venue.send(edit self, label: Str, line: [u8]) -> List<Text> {
+  @write(label, line)
+  @let_everyone_read()
   @heard(label)
 }
 
 pub fn Venue.redraw(edit self, file: Str) {
   var tx = Tx.for_test()
   @hub.redraw(edit tx, draw.parse(file))
-  @collect_output()
+  @let_everyone_read()
 }
 
-fn Venue.collect_output(edit self) {
-  var tx = Tx.for_test()
+fn Venue.let_everyone_read(edit self) {
   for label, id in copy @ids {
     if not @hub.has_output(id) { continue }
-    output = @hub.take_output(edit tx, id)
-    lines = output.bytes.utf8_lossy().lines().map(line => shorthand(line))
-    @unread.get_or_insert(label, []).append(lines)
-    if output.is_last { @ids.swap_remove(label) }
+    lines = @read(label).map(line => shorthand(line))
+    @unchecked.get_or_insert(label, []).append(lines)
   }
 }
 
-pub fn Venue.heard(edit self, label: Str) -> List<Text> { @unread.swap_remove(label) else [] }
+// Forgets all that anyone has been told so far, whether or not they've read it.
+pub fn Venue.forget(edit self) {
+  for label, id in copy @ids {
+    if @hub.has_output(id) { _ = @take_output(label) }
+  }
+
+  @unchecked.clear()
+}
+
+// What a client has read since the test last asked, in shorthand.
+pub fn Venue.heard(edit self, label: Str) -> List<Text> { @unchecked.swap_remove(label) else [] }
 
 // The code of each reply to this line.
 pub fn Venue.codes(edit self, label: Str, line: Str) -> List<Text> {
@@ -123,7 +156,16 @@ pub fn Venue.play(edit self, script: [Str]) {
     _ = @send(label, line else panic("a step begins with a label"))
   }
 
-  @unread.clear()
+  @forget()
+}
+
+// Forty strangers, called s0 to s39, found 50 rooms each, such as #39-49. That's all 2000.
+pub fn Venue.use_up_the_rooms(edit self) {
+  for number in 0..40 {
+    nick = "s{number}"
+    _ = @register(nick, nick)
+    for room in 0..50 { expect @send(nick, "JOIN #{number}-{room}").size == 3 }
+  }
 }
 
 // The text of the reply with this code, or "" if there was none.

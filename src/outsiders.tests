@@ -161,7 +161,7 @@ test "no outsider can tell two panel rooms apart, unless they use their seat" {
     second.play(["bob: QUIT"])
   }
 
-  second.play([])  // This forgets what the new draw told them.
+  second.forget()
   for line in verbs.flat_map(verb => probes(verb)) {
     var one = copy first, other = copy second
     answers = (one.send(outsider, line), other.send(outsider, line))

@@ -114,13 +114,7 @@ test "a judge from another panel is an ordinary guest" {
 test "panel rooms don't count toward the 2000, and can be joined when those are all taken" {
   set_time_limit(120s)
   var venue = tournament()
-  for squatter in 0..40 {
-    _ = venue.register("{squatter}", "s{squatter}")
-    for room in 0..50 {
-      expect venue.send("{squatter}", "JOIN #{squatter}-{room}").size == 3
-    }
-  }
-
+  venue.use_up_the_rooms()
   expect venue.codes("ann", "JOIN #new") == ["437"] and venue.names("ann", "JOIN #r[1]") == "@ann"
 }
 
