@@ -51,6 +51,12 @@ pub fn Client.ask(edit self, line: Str) -> List<Text> {
   @read_until(" PONG ")
 }
 
+// Returns all that the server has sent and this client hasn't read yet.
+pub fn Client.collect(edit self) -> List<Text> {
+  @send("PING done")
+  @read_until(" PONG ")
+}
+
 pub fn insist(holds: Bool, what: Str) {
   if not holds { panic("expected that {what}") }
 }

@@ -1,10 +1,10 @@
 // People with no password flood a judge whose link is slow. This needs real sockets, since how long
 // her own lines take depends on the system's buffers.
-import exec
 import net
 import tasks
 import ./client { Client, insist }
-import ./tournament { register, seat }
+import ./server { Server }
+import ./tournament { join_panel, register }
 
 const flood_time = 8s
 const bytes_per_ms = 125  // 1 Mbit/s
@@ -60,7 +60,7 @@ fn listen_slowly(edit ann: Client, turn: MonotonicTime) -> List<Text> {
 
 // Tom has no password either, but writes only to Bob. Bob speaks at `turn`, and waits to hear Ann.
 fn talk_meanwhile(port: net.Port, turn: MonotonicTime) {
-  var bob = seat(Client(port), "bob", "berry-456"), tom = register(Client(port), "tom")
+  var bob = join_panel(Client(port), "bob", "berry-456"), tom = register(Client(port), "tom")
   while Clock.monotonic() < turn {
     sent = Clock.monotonic()
     tom.send("PRIVMSG bob :from tom")
@@ -74,8 +74,9 @@ fn talk_meanwhile(port: net.Port, turn: MonotonicTime) {
 }
 
 fn withstand(flood: Flood) {
-  (server, port) = tournament.start()
-  var ann = seat(Client.with_small_buffer(port), "ann", "apple-123")
+  server = Server.start(tournament.draw)
+  port = server.port
+  var ann = join_panel(Client.with_small_buffer(port), "ann", "apple-123")
   var tim = register(Client(port), "tim")
   _ = ann.ask("INVITE tim #r\r\nJOIN #lobby")
 
@@ -88,13 +89,13 @@ fn withstand(flood: Flood) {
   insist(Clock.monotonic() - turn < 10s, "Ann and Bob hear each other within 10 seconds")
 
   var counts = Map<Text, Int>()
-  for line in heard_slowly + ann.ask("PONG x") {
+  for line in heard_slowly + ann.collect() {
     if line.contains("xxx") { counts.increment(line[1..].cut('!').0) }
   }
 
   insist(visits.all(nick => counts.get(nick) == flood.times), "Ann gets all of each visit")
   insist(tim.ask("JOIN #r").has(":tim!u@127.0.0.1 JOIN #r"), "Tim's invitation holds")
-  insist(exec.stop(server, :term, 10s) is :exited(0), "it stops cleanly")
+  server.stop()
 }
 
 fn main() {

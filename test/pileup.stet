@@ -1,9 +1,9 @@
 // Hundreds of clients fall too far behind on the same line. This needs the built server, since
 // dropping them has to fit within one connection's limits on memory and time.
-import exec
 import tasks
 import ./client { Client, insist }
-import ./tournament { register, seat }
+import ./server { Server }
+import ./tournament { join_panel, register }
 
 const rooms = 49
 const talkers = 12
@@ -16,21 +16,21 @@ fn crowd_the_rooms(edit crowd: List<Client>) {
   for at in 0..crowd.size {
     crowd[at].send("JOIN {names}")
     _ = crowd[at].read_until(" 366 ")
-    if at % 200 == 199 { catch_up(edit crowd) }
+    if at % 200 == 199 { let_all_read(edit crowd) }
   }
 
-  for _ in 0..2 { catch_up(edit crowd) }
+  for _ in 0..2 { let_all_read(edit crowd) }
 }
 
-fn catch_up(edit clients: List<Client>) {
-  tasks.each(edit clients, (_, each) => _ = each.ask("PONG x"))
+fn let_all_read(edit clients: List<Client>) {
+  tasks.each(edit clients, (_, each) => _ = each.collect())
 }
 
 // Their sockets fill up with replies. Each of the bystander's round trips gives them all a turn.
 fn stop_reading(edit slow: [Client], edit bystander: Client) {
   lists = List.filled(130, "LIST {List.filled(70, "#lobby").join(",")}").join("\r\n")
   for edit each in slow { each.send(lists) }
-  for _ in 0..130 { _ = bystander.ask("PONG x") }
+  for _ in 0..130 { _ = bystander.collect() }
   _ = tasks.sleep(2s)
 }
 
@@ -47,10 +47,11 @@ fn count_dropped(heard: [Text]) -> Int { heard.count(line => line.ends_with(" :T
 
 // There are `count` clients who stop reading, and as many more who share their rooms.
 pub fn pile_up(count: Int) {
-  (server, port) = tournament.start()
-  var bob = seat(Client(port), "bob", "berry-456")
+  server = Server.start(tournament.draw)
+  port = server.port
+  var bob = join_panel(Client(port), "bob", "berry-456")
   var readers = List.filled_by(talkers, i => register(Client(port), "f{i.zero_pad(2)}"))
-  readers.push(seat(Client(port), "ann", "apple-123"))
+  readers.push(join_panel(Client(port), "ann", "apple-123"))
   readers.push(register(Client(port), "tim"))
   (ann, tim) = (talkers, talkers + 1)
   _ = readers[tim].ask("JOIN #t")
@@ -71,24 +72,24 @@ pub fn pile_up(count: Int) {
   Console.print("dropping {count}: {Clock.monotonic() - began}")
   readers[tim].send("QUIT")
   _ = bob.read_until(":tim!u@127.0.0.1 QUIT :Quit")
-  insist(bob.ask("PONG x") == [":judge.room MODE #t +o bob"], "Bob takes over from Tim")
+  insist(bob.collect() == [":judge.room MODE #t +o bob"], "Bob takes over from Tim")
   _ = register(Client(port), "tim")
 
   for edit talker in readers[..talkers] {
-    heard = talker.ask("PONG x")
+    heard = talker.collect()
     insist(heard.has(":ann!u@127.0.0.1 PRIVMSG #lobby :hello"), "Ann's message is delivered")
     insist(count_dropped(heard) == count, "just those who stopped reading are dropped")
   }
 
   for edit neighbor in crowd[count..] {
-    heard = neighbor.ask("PONG x")
+    heard = neighbor.collect()
     insist(count_dropped(heard) == count, "a neighbor hears of each")
     insist(heard.count(line => line.ends_with(" +o m0")) == rooms, "each room has its new chair")
   }
 
   var again = register(Client(port), "ann", "apple-123")
   insist(again.ask("JOIN #r").any(line => line.ends_with(" #r :bob @ann")), "Ann chairs #r again")
-  insist(exec.stop(server, :term, 10s) is :exited(0), "it stops cleanly")
+  server.stop()
 }
 
 fn main() { pile_up(200) }

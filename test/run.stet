@@ -1,134 +1,129 @@
-// Runs the built server on real sockets, at the largest sizes that it allows. PROGRAM is its path,
-// and PORT is a free port.
-import exec
-import io
+// Runs the built server on real sockets, at the largest sizes that it allows. Clients are judges
+// only in `run_two_rounds`, which has a draw.
 import net
-import settings
 import tasks
 import ./client { Client, insist }
+import ./server { Server }
 
 const max_clients = 1000
 
-fn nick(number: Int) -> Text { "judge[{number.zero_pad(23)}]" }
+fn nick(number: Int) -> Text { "client[{number.zero_pad(22)}]" }
 
 fn password(number: Int) -> Text { number.zero_pad(100) }
 
 fn fill_the_server(port: net.Port) -> List<Client> {
-  var judges = List<Client>()
+  var clients = List<Client>()
   for number in 0..max_clients {
-    var judge = Client(port)
-    judge.send("PASS {password(number)}")
-    welcome = judge.ask("NICK {nick(number)}\r\nUSER judge 0 * :{"n".repeat(490)}")
+    var client = Client(port)
+    client.send("PASS {password(number)}")
+    welcome = client.ask("NICK {nick(number)}\r\nUSER client 0 * :{"n".repeat(490)}")
     insist(welcome[0].contains(" 001 "), "every client is welcomed")
-    judges.push(judge)
+    clients.push(client)
   }
 
   var extra = Client(port)
   _ = extra.read_until("Server is full")
-  judges
+  clients
 }
 
-// All but the last judge meet in one closed room, where each speaks once.
-fn deliberate(edit judges: List<Client>) {
+// All but the last client meet in one closed room, where each speaks once.
+fn deliberate(edit clients: List<Client>) {
   outsider = max_clients - 1
-  _ = judges[0].ask("JOIN #all")
-  tasks.each(edit judges[1..outsider], (_, judge) => _ = judge.ask("JOIN #all"))
-  _ = judges[0].ask("MODE #all +i")
+  _ = clients[0].ask("JOIN #all")
+  tasks.each(edit clients[1..outsider], (_, client) => _ = client.ask("JOIN #all"))
+  _ = clients[0].ask("MODE #all +i")
 
-  tasks.each(edit judges[..outsider], (number, judge) => {
-    judge.send("PRIVMSG #ALL :vote {number}")
-    for _ in 0..outsider - 1 { _ = judge.read_until(" PRIVMSG #all :vote ") }
+  tasks.each(edit clients[..outsider], (number, client) => {
+    client.send("PRIVMSG #ALL :vote {number}")
+    for _ in 0..outsider - 1 { _ = client.read_until(" PRIVMSG #all :vote ") }
   })
 
-  insist(judges[0].ask("WHO #all").size == outsider + 1, "WHO lists every member")
-  heard = judges[outsider].ask("JOIN #ALL")
+  insist(clients[0].ask("WHO #all").size == outsider + 1, "WHO lists every member")
+  heard = clients[outsider].ask("JOIN #ALL")
   insist(
     heard.size == 1 and heard[0].contains(" 473 "),
     "the outsider is refused, and hears nothing",
   )
 }
 
-// Everyone else joins the first judge's room, and is put out with the longest reason.
-fn clear_a_full_room(edit judges: List<Client>) {
-  _ = judges[0].ask("JOIN #r")
-  for edit judge in judges[1..] { _ = judge.ask("JOIN #r") }
-  _ = judges[0].ask("MODE #r +i")
-  judges[0].send("KICK #r * :{"x".repeat(499)}")
+// Everyone else joins the first client's room, and is put out with the longest reason.
+fn clear_a_full_room(edit clients: List<Client>) {
+  _ = clients[0].ask("JOIN #r")
+  for edit client in clients[1..] { _ = client.ask("JOIN #r") }
+  _ = clients[0].ask("MODE #r +i")
+  clients[0].send("KICK #r * :{"x".repeat(499)}")
 
-  tasks.each(edit judges, (number, judge) => {
+  tasks.each(edit clients, (number, client) => {
     last = if number == 0 { max_clients - 1 } else { number }
     for kicked in 1..=last {
-      skipped = judge.read_until(" KICK #r {nick(kicked)} :x")
+      skipped = client.read_until(" KICK #r {nick(kicked)} :x")
       insist(kicked == 1 or skipped.is_empty(), "the KICKs come together, in order")
     }
 
-    insist(judge.ask("PONG x").is_empty(), "nobody hears of those who go after them")
+    insist(client.collect().is_empty(), "nobody hears of those who go after them")
   })
 
-  insist(judges[0].ask("NAMES #r")[0].ends_with(" #r :@{nick(0)}"), "the chair is alone")
-  _ = judges[0].ask("PART #r")
+  insist(clients[0].ask("NAMES #r")[0].ends_with(" #r :@{nick(0)}"), "the chair is alone")
+  _ = clients[0].ask("PART #r")
 }
 
 // A few chairs share out the invitations, since one alone would be slowed as a flood.
-fn clear_a_long_guest_list(edit judges: List<Client>) {
+fn clear_a_long_guest_list(edit clients: List<Client>) {
   chairs = 8
-  for edit judge in judges[..chairs] { _ = judge.ask("JOIN #s") }
-  for number in 1..chairs { _ = judges[0].ask("MODE #s +o {nick(number)}") }
-  for guest in chairs..max_clients { _ = judges[guest % chairs].ask("INVITE {nick(guest)} #s") }
+  for edit client in clients[..chairs] { _ = client.ask("JOIN #s") }
+  for number in 1..chairs { _ = clients[0].ask("MODE #s +o {nick(number)}") }
+  for guest in chairs..max_clients { _ = clients[guest % chairs].ask("INVITE {nick(guest)} #s") }
 
   guests = max_clients - chairs
   insist(
-    judges[0].ask("MODE #s I").count(line => line.contains(" 346 ")) == guests,
+    clients[0].ask("MODE #s I").count(line => line.contains(" 346 ")) == guests,
     "all are listed",
   )
-  insist(judges[0].ask("KICK #s *").size == guests, "the chair is told of each guest")
-  insist(judges[0].ask("MODE #s I").size == 1, "no guest is left")
-  for edit guest in judges[chairs..] {
-    insist(guest.ask("PONG x").size == 1, "a guest hears only of the invitation")
+  insist(clients[0].ask("KICK #s *").size == guests, "the chair is told of each guest")
+  insist(clients[0].ask("MODE #s I").size == 1, "no guest is left")
+  for edit guest in clients[chairs..] {
+    insist(guest.collect().size == 1, "a guest hears only of the invitation")
   }
 
-  for edit judge in judges[..chairs] { _ = judge.ask("PART #s") }
+  for edit client in clients[..chairs] { _ = client.ask("PART #s") }
 }
 
 // With #all, this makes 2000 rooms, whose names and topics are as long as they can be.
-fn list_every_room(edit judges: List<Client>) {
+fn list_every_room(edit clients: List<Client>) {
   for number in 1..2000 {
     room = "#{number.zero_pad(49)}"
-    _ = judges[number % 100].ask("JOIN {room}\r\nTOPIC {room} :{"t".repeat(300)}")
+    _ = clients[number % 100].ask("JOIN {room}\r\nTOPIC {room} :{"t".repeat(300)}")
   }
 
-  insist(judges[0].ask("LIST").count(line => line.contains(" 322 ")) == 2000, "LIST has every room")
+  insist(
+    clients[0].ask("LIST").count(line => line.contains(" 322 ")) == 2000,
+    "LIST has every room",
+  )
 }
 
-// The judge who is written to never reads. It takes megabytes to fill the system's own buffers.
-fn drop_a_slow_reader(edit judges: List<Client>) {
+// The client who is written to never reads. It takes megabytes to fill the system's own buffers.
+fn drop_a_slow_reader(edit clients: List<Client>) {
   flood = "PRIVMSG {nick(500)} :{"x".repeat(400)}\r\n".repeat(150)
-  tasks.each(edit judges[100..400], (_, judge) => _ = judge.ask(flood))
-  _ = judges[0].read_until(":{nick(500)}!judge@127.0.0.1 QUIT :Too far behind")
+  tasks.each(edit clients[100..400], (_, client) => _ = client.ask(flood))
+  _ = clients[0].read_until(":{nick(500)}!client@127.0.0.1 QUIT :Too far behind")
 }
 
 // In each round, a judge has three rooms that they hadn't in the one before, and chairs the first.
 fn rooms_of(number: Int, round: Int) -> List<Text> {
-  List.filled_by(3, seat => "#{((number + 3 * round + seat) % max_clients).zero_pad(49)}")
+  List.filled_by(3, place => "#{((number + 3 * round + place) % max_clients).zero_pad(49)}")
 }
 
-fn write_draw(round: Int) {
+fn draw_for(round: Int) -> Text {
   var file = "", panels = Map<Text, List<Text>>()
-  for seat in 0..3 {
+  for place in 0..3 {
     for number in 0..max_clients {
-      panels.get_or_insert(rooms_of(number, round)[seat], []).push(nick(number))
+      panels.get_or_insert(rooms_of(number, round)[place], []).push(nick(number))
     }
   }
 
   for room, panel in panels { file.add("panel {room} {panel.join(" ")}\n") }
   for number in 0..max_clients { file.add("judge {nick(number)} {password(number)}\n") }
-  io.save("draw.txt", file)
-}
-
-fn reload(server: exec.Child) {
-  insist(Exec.signal(server, :hup, false) is :done, "SIGHUP is sent")
-  printed = Exec.stream(server, :output)?.next()
-  insist(printed is some(line) and line.starts_with("draw reloaded"), "the draw is reloaded")
+  file
 }
 
 fn join_drawn_rooms(edit judges: List<Client>, round: Int) {
@@ -138,14 +133,13 @@ fn join_drawn_rooms(edit judges: List<Client>, round: Int) {
     insist(replies.count(line => line.contains("@{nick(number)}")) == 1, "each judge chairs one")
   }
 
-  for edit judge in judges { _ = judge.ask("PONG x") }
+  for edit judge in judges { _ = judge.collect() }
 }
 
-fn move_every_judge(server: exec.Child, edit judges: List<Client>) {
-  write_draw(1)
-  reload(server)
+fn move_every_judge(server: Server, edit judges: List<Client>) {
+  server.reload(draw_for(1))
   for number, edit judge in judges {
-    heard = judge.ask("PONG x")
+    heard = judge.collect()
     kicks = rooms_of(number, 0).map(room => ":judge.room KICK {room} {nick(number)} :Draw changed")
     notices =
       rooms_of(number, 1).map(room => ":judge.room NOTICE {nick(number)} :You are drawn in {room}")
@@ -155,9 +149,8 @@ fn move_every_judge(server: exec.Child, edit judges: List<Client>) {
 }
 
 // Each QUIT is told to those who are left in the judge's three rooms.
-fn dismiss_every_judge(server: exec.Child, edit judges: List<Client>) {
-  io.save("draw.txt", "judge newcomer password")
-  reload(server)
+fn dismiss_every_judge(server: Server, edit judges: List<Client>) {
+  server.reload("judge newcomer password")
   tasks.each(edit judges, (_, judge) => _ = judge.read_until("ERROR :Closing link: Draw changed"))
 }
 
@@ -166,31 +159,36 @@ fn own_rooms(number: Int) -> List<Text> { ["#{number}a", "#{number}b"] }
 fn message(room: Str, number: Int) -> Text { "{room} {number} ".pad_end(400, 'x') }
 
 // This leaves 20 messages in each of 2000 rooms.
-fn talk_in_every_room(edit judges: List<Client>) {
+fn talk_in_every_room(edit clients: List<Client>) {
   tasks.each(
-    edit judges,
-    (number, judge) => for room in own_rooms(number) {
+    edit clients,
+    (number, client) => for room in own_rooms(number) {
       lines = List.filled_by(20, i => "PRIVMSG {room} :{message(room, i)}")
-      _ = judge.ask("JOIN {room}\r\n{lines.join("\r\n")}")
+      _ = client.ask("JOIN {room}\r\n{lines.join("\r\n")}")
     },
   )
 }
 
-fn catch_up(edit judge: Client, founders: [Int]) {
+// Expects to be shown all that was said there.
+fn join_rooms_of(edit client: Client, founders: [Int]) {
   expected = founders.flat_map(founder => own_rooms(founder).flat_map(room => {
     List.filled_by(20, i => ":judge.room NOTICE {room} :<{nick(founder)}> {message(room, i)}")
   }))
 
-  heard = judge.ask("JOIN {founders.flat_map(own_rooms).join(",")}")
+  heard = client.ask("JOIN {founders.flat_map(own_rooms).join(",")}")
   insist(heard.filter(line => line.contains(" NOTICE ")) == expected, "all are shown, in order")
 }
 
-// Each judge joins the next one's rooms, and then the first joins enough at once to be in 50.
-fn join_late(edit judges: List<Client>) {
-  tasks.each(edit judges, (number, judge) => catch_up(edit judge, [(number + 1) % max_clients]))
-  catch_up(edit judges[0], List.filled_by(23, i => i + 2))
-  for edit judge in judges {
-    insist(judge.ask("PONG x").all(line => line.contains(" JOIN ")), "nobody is disconnected")
+// Each client joins the next one's rooms, and then the first joins enough at once to be in 50.
+fn join_late(edit clients: List<Client>) {
+  tasks.each(edit clients, (number, client) => {
+    next = (number + 1) % max_clients
+    join_rooms_of(edit client, [next])
+  })
+
+  join_rooms_of(edit clients[0], List.filled_by(23, i => i + 2))
+  for edit client in clients {
+    insist(client.collect().all(line => line.contains(" JOIN ")), "nobody is disconnected")
   }
 }
 
@@ -200,53 +198,37 @@ fn timed<E>(what: Str, work: fn() fails E) {
   Console.print("{what}: {Clock.monotonic() - start}")
 }
 
-fn start(port: net.Port, has_draw: Bool) -> exec.Child {
-  program = Env.get("PROGRAM") else panic("PROGRAM isn't set")
-  command = if has_draw {
-    exec.any_program(program, ["--listen", "127.0.0.1:{port}", "--draw", "draw.txt"])
-  } else {
-    exec.any_program(program, ["--listen", "127.0.0.1:{port}"])
-  }
-
-  :started(server) = exec.start(command, exec.Start { output: :pipe, error: :inherit })
-    else panic("the server didn't start")
-  if Exec.stream(server, :output)?.next() is none { panic("the server didn't start") }
-  server
+fn run_with_no_draw() {
+  server = Server.start()
+  var clients = fill_the_server(server.port)
+  timed("clearing a room", () => clear_a_full_room(edit clients))
+  timed("a long guest list", () => clear_a_long_guest_list(edit clients))
+  timed("a full room", () => deliberate(edit clients))
+  timed("every room", () => list_every_room(edit clients))
+  timed("a slow reader", () => drop_a_slow_reader(edit clients))
+  timed("a shutdown", () => server.stop())
 }
 
-fn run_with_no_draw(port: net.Port) {
-  server = start(port, has_draw: false)
-  var judges = fill_the_server(port)
-  timed("clearing a room", () => clear_a_full_room(edit judges))
-  timed("a long guest list", () => clear_a_long_guest_list(edit judges))
-  timed("a full room", () => deliberate(edit judges))
-  timed("every room", () => list_every_room(edit judges))
-  timed("a slow reader", () => drop_a_slow_reader(edit judges))
-  timed("a shutdown", () => insist(exec.stop(server, :term, 10s) is :exited(0), "it stops cleanly"))
-}
-
-fn run_two_rounds(port: net.Port) {
-  write_draw(0)
-  server = start(port, has_draw: true)
-  var judges = fill_the_server(port)
+fn run_two_rounds() {
+  server = Server.start(draw_for(0))
+  var judges = fill_the_server(server.port)
   join_drawn_rooms(edit judges, 0)
   timed("the next round", () => move_every_judge(server, edit judges))
   join_drawn_rooms(edit judges, 1)
   timed("dismissing every judge", () => dismiss_every_judge(server, edit judges))
-  insist(exec.stop(server, :term, 10s) is :exited(0), "it stops cleanly")
+  server.stop()
 }
 
-fn run_with_late_arrivals(port: net.Port) {
-  server = start(port, has_draw: false)
-  var judges = fill_the_server(port)
-  timed("talk in every room", () => talk_in_every_room(edit judges))
-  timed("joining late", () => join_late(edit judges))
-  insist(exec.stop(server, :term, 10s) is :exited(0), "it stops cleanly")
+fn run_with_late_arrivals() {
+  server = Server.start()
+  var clients = fill_the_server(server.port)
+  timed("talk in every room", () => talk_in_every_room(edit clients))
+  timed("joining late", () => join_late(edit clients))
+  server.stop()
 }
 
 fn main() {
-  port = settings.port("PORT") else panic("PORT isn't set")
-  run_with_no_draw(port)
-  run_two_rounds(port)
-  run_with_late_arrivals(port)
+  run_with_no_draw()
+  run_two_rounds()
+  run_with_late_arrivals()
 }

@@ -1,10 +1,7 @@
-// Starts a server with a small draw, and brings people to it.
-import exec
-import io
-import net
+// A small draw, and the ways to bring people to a server that has it.
 import ./client { Client, insist }
 
-const draw = """
+pub const draw = """
   judge ann apple-123
   judge bob berry-456
   judge cy cherry-789
@@ -12,25 +9,14 @@ const draw = """
   panel #s cy
   """
 
-// Dropping the child stops the server.
-pub fn start() -> (exec.Child, net.Port) {
-  io.save("draw.txt", draw)
-  program = Env.get("PROGRAM") else panic("PROGRAM isn't set")
-  command = exec.any_program(program, ["--listen", "127.0.0.1:0", "--draw", "draw.txt"])
-  :started(server) = exec.start(command, exec.Start { output: :pipe, error: :inherit })
-    else panic("the server didn't start")
-  printed = Exec.stream(server, :output)?.next() else panic("the server didn't start")
-  number = printed.cut_last(':').1?.trim().to_int() else panic("the server printed no port")
-  (server, net.Port.of(number) else panic("the server printed no port"))
-}
-
 pub fn register(take client: Client, nick: Str, password: Str = "none") -> Client {
   welcome = client.ask("PASS {password}\r\nNICK {nick}\r\nUSER u 0 * :Name")
   insist(welcome[0].contains(" 001 "), "{nick} is welcomed")
   client
 }
 
-pub fn seat(take client: Client, nick: Str, password: Str) -> Client {
+// Signs in as a judge on the panel of #r, and joins it.
+pub fn join_panel(take client: Client, nick: Str, password: Str) -> Client {
   var judge = register(client, nick, password)
   _ = judge.ask("JOIN #r")
   judge
