@@ -29,7 +29,7 @@ None.
 
 ## Other rules
 Names and accounts
-- Anyone who can connect may take a free nickname that isn't a judge's, and their PASS is ignored.
+- PASS is ignored for a nickname that isn't a judge's.
 - A nickname has no tilde: `NICK ann~` is refused, though `ann~` as a target finds `ann^`.
 - Letters outside ASCII have no case, so `#É` and `#é` are two rooms.
 
@@ -40,13 +40,13 @@ The draw's file
   who's unknown or repeated on one line. A panelist may be spelled in any case, so `ann~` finds `ann^`.
 - One mistake is reported, by its line number and with none of its words. A repeat is reported at the
   later line, and an unknown panelist only if nothing else is wrong.
-- A file with no lines, or only blank ones, is a good draw at the start, but is refused at SIGHUP.
+- A file with no lines, or only blank ones, is a good draw at the start, though SIGHUP refuses it.
 
 Signing in
 - A judge is signed in from the moment of NICK, even before USER. The last PASS before it counts.
-- With a wrong password or none, that NICK gets 464 and the connection closes. Guesses aren't limited.
+- With a wrong password or none, that NICK gets 464 and the connection closes.
 - The judge's earlier connection is closed, as a QUIT with the reason `Signed in elsewhere`.
-- After the welcome, they get the NOTICE `You are drawn in #room` for each of their rooms, in any order.
+- The NOTICEs of where they're drawn come after the welcome, in any order.
 - A judge who changes nickname is still that judge, and can change back. Anyone else who has registered
   or signed in gets 433 for a judge's nickname, even an absent judge's.
 
@@ -59,13 +59,12 @@ Panel rooms
 - `-i`, `+o`, `-o` and kicking a panelist get 482 from any member, even if nobody has that nickname now.
 
 The next round
-- SIGHUP rereads the file. A bad one is reported and changes nothing. A good one takes effect at once, in
-  the order below, and then `draw reloaded` is printed. With no `--draw`, SIGHUP ends the server.
+- A good draw takes effect at once, in the order below. With no `--draw`, SIGHUP ends the server.
 - First, whoever is signed in as a judge who's gone or has a new password is disconnected, as a QUIT
   with the reason `Draw changed`. So is whoever holds a new judge's nickname, registered or not. The
   newest connection goes first.
 - Next, each room whose panel is new, changed or gone is emptied, even an ordinary room of that name.
-  Each member gets just their own KICK, from the server. Its topic, `+t`, invitations and messages end.
+  Each member gets just their own KICK, from the server. Its `+t` ends too.
 - Then, where a panel is the same but its chair has a new password, every member who isn't on it is put
   out, whether or not the chair was connected. They go in the order that they joined, and each KICK goes
   to all who are still there.
@@ -78,18 +77,16 @@ Rooms
   with none of the old one's topic, invitations or messages.
 
 Recent messages
-- A room keeps the last 20 PRIVMSGs and NOTICEs that it accepted, even from someone who was alone there.
-- Whoever joins is shown them straight after the 366, oldest first, whoever wrote them or has seen them.
-  That goes for a guest too, even if they were said before the invitation. A JOIN that's refused, or of a
-  room that one is already in, shows none.
-- Each is `:judge.room NOTICE #room :<nick> text`, with the room's own spelling and the nickname that
-  the sender had then. A line that's too long loses its end.
-- Opening a room forgets those that were said while it was closed, and they no longer count toward
-  the 20. Earlier ones stay, unless they had already dropped out of the last 20.
+- The 20 are the PRIVMSGs and NOTICEs that the room accepted, even from someone who was alone there.
+- They're shown straight after the 366, whoever wrote them or has seen them. A JOIN that's refused, or of
+  a room that one is already in, shows none.
+- Each has the room's own spelling, and the nickname that the sender had then. A line that's too long
+  loses its end.
+- Those that opening a room forgets no longer count toward the 20, but none that had dropped out returns.
 
 Chairs
-- The first to join an ordinary room chairs it, and a chair appoints or removes others with `+o` and `-o`.
-- When its last chair leaves, whoever has been there longest takes over. The last chair can't use `-o`.
+- An ordinary room's chair appoints or removes others with `+o` and `-o`. The last chair can't use `-o`.
+- However its last chair leaves, whoever has been there longest takes over.
 - Any member may set the topic, unless a chair has set `+t`. Only members can speak in a room.
 - In one MODE line, only the last setting of `i` or `t` counts, and an unknown flag refuses the line.
 - There are no bans, keys, voices, user modes or server operators.
@@ -111,15 +108,14 @@ Invitations
   guest again. If two chairs invite the same guest, the later invitation replaces the other.
 - A chair's invitation to an open room still counts once it closes. Another member's, or one to a
   room that doesn't exist, is passed on but lets nobody in.
-- `MODE #room I` or `+I` gets a 346 line for each guest, whichever chair invited them, with their
-  present nickname and in any order, and then 347. It's
-  refused as clearing is, and a guest counts as outside. `-I`, or `I` with an argument, gets 472.
+- `MODE #room I` or `+I` gets a 346 line for each guest, whichever chair invited them, in any order, and
+  then 347. It's refused as clearing is, and a guest counts as outside. `-I`, or `I` with an argument,
+  gets 472.
 - Reply 341 has the nickname before the room, as clients expect, although RFC 2812 prints it after.
 
 What outsiders see
 - Anyone can see an open room's members and topic. A closed room is left out of an outsider's LIST,
-  NAMES, WHO and WHOIS, though a refusal shows that it exists.
-- Opening a room clears a topic that was set while it was closed.
+  NAMES, WHO and WHOIS.
 - WHO takes a room or a nickname, and no wildcards. NAMES with no room lists nothing.
 - Everyone can see a person's IP address, which is their host.
 
@@ -129,23 +125,21 @@ Slow, noisy and silent clients
   new draw's KICKs and NOTICEs.
 - Those who pass the 1 MiB on one command are dropped after it takes effect, in any order, as is anyone who
   passes it on their QUITs. Then each room is told of the chair that it ends up with, which drops nobody.
-- A judge is behind once 16 KiB of such lines is waiting, beyond what the system buffers. A stranger's
-  command that would send that judge a line then waits, with their later ones. A QUIT waits only behind
-  their earlier commands.
+- A judge is behind once 16 KiB of lines that don't count is waiting, beyond what the system buffers. A
+  stranger's command that would send that judge a line then waits, with their later ones. A QUIT waits
+  only behind their earlier commands.
 - Those who wait for a judge take turns, and keep hearing. They're sent a PING for each 10 s of waiting,
-  and more if they close their sending side. It needs no answer. If they hang up, what's waiting is lost.
+  and more if they close their sending side. It needs no answer.
 - After a burst of 200 commands, a client is slowed to 20 a second. Each target in a list counts as one,
   and other clients' commands may come between two of them. But a LIST counts once, however many rooms
   it names. PONG and ignored lines don't count.
 - A client that's silent for 90 s is sent a PING, and is dropped if it's silent for 90 s after that.
 - A listener who is silent and over 90 s behind may be dropped, as the PING waits behind earlier lines.
   But a judge's time to answer begins again whenever they catch up with strangers.
-- There's no limit for each address, since a whole venue may be behind one.
 
 Sizes
-- The server holds 1000 connections, or fewer if memory is short, and 2000 rooms besides the panel
-  rooms. One person can be in 50, of either kind, however many they're drawn in.
-- A full server turns everyone away alike, even a judge.
+- The server holds 2000 rooms besides the panel rooms. One person can be in 50, of either kind, however
+  many they're drawn in.
 - A nickname may have 30 characters, where the RFC has 9. It's reserved from the moment of NICK.
 - A room's name begins with `#` or `&`, and may have 50 bytes.
 - A topic is cut to 300 bytes, and a user name to 10, with `_` for all but letters, digits, `-` and `.`.
